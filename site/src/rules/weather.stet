@@ -1,0 +1,68 @@
+// What the air and the water do to the hull.
+import ./boat { Boat }
+import ./force { Force }
+import ./units
+import ./vector { Vector }
+
+// Newtons for each (m/s)² of wind, from ahead and from abeam.
+const windage = Vector(4.5, 9.5)
+
+// The high bow and the wheelhouse catch the wind forward of the keel, so the bow blows off first.
+const windage_spot = Vector(0.45, 0.0)
+
+// The water's grip is measured at these distances forward of amidships.
+const stations = [-3.75, -1.25, 1.25, 3.75]
+
+// Each vector points the way that the air or the water is going.
+pub data Weather {
+  wind: Vector = Vector {},
+  // The share by which the wind rises and falls.
+  gustiness: F64 = 0.0,
+  current: Vector = Vector {},
+}
+
+// Gusts come from the clock and not from chance, so that a replay meets the same ones.
+pub fn Weather.wind_at(self, tick: Int) -> Vector {
+  time = units.seconds(tick)
+  @wind * (1.0 + @gustiness * (0.65 * (time * 0.31).sin() + 0.35 * (time * 0.83).sin()))
+}
+
+// The hull only feels its motion through the water. That's shown as two forces: the drag that
+// she'd have in still water, and the difference that the current makes.
+pub fn Weather.forces(self, boat: Boat, tick: Int) -> List<Force> {
+  still = water_force(boat, Vector {})
+  moving = water_force(boat, @current)
+  current = Force {
+    source: :current,
+    at: boat.position,
+    push: moving.push - still.push,
+    twist: moving.twist - still.twist,
+  }
+
+  [wind_force(boat, @wind_at(tick)), current, still]
+}
+
+fn wind_force(boat: Boat, wind: Vector) -> Force {
+  felt = (wind - boat.velocity).turned_back(boat.heading)
+  push = Vector(felt.x * windage.x, felt.y * windage.y) * felt.length()
+  Force { source: :wind, at: boat.on_chart(windage_spot), push: push.turned(boat.heading) }
+}
+
+fn water_force(boat: Boat, current: Vector) -> Force {
+  way = (boat.velocity - current).turned_back(boat.heading)
+  var push = Vector(forward_drag(way.x), 0.0), twist = 0.0
+  for station in stations {
+    sideways = sideways_drag(way.y + boat.spin * station, way.x)
+    push.y += sideways
+    twist += sideways * station
+  }
+
+  Force { source: :drag, at: boat.position, push: push.turned(boat.heading), twist }
+}
+
+fn forward_drag(headway: F64) -> F64 { -headway * (220.0 + 330.0 * headway.abs()) }
+
+// The keel grips better the faster she goes, which is why a slow boat is at the wind's mercy.
+fn sideways_drag(slip: F64, headway: F64) -> F64 {
+  -slip * (200.0 + 1000.0 * slip.abs() + 380.0 * headway.abs())
+}
