@@ -1,0 +1,50 @@
+fn lead_of(meters: F64) -> Lead { Lead { cleat: Vector {}, bollard: Vector(0.0, -meters) } }
+
+// The line's state after so many ticks at one distance from its bollard, and what went wrong.
+fn tend(take state: State, meters: F64, ticks: Int) -> (State, List<Mishap>) {
+  var mishaps = List<Mishap>()
+  for _ in 0..ticks {
+    (next, mishap) = state.after_tick(lead_of(meters))
+    state = next
+    if mishap is some(found) { mishaps.push(found) }
+  }
+
+  (state, mishaps)
+}
+
+const thrown = State.aboard.after_work(:pass)
+
+test "a line that's thrown from within range is in hand a second later" {
+  expect tend(thrown, 7.0, 39).0 is :flying(_)
+  expect tend(thrown, 7.0, 40) == (:in_hand(7.6), [])
+}
+
+test "a line that's thrown from too far falls short, and takes four seconds to coil" {
+  expect tend(thrown, 7.01, 199) == (:coiling(1), [:fell_short])
+  expect tend(thrown, 7.01, 200) == (:aboard, [:fell_short])
+}
+
+test "only a line that's ashore can be made fast" {
+  state = each(State.aboard, thrown, State.coiling(9))
+  expect state.after_work(:make_fast) == state
+  expect state.tension(lead_of(20.0)) == 0.0
+}
+
+test "the crew take in slack, and let the line run under load" {
+  meters = each(3.0, 12.0)
+  (state, _) = tend(:in_hand(5.0), meters, 200)
+  expect state.tension(lead_of(meters)).is_near(150.0, 0.01)
+
+  // So making it fast brings no jolt.
+  expect state.after_work(:make_fast).tension(lead_of(meters)).is_near(150.0, 0.01)
+}
+
+test "a line that's fast keeps its length, until a snatch parts it" {
+  expect tend(:fast(5.0), each(1.0, 5.8), 100) == (:fast(5.0), [])
+  expect tend(:fast(5.0), 5.9, 1).1 == [:parted]
+}
+
+test "a line can be eased back into hand, or let go" {
+  expect State.fast(5.0).after_work(:ease) == :in_hand(5.0)
+  expect State.fast(5.0).after_work(:let_go).rope(lead_of(9.0)) is none
+}
