@@ -1,6 +1,6 @@
 import ./vector { Vector }
 
-pub type Source = engine | prop_walk | rudder | wind | current | drag
+pub type Source = engine | prop_walk | rudder | wind | current | drag | fender | impact
 
 // One thing that acts on the boat. The same list of these moves her and is drawn in the debrief.
 pub data Force {

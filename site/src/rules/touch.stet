@@ -1,0 +1,61 @@
+// Where the boat presses on something solid, and how hard that pushes back.
+import ./boat { Boat }
+import ./force { Force }
+import ./hull { Fenders }
+import ./shape { Overlap, Shape }
+import ./vector { Vector }
+
+pub data Obstacle { name: Text, shape: Shape }
+
+// `stiffness` is in newtons for each meter of squeeze.
+pub table Surface | stiffness: F64 | damping: F64 | friction: F64 {
+  fender          | 18_000.0       | 4.0          | 0.15
+  hull            | 140_000.0      | 1.2          | 0.3
+}
+
+// Friction fades below this sliding speed, so that it doesn't flip from tick to tick.
+const sliding_speed = 0.25
+
+pub data Touch { obstacle: Text, surface: Surface, at: Vector, overlap: Overlap }
+
+pub fn Obstacle.touches(self, boat: Boat, fenders: Fenders) -> List<Touch> {
+  if @shape.overlap(boat.position, radius: hull.reach) is none { return [] }
+
+  var found = List<Touch>()
+  for spot in fenders.spots() {
+    center = boat.on_chart(spot)
+    overlap = @shape.overlap(center, radius: fenders.radius()) else continue
+    at = center - overlap.outward * fenders.radius()
+    found.push(Touch { obstacle: @name, surface: :fender, at, overlap })
+  }
+
+  for spot in hull.outline.corners {
+    at = boat.on_chart(spot)
+    overlap = @shape.overlap(at) else continue
+    found.push(Touch { obstacle: @name, surface: :hull, at, overlap })
+  }
+
+  // A sharp corner can also poke into her side, between two of her own corners.
+  for at in @shape.corners {
+    inside = hull.outline.overlap(boat.aboard(at)) else continue
+    overlap = Overlap { ..inside, outward: -inside.outward.turned(boat.heading) }
+    found.push(Touch { obstacle: @name, surface: :hull, at, overlap })
+  }
+
+  found
+}
+
+// This is negative while that part of her is moving away.
+pub fn Touch.closing_speed(self, boat: Boat) -> F64 { -boat.velocity_at(@at).dot(@overlap.outward) }
+
+pub fn Touch.force(self, boat: Boat) -> Force {
+  spring = @overlap.depth * @surface.stiffness
+  pressure = max(spring * (1.0 + @surface.damping * @closing_speed(boat)), 0.0)
+  along = @overlap.outward.quarter_turn()
+  sliding = (boat.velocity_at(@at).dot(along) / sliding_speed).clamp(-1.0, 1.0)
+  Force {
+    source: if @surface == :fender { :fender } else { :impact },
+    at: @at,
+    push: (@overlap.outward - along * (sliding * @surface.friction)) * pressure,
+  }
+}
