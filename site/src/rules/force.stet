@@ -1,6 +1,7 @@
+import ./lines { Line }
 import ./vector { Vector }
 
-pub type Source = engine | prop_walk | rudder | wind | current | drag | fender | impact
+pub type Source = engine | prop_walk | rudder | wind | current | drag | line(Line) | fender | impact
 
 // One thing that acts on the boat. The same list of these moves her and is drawn in the debrief.
 pub data Force {

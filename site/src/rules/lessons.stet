@@ -1,0 +1,79 @@
+// How each lesson is laid out.
+import ./berth { Berth }
+import ./boat { Boat }
+import ./harbor { Neighbor }
+import ./touch { Obstacle }
+import ./units { knot }
+import ./vector { Vector }
+import ./weather { Weather }
+
+pub type Lesson = first_landing | wrong_side | blown_on | ferry_glide | blown_off | homecoming
+
+pub data Setup {
+  berth: Berth,
+  start: Boat,
+  weather: Weather = Weather {},
+  neighbors: List<Neighbor>,
+}
+
+const setups: List<Setup> = Lesson.all.map(lay_out)
+
+const obstacles: List<List<Obstacle>> =
+  setups.map(setup => [harbor.quay] + setup.neighbors.map(neighbor => neighbor.obstacle()))
+
+pub fn Lesson.setup(self) -> read Setup { setups[Int(self)] }
+pub fn Lesson.obstacles(self) -> [Obstacle] { obstacles[Int(self)] }
+pub fn Lesson.next(self) -> Lesson? { Lesson.all.get(Int(self) + 1) }
+
+fn lay_out(lesson: Lesson) -> Setup {
+  match lesson {
+    :first_landing => Setup {
+      berth: Berth { side: :port, required: [:bow, :stern] },
+      start: under_way(Vector(-27.0, 12.0), course: 71.0, knots: 1.2),
+      neighbors: [Neighbor("Gannet", 22.0, 1.0)],
+    }
+    :wrong_side => Setup {
+      berth: Berth { side: :starboard, required: [:bow, :stern] },
+      start: under_way(Vector(27.0, 12.0), course: 280.0, knots: 1.2),
+      neighbors: [Neighbor("Puffin", -18.0, -1.0)],
+    }
+    :blown_on => Setup {
+      berth: Berth { side: :port, required: [:bow, :stern] },
+      start: under_way(Vector(-27.0, 13.0), course: 90.0, knots: 1.5),
+      weather: Weather { wind: toward(0.0) * 9.0 * knot, gustiness: 0.1 },
+      neighbors: [Neighbor("Puffin", -15.0, 1.0), Neighbor("Gannet", 15.0, -1.0)],
+    }
+    :ferry_glide => Setup {
+      berth: Berth { side: :starboard, required: [:bow, :stern_spring, :stern] },
+      start: under_way(Vector(17.0, 12.0), course: 270.0, knots: 0.8),
+      weather: Weather { current: toward(90.0) * 1.2 * knot },
+      neighbors: [Neighbor("Kittiwake", -14.0, -1.0), Neighbor("Puffin", 14.0, -1.0)],
+    }
+    :blown_off => Setup {
+      berth: Berth { side: :port, required: [:bow, :bow_spring, :stern] },
+      start: under_way(Vector(-22.0, 15.0), course: 52.0, knots: 1.5),
+      weather: Weather { wind: toward(180.0) * 13.0 * knot, gustiness: 0.1 },
+      neighbors: [Neighbor("Gannet", 19.0, 1.0)],
+    }
+    :homecoming => Setup {
+      berth: Berth { side: :starboard, required: [:bow, :bow_spring, :stern_spring, :stern] },
+      start: under_way(Vector(24.0, 17.0), course: 300.0, knots: 1.2),
+      weather: Weather {
+        wind: toward(160.0) * 13.0 * knot,
+        gustiness: 0.25,
+        current: toward(90.0) * 0.6 * knot,
+      },
+      neighbors: [
+        Neighbor("Gannet", -26.0, 1.0), Neighbor("Kittiwake", -14.0, -1.0),
+        Neighbor("Puffin", 14.0, -1.0),
+      ],
+    }
+  }
+}
+
+// The direction of a compass bearing.
+fn toward(degrees: F64) -> Vector { Vector.toward((degrees - 90.0).to_radians()) }
+
+fn under_way(position: Vector, course: F64 = 90.0, knots: F64 = 0.0) -> Boat {
+  Boat { position, heading: toward(course), velocity: toward(course) * knots * knot }
+}

@@ -1,0 +1,136 @@
+// Everything about one attempt, at one instant. It changes in two ways only, by an order or by a
+// tick, and neither reads a clock or a random number.
+import ./berth { hold_ticks }
+import ./boat { Boat, Side }
+import ./contacts { ContactLog }
+import ./force { Force }
+import ./harbor
+import ./helm { Helm, Notch }
+import ./hull { Fenders }
+import ./lessons { Lesson }
+import ./lines { Lead, Line, Mishap, Work }
+import ./rope
+import ./touch { Touch }
+import ./units { ticks_per_second }
+
+pub const time_limit = 10 * 60 * ticks_per_second
+
+pub type Order = throttle(Notch) | wheel(Notch) | fenders(Side?) | line(Line, Work)
+pub type Outcome = complete | left_harbor | out_of_time
+pub data LineMishap { tick: Int, line: Line, mishap: Mishap }
+
+pub type World {
+  pub readonly lesson: Lesson,
+  pub readonly boat: Boat,
+  pub readonly tick: Int = 0,
+  pub readonly helm: Helm = Helm {},
+  pub readonly fenders: Fenders = Fenders {},
+  pub readonly contacts: ContactLog = ContactLog(),
+  pub readonly mishaps: List<LineMishap> = [],
+  // For how many ticks in a row she has been moored.
+  pub readonly moored_ticks: Int = 0,
+  states: [lines.State; 4] = [lines.State.aboard; 4],
+}
+
+pub fn World.new(lesson: Lesson) -> World {
+  claim result.lesson == lesson and result.tick == 0 and result.moored_ticks == 0
+
+  World { lesson, boat: lesson.setup().start }
+}
+
+pub fn World.berth(self) -> read berth.Berth { @lesson.setup().berth }
+pub fn World.state(self, line: Line) -> lines.State { @states[Int(line)] }
+
+pub fn World.lead(self, line: Line) -> Lead {
+  Lead(@boat, line.cleat_on(@berth().side), @berth().bollard(line))
+}
+
+pub fn World.is_moored(self) -> Bool {
+  @helm.throttle == 0
+    and @berth().required.all(line => @state(line) is :fast(_))
+    and @berth().holds(@boat)
+    and berth.is_still(@boat)
+}
+
+// This is none while the attempt is still going on.
+pub fn World.outcome(self) -> Outcome? {
+  // The brief's second rule. `after_tick` says what `moored_ticks` counts.
+  claim if result == :complete {
+    @moored_ticks >= 5 * ticks_per_second and @berth().holds(@boat) and @helm.throttle == 0
+  }
+
+  claim if result == :complete {
+    every line in @berth().required { @state(line) is :fast(_) }
+  }
+
+  claim if @is_moored() and @moored_ticks >= 5 * ticks_per_second { result == :complete }
+
+  if @moored_ticks >= hold_ticks and @is_moored() { return :complete }
+  if not harbor.has(@boat.position) { return :left_harbor }
+  if @tick >= time_limit { return :out_of_time }
+  none
+}
+
+pub fn World.after_order(take self, order: Order) -> World {
+  claim result.tick == old @tick and identical(result.boat, old @boat)
+  claim result.moored_ticks == if result.is_moored() { old @moored_ticks } else { 0 }
+
+  match order {
+    :throttle(notch) => @helm.throttle = notch
+    :wheel(notch) => @helm.wheel = notch
+    :fenders(side) => @fenders = @fenders.hung_on(side)
+    :line(line, work) => @states[Int(line)] = @state(line).after_work(work)
+  }
+
+  if not @is_moored() { @moored_ticks = 0 }
+  self
+}
+
+pub fn World.after_tick(take self) -> World {
+  claim result.tick == old @tick + 1
+  claim result.moored_ticks == if result.is_moored() { old @moored_ticks + 1 } else { 0 }
+
+  @boat = @boat.moved_by(@forces())
+  @tick += 1
+  @helm = @helm.after_tick()
+  @fenders = @fenders.after_tick()
+  @tend_lines()
+  @contacts.note(@tick, @boat, @touches())
+  @moored_ticks = if @is_moored() { @moored_ticks + 1 } else { 0 }
+  self
+}
+
+fn World.tend_lines(edit self) {
+  for line in Line.all {
+    (state, trouble) = @state(line).after_tick(@lead(line))
+    @states[Int(line)] = state
+    if trouble is some(mishap) { @mishaps.push(LineMishap { tick: @tick, line, mishap }) }
+  }
+}
+
+pub fn World.touches(self) -> List<Touch> {
+  @lesson.obstacles().flat_map(obstacle => obstacle.touches(@boat, @fenders))
+}
+
+// All that's acting on her now, and so all that will move her in the next tick.
+pub fn World.forces(self) -> List<Force> {
+  weather = @lesson.setup().weather
+  @helm.forces(@boat, weather.current)
+    + weather.forces(@boat, @tick)
+    + Line.all.filter_map(line => @line_force(line))
+    + @touches().map(touch => touch.force(@boat))
+}
+
+fn World.line_force(self, line: Line) -> Force? {
+  spec span = @lead(line).span()
+  claim (result is not none)
+    == (@state(line) is :in_hand(length) | :fast(length) and span.length() > length)
+  claim if result is some(force) {
+    not rope.opposes(force.push.x, span.x) and not rope.opposes(force.push.y, span.y)
+  }
+
+  lead = @lead(line)
+  ashore = try @state(line).rope(lead)
+  if not ashore.is_taut() { return none }
+  Force { source: :line(line), at: lead.cleat, push: ashore.pull() }
+}

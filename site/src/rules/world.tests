@@ -1,0 +1,78 @@
+import ./vector { Vector }
+
+fn World.after_ticks(take self, count: Int) -> World {
+  for _ in 0..count { self = @after_tick() }
+  self
+}
+
+// She lies still in the first lesson's berth, with both of its lines fast and a little slack.
+fn tied_up() -> World {
+  World {
+    lesson: :first_landing,
+    boat: Boat { position: berth.center },
+    states: [:fast(5.0), :aboard, :aboard, :fast(5.0)],
+  }
+}
+
+test "the task is complete after five seconds moored, and not a tick sooner" {
+  expect tied_up().after_ticks(199).outcome() is none
+  expect tied_up().after_ticks(200).outcome() == :complete
+}
+
+test "a required line that's only in hand, or let go, leaves the task open" {
+  order = Order.line(each(Line.bow, Line.stern), each(Work.ease, Work.let_go))
+  expect tied_up().after_order(order).after_ticks(400).outcome() is none
+}
+
+test "a touch of the throttle starts the five seconds again, even with no tick in between" {
+  world = tied_up().after_ticks(199).after_order(:throttle(each(-1, 1))).after_order(:throttle(0))
+  expect world.after_ticks(199).outcome() is none
+  expect world.after_ticks(200).outcome() == :complete
+}
+
+test "she isn't moored if she's outside the box, the wrong way round, moving or swinging" {
+  boat = each(
+    Boat { position: Vector(2.1, 2.2) },
+    Boat { position: Vector(-2.1, 2.2) },
+    Boat { position: Vector(0.0, 3.0) },
+    Boat { position: berth.center, heading: Vector(-1.0, 0.0) },
+    Boat { position: berth.center, velocity: Vector(0.11, 0.0) },
+    Boat { position: berth.center, spin: -0.03 },
+  )
+  expect not World { ..tied_up(), boat }.is_moored()
+}
+
+test "motoring against the bow spring, steering away from the quay, swings the stern in against the wind" {
+  boat = Boat { position: Vector(0.0, 3.2), heading: Vector.toward(-0.35) }
+  var world = World { lesson: :blown_off, boat }
+  for order in [Order.fenders(:port), :throttle(1), :wheel(3)] { world = world.after_order(order) }
+  world.states[Int(Line.bow_spring)] = :fast(world.lead(:bow_spring).distance())
+
+  world = world.after_ticks(40 * ticks_per_second)
+  expect world.berth().holds(world.boat) and berth.is_still(world.boat)
+  expect world.boat.heading.degrees().abs() < 5.0
+}
+
+test "running out to sea ends the attempt, and so do ten minutes" {
+  expect World(:ferry_glide).after_order(:throttle(3)).after_ticks(1400).outcome() == :left_harbor
+  expect World { ..World(:blown_on), tick: 24_000 }.outcome() == :out_of_time
+}
+
+test "ramming the quay at full speed is a crash, and she doesn't go through it" {
+  boat = Boat { position: Vector(0.0, 30.0), heading: Vector.toward(each(-1.57, -1.2, -2.4)) }
+  var world = World { lesson: :first_landing, boat }.after_order(:throttle(3))
+  for _ in 0..30 * ticks_per_second {
+    world = world.after_tick()
+    expect hull.outline_of(world.boat).corners.all(corner => corner.y > -0.5)
+  }
+
+  expect world.contacts.all[0].severity() == :crash
+}
+
+test "no handling makes the simulation blow up" (lesson: Lesson, steps: List<(Order, u8)>) {
+  var world = World { ..tied_up(), lesson }
+  for (order, ticks) in steps {
+    world = world.after_order(order).after_ticks(ticks)
+    expect world.boat.speed() < 4.0 and world.boat.spin.abs() < 1.5 and world.boat.position.y > 1.0
+  }
+}
