@@ -1,0 +1,38 @@
+fn Recording.run(edit self, ticks: Int) {
+  for _ in 0..ticks { @tick() }
+}
+
+test "the tape has each order, and the time before it" {
+  var recording = Recording(:first_landing)
+  recording.run(3)
+  recording.give(:throttle(1))
+  recording.give(:wheel(-2))
+  recording.run(5)
+  expect recording.tape.entries
+    == [Entry { wait: 3, order: :throttle(1) }, Entry { wait: 0, order: :wheel(-2) }]
+  expect recording.tape.last_wait == 5 and recording.world.tick == 8
+}
+
+test "a replay of any handling has the same contacts" (steps: List<(Order, u8)>) {
+  // She's driven into the quay first, so that there are always contacts to compare.
+  var recording = Recording(:first_landing)
+  recording.give(:throttle(3))
+  recording.run(700)
+  for (order, ticks) in steps {
+    recording.give(order)
+    recording.run(ticks)
+  }
+
+  expect not recording.world.contacts.all.is_empty()
+  expect recording.tape.replay().world.contacts.all == recording.world.contacts.all
+}
+
+test "nothing is recorded after the end" {
+  var recording = Recording(:ferry_glide)
+  recording.give(:throttle(3))
+  recording.run(2000)
+  ended = copy recording
+  recording.give(:throttle(0))
+  recording.tick()
+  expect ended.is_over() and recording == ended
+}
