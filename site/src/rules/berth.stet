@@ -12,7 +12,8 @@ pub const width = 4.6
 
 // Where her middle is when she lies on her fenders.
 pub const center = Vector(0.0, 2.2)
-pub const bollard_y = -0.7
+
+const bollard_y = -0.7
 
 pub const still_speed = 0.2 * knot
 pub const hold_ticks = 5 * ticks_per_second
@@ -24,6 +25,9 @@ pub data Berth { side: Side, required: List<Line> }
 pub fn Berth.facing(self) -> F64 { -@side.sign }
 
 pub fn Berth.bollard(self, line: Line) -> Vector { Vector(line.bollard * @facing(), bollard_y) }
+
+// The quay has a bollard every five meters.
+pub fn bollard_near(x: F64) -> Vector { Vector((x / 5.0).floor() * 5.0 + 2.5, bollard_y) }
 
 pub fn Berth.holds(self, boat: Boat) -> Bool {
   boat.heading.x * @facing() > 0.0

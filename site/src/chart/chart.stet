@@ -1,0 +1,46 @@
+// The harbor from above.
+import ../rules/berth
+import ../rules/hull
+import ../rules/vector { Vector }
+import ../rules/world { World }
+import ./camera { Frame }
+import ./scenery
+import ./svg
+import ./vessels
+
+pub view Chart(world: World, frame: Frame) {
+  live weather = world.lesson.setup().weather
+
+  <svg
+    class="chart"
+    viewBox="{frame.corner().x} {frame.corner().y} {frame.width} {frame.height()}"
+    preserveAspectRatio="xMidYMin meet"
+    role="img"
+    aria-label="The harbor from above"
+  >
+    <scenery.Water weather={@weather} tick={world.tick}/>
+    <BerthBox world={world}/>
+    <scenery.Quay/>
+    for neighbor in world.lesson.setup().neighbors { <vessels.Moored neighbor={neighbor}/> }
+    <scenery.Breeze weather={@weather} tick={world.tick}/>
+    <vessels.Escort world={world}/>
+  </svg>
+}
+
+// The outline inside the box shows which way she has to point.
+view BerthBox(world: World) {
+  <g class="berth" class.occupied={world.berth().holds(world.boat)}>
+    <rect
+      x={-berth.half_length}
+      y="-1"
+      width={2.0 * berth.half_length}
+      height={berth.width + 1.0}
+      rx="0.2"
+    />
+    <polygon
+      points={svg.points(hull.outline.corners)}
+      transform={svg.place(berth.center, facing: Vector(world.berth().facing(), 0.0))}
+    />
+    <text y="2.45">"YOUR BERTH"</text>
+  </g>
+}
