@@ -2,6 +2,69 @@
 
 @palette { color: #ffd166; gray: cool }
 
-:root {
+/* The page is a wheelhouse at dusk: navy, with brass for whatever matters most. */
+:root, .app {
   --font-heading: "Iowan Old Style", "Palatino Linotype", Georgia, "Liberation Serif", serif;
+  --background: #0c1f2e;
+  --card: #0c1f2e;
+  --popover: #11293b;
+  --muted: #142d41;
+  --secondary: #18344a;
+  --border: #24425a;
+  --brass: #ffd166;
+  --good: #7df0a8;
+  --bad: #ff9483;
+}
+
+.app { display: grid; grid-template: auto minmax(0, 1fr) / minmax(0, 1fr); height: 100dvh }
+main { display: grid; grid-template: minmax(0, 1fr) / minmax(0, 1fr) 23.5rem }
+
+.stage { display: grid; grid-template: minmax(0, 1fr) / minmax(0, 1fr); background: var(--background) }
+.sea { position: relative; overflow: hidden }
+.glass { position: absolute; border-radius: 0.6rem; background: #0c1f2ee6 }
+.tools { top: 0.6rem; right: 0.6rem; display: flex; gap: 0.15rem; padding: 0.25rem }
+.tools [aria-pressed="true"] { background: var(--brass); color: var(--background) }
+
+.panel {
+  display: flex;
+  flex-direction: column;
+  gap: 0.9rem;
+  padding: 1rem 1.1rem;
+  overflow-y: auto;
+  border-left: 1px solid var(--border);
+}
+
+.panel > * { flex: none }
+.panel :is(h2, p) { margin: 0 }
+.panel h2 { font-size: 1.9rem; line-height: 1.15 }
+.pair { display: grid; grid-template-columns: 1fr 1fr; gap: 1rem }
+.actions { display: flex; flex-wrap: wrap; gap: 0.5rem }
+.actions button { flex: 1 0 auto }
+
+.eyebrow {
+  display: flex;
+  align-items: center;
+  gap: 0.3rem;
+  margin: 0 0 0.35rem;
+  color: var(--muted-foreground);
+  font: 600 0.72rem var(--font-sans);
+  letter-spacing: 0.08em;
+  text-transform: uppercase;
+}
+
+@media (width < 70rem) {
+  .tools { top: auto; bottom: 0.4rem; right: 0.4rem }
+}
+
+/* On a phone the chart stays in sight, and the panel scrolls under it. */
+@media (width < 48rem) {
+  .app, main { display: block; height: auto }
+  .stage { position: sticky; top: 0; z-index: 5 }
+  .sea { height: 36dvh }
+  .tools { padding: 0 }
+  .panel { padding: 0.7rem; border: 0 }
+}
+
+@media (pointer: coarse) {
+  .eyebrow kbd { display: none }
 }

@@ -1,9 +1,17 @@
-import ./chart/camera
-import ./chart/chart { Chart }
-import ./rules/world { World }
-
-const start = World(:homecoming)
+import ./state/keys
+import ./state/session
+import ./views/briefing { BriefingScreen }
+import ./views/header { Header }
+import ./views/sailing { SailingScreen }
 
 view Page() {
-  <main class="dark"><Chart world={start} frame={camera.following(start.boat)}/></main>
+  <div class="app dark" on.keydown={keys.press(event)}>
+    <Header/>
+    <main>
+      match session.phase {
+        :briefing => <BriefingScreen/>
+        :sailing | :paused => <SailingScreen/>
+      }
+    </main>
+  </div>
 }

@@ -1,6 +1,59 @@
-import test_tabs { css, open_tab }
+import test_tabs { css, open_tab, wait }
+import ./helpers { Drawn, drawn_boat, open_lesson, take_helm, text_of }
 
-test "the boat is drawn where the lesson starts her" with test_tabs {
-  tab = open_tab("/")
-  expect tab.attribute(css(".escort"), "transform") == "translate(24 17) rotate(-150)"
+with test_tabs
+
+test "a briefing shows its lesson's boat, weather and lines, and nothing moves yet" {
+  tab = open_lesson("Ferry glide")
+  tab.press("up")
+  wait(3s)
+  expect drawn_boat(tab) == Drawn { x: 17.0, y: 12.0, degrees: 180.0 }
+  expect text_of(tab, ".instruments dd") == "0:00 | 0.8 kn | Calm | 1.2 kn to E"
+  expect text_of(tab, ".goal strong") == "bow line, stern spring, stern line"
+
+  tab.click(css("nav span", text: "Spring her in"))
+  expect text_of(tab, ".instruments dd") == "0:00 | 1.5 kn | 13 kn from N | Slack"
+}
+
+test "the keys move the throttle and the wheel a notch at a time, as far as their stops" {
+  tab = take_helm("First landing")
+  for key in ["up", "up", "up", "up", "down", "left", "left"] { tab.press(key) }
+  expect text_of(tab, ".gate [aria-pressed=true], output") == "Half ahead | 20° to port"
+  for key in ["n", "m"] { tab.press(key) }
+  expect text_of(tab, ".gate [aria-pressed=true], output") == "Neutral | Midships"
+}
+
+test "she goes ahead and turns to starboard when the controls are clicked that way" {
+  tab = take_helm("First landing")
+  tab.click("Half ahead")
+  tab.type("Wheel", "3")
+  wait(6s)
+  expect drawn_boat(tab).x > -22.0 and drawn_boat(tab).degrees > 10.0
+  expect tab.attribute(css(".rudder"), "transform") == "translate(-4.8 0) rotate(-30)"
+}
+
+test "a pause stops the clock but takes orders, and triple speed triples it" {
+  tab = take_helm("First landing")
+  wait(2.5s)
+  tab.press("p")
+  stopped = drawn_boat(tab)
+  tab.click("Slow astern")
+  wait(10s)
+  expect drawn_boat(tab) == stopped and text_of(tab, ".time") == "0:02"
+  expect text_of(tab, ".gate [aria-pressed=true]") == "Slow astern"
+
+  tab.click("3× speed")
+  tab.click("Pause")
+  wait(2.25s)
+  expect text_of(tab, ".time") == "0:09"
+}
+
+test "starting over puts everything back" {
+  tab = take_helm("First landing")
+  start = drawn_boat(tab)
+  tab.click("Full ahead")
+  wait(3s)
+  tab.click("Start over")
+  expect drawn_boat(tab) == start
+  expect text_of(tab, ".time, .gate [aria-pressed=true]") == "0:00 | Neutral"
 }

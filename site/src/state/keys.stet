@@ -1,0 +1,39 @@
+// The keyboard. One list of commands feeds both the keys and the help sheet.
+import widgets/shortcuts { Command }
+import ./session
+
+pub type Act = throttle_by(Int) | neutral | wheel_by(Int) | midships | pause | hurry
+
+pub const at_the_helm: List<Command<Act>> = [
+  Command { id: :throttle_by(1), label: "Throttle ahead", keys: "up" },
+  Command { id: :throttle_by(-1), label: "Throttle astern", keys: "down" },
+  Command { id: :neutral, label: "Neutral", keys: "n" },
+  Command { id: :wheel_by(-1), label: "Wheel to port", keys: "left" },
+  Command { id: :wheel_by(1), label: "Wheel to starboard", keys: "right" },
+  Command { id: :midships, label: "Wheel to midships", keys: "m" },
+  Command { id: :pause, label: "Pause or go on", keys: "p" },
+  Command { id: :hurry, label: "Triple speed", keys: "t" },
+]
+
+var listener = shortcuts.Listener()
+
+pub fn press(event: KeyEvent) {
+  if session.phase is not (:sailing | :paused) { return }
+  act = @listener.press(event, at_the_helm) else return
+
+  // Leaning on a key mustn't run the throttle up to full.
+  if event.repeat and act is not :wheel_by(_) { return }
+  perform(act)
+}
+
+fn perform(act: Act) {
+  now = session.attempt.world
+  match act {
+    :throttle_by(step) => session.set_throttle(now.helm.throttle + step)
+    :neutral => session.set_throttle(0)
+    :wheel_by(step) => session.set_wheel(now.helm.wheel + step)
+    :midships => session.set_wheel(0)
+    :pause => session.toggle_pause()
+    :hurry => session.toggle_hurry()
+  }
+}

@@ -1,0 +1,55 @@
+// The attempt that's being sailed.
+import ../rules/helm { Notch }
+import ../rules/lessons { Lesson }
+import ../rules/recording { Recording }
+import ../rules/world { Order }
+import ./pace { Pace }
+
+pub type Phase = briefing | sailing | paused
+
+pub var phase = Phase.briefing
+pub var attempt = Recording(:first_landing)
+pub var is_hurried = false
+
+pub live lesson = @attempt.tape.lesson
+pub live speed = if @is_hurried { 3 } else { 1 }
+
+pub fn choose(chosen: Lesson) {
+  @attempt = Recording(chosen)
+  @phase = :briefing
+}
+
+pub fn start() {
+  @attempt = Recording(@lesson)
+  @is_hurried = false
+  @phase = :sailing
+}
+
+pub fn toggle_pause() {
+  @phase = if @phase == :sailing { :paused } else { :sailing }
+}
+
+pub fn toggle_hurry() { @is_hurried = not @is_hurried }
+
+// Orders can be given during a pause too, which gives a beginner time to think.
+pub fn give(order: Order) { @attempt.give(order) }
+
+pub fn set_throttle(position: Int) {
+  notch = Notch.of(position) else return
+  if notch != @attempt.world.helm.throttle { give(:throttle(notch)) }
+}
+
+pub fn set_wheel(position: Int) {
+  notch = Notch.of(position) else return
+  if notch != @attempt.world.helm.wheel { give(:wheel(notch)) }
+}
+
+task sail {
+  run while @phase == :sailing
+
+  var clock = Pace { last_frame: await Window.next_frame() }
+  while not @attempt.is_over() {
+    now = await Window.next_frame()
+    for _ in 0..clock.ticks_due(now, @speed) { @attempt.tick() }
+  }
+}

@@ -1,0 +1,39 @@
+import icons { Icon }
+import ../chart/camera
+import ../chart/chart { Chart }
+import ../state/session
+import ../words/briefings
+import ./instruments { Instruments }
+
+pub view BriefingScreen() {
+  live world = session.attempt.world
+  live briefing = briefings.of(session.lesson)
+  live required = @world.berth().required.map(line => line.label.lower_ascii()).join(", ")
+
+  <div class="stage">
+    <div class="sea">
+      <Chart world={@world} frame={camera.following(@world.boat)}/>
+      <Instruments world={@world}/>
+    </div>
+  </div>
+  <aside class="panel">
+    <hgroup>
+      <p class="eyebrow">"Lesson {Int(session.lesson) + 1} · {@world.berth().side.name} side to"</p>
+      <h2>{@briefing.title}</h2>
+    </hgroup>
+    <p class="story">{@briefing.story}</p>
+    <ol>
+      for step in @briefing.steps { <li>{step}</li> }
+    </ol>
+    <p class="goal">
+      "You're done when she lies still in the box for five seconds, in neutral, with these made fast: "
+      <strong>{@required}</strong>
+      "."
+    </p>
+    <div class="actions">
+      <button class="primary" on.click={session.start()}>
+        <Icon name={icons.ship_wheel}/>"Take the helm"
+      </button>
+    </div>
+  </aside>
+}

@@ -1,0 +1,21 @@
+header {
+  display: flex;
+  align-items: center;
+  gap: 0 1rem;
+  padding: 0.4rem 1rem;
+  border-bottom: 1px solid var(--border);
+}
+
+h1 { display: flex; flex: 1; align-items: center; gap: 0.5rem; margin: 0; font-size: 1.25rem; white-space: nowrap }
+h1 :global(svg) { color: var(--brass) }
+
+nav { display: flex; gap: 0.15rem; overflow-x: auto; scrollbar-width: thin }
+nav button { display: grid; flex: none; justify-items: start; gap: 0; height: auto; padding: 0.3rem 0.7rem; line-height: 1.3 }
+nav button[aria-current] { background: var(--secondary); color: var(--brass) }
+nav small { display: flex; align-items: center; gap: 0.4rem; color: var(--muted-foreground); font-size: 0.7rem }
+
+@media (width < 48rem) {
+  header { flex-wrap: wrap; padding: 0.3rem 0.6rem }
+  h1 { font-size: 1.1rem }
+  nav { order: 1; width: 100% }
+}

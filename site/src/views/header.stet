@@ -1,0 +1,24 @@
+import icons { Icon }
+import ../rules/lessons { Lesson }
+import ../state/session
+import ../words/briefings
+
+pub view Header() {
+  <header>
+    <h1><Icon name={icons.anchor}/>"Bringing the Boat Alongside"</h1>
+    <nav aria-label="Lessons">
+      for lesson in Lesson.all { <LessonButton lesson={lesson}/> }
+    </nav>
+  </header>
+}
+
+view LessonButton(lesson: Lesson) {
+  <button
+    class="ghost"
+    aria-current={if lesson == session.lesson { "step" }}
+    on.click={session.choose(lesson)}
+  >
+    <small>"Lesson {Int(lesson) + 1}"</small>
+    <span>{briefings.of(lesson).title}</span>
+  </button>
+}

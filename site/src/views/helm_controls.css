@@ -1,0 +1,31 @@
+/* The gate is a slot, and the lever's knob sits in it beside the chosen notch. */
+.gate {
+  display: grid;
+  padding: 0.2rem;
+  border-radius: var(--radius);
+  background: linear-gradient(#06131d, #06131d) 1.3rem 50% / 0.4rem 88% no-repeat, var(--muted);
+}
+
+.gate button {
+  --knob: var(--brass);
+  display: flex;
+  align-items: center;
+  gap: 0.6rem;
+  min-height: 1.65rem;
+  padding: 0 0.4rem;
+  color: var(--muted-foreground);
+}
+
+.gate .ahead { --knob: var(--good) }
+.gate .astern { --knob: var(--bad) }
+.gate button::before { content: ""; width: 1.8rem; height: 2px; border-radius: 0.3rem; background: #ffffff30 }
+.gate [aria-pressed="true"] { background: none; color: var(--knob); font-weight: 700 }
+.gate button[aria-pressed="true"]::before { height: 0.95rem; background: var(--knob); box-shadow: 0 2px 4px #0008 }
+
+.steering { display: grid; justify-items: center; align-content: space-between }
+.steering h3 { justify-self: start }
+.steering svg { width: 6rem; height: 6rem }
+.steering input { width: 100% }
+output { font-weight: 700 }
+.wheel { fill: none; stroke: #b9824a; stroke-linecap: round; transition: rotate 0.35s }
+.king { stroke: var(--brass) }
