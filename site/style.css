@@ -9,7 +9,10 @@
   --card: #0c1f2e;
   --popover: #11293b;
   --muted: #142d41;
-  --secondary: #18344a;
+  --secondary: #23455f;
+  --accent: #2d5573;
+  --muted-foreground: #a6b9c8;
+  --font-size: 15px;
   --border: #24425a;
   --brass: #ffd166;
   --good: #7df0a8;
@@ -25,6 +28,9 @@ main { display: grid; grid-template: minmax(0, 1fr) / minmax(0, 1fr) 23.5rem }
 .tools { top: 0.6rem; right: 0.6rem; display: flex; gap: 0.15rem; padding: 0.25rem }
 .tools [aria-pressed="true"] { background: var(--brass); color: var(--background) }
 
+.strip { display: flex; align-items: center; gap: 0.3rem 1rem; min-height: 3.9rem; padding: 0.4rem 1rem }
+.skipper { flex: 1; margin: 0; color: var(--brass); font: italic 1.15rem/1.25 var(--font-heading) }
+
 .panel {
   display: flex;
   flex-direction: column;
@@ -36,7 +42,7 @@ main { display: grid; grid-template: minmax(0, 1fr) / minmax(0, 1fr) 23.5rem }
 
 .panel > * { flex: none }
 .panel :is(h2, p) { margin: 0 }
-.panel h2 { font-size: 1.9rem; line-height: 1.15 }
+.panel h2 { font: 700 1.9rem/1.15 var(--font-heading) }
 .pair { display: grid; grid-template-columns: 1fr 1fr; gap: 1rem }
 .actions { display: flex; flex-wrap: wrap; gap: 0.5rem }
 .actions button { flex: 1 0 auto }
@@ -54,6 +60,8 @@ main { display: grid; grid-template: minmax(0, 1fr) / minmax(0, 1fr) 23.5rem }
 
 @media (width < 70rem) {
   .tools { top: auto; bottom: 0.4rem; right: 0.4rem }
+  .strip { flex-wrap: wrap; padding-inline: 0.7rem }
+  .strip .skipper { flex-basis: 100%; min-height: 2.5em; font-size: 1rem }
 }
 
 /* On a phone the chart stays in sight, and the panel scrolls under it. */

@@ -1,3 +1,4 @@
+import widgets/tooltips
 import ./state/keys
 import ./state/session
 import ./views/briefing { BriefingScreen }
@@ -13,5 +14,6 @@ view Page() {
         :sailing | :paused => <SailingScreen/>
       }
     </main>
+    <tooltips.Tooltips/>
   </div>
 }

@@ -15,8 +15,8 @@ pub fn Frame.corner(self) -> Vector { @center - Vector(@width, @height()) / 2.0 
 
 // Keeps both the boat and the berth in sight, and so closes in as she arrives.
 pub fn following(boat: Boat) -> Frame {
-  left = min(boat.position.x - boat_margin, -berth.half_length - 4.0)
-  right = max(boat.position.x + boat_margin, berth.half_length + 4.0)
+  left = min(boat.position.x - boat_margin, -berth.half_length - 6.0)
+  right = max(boat.position.x + boat_margin, berth.half_length + 6.0)
   height = quay_shown + boat.position.y + boat_margin
   width = max(closest_width, max(right - left, height * aspect))
   Frame { center: Vector((left + right) / 2.0, width / aspect / 2.0 - quay_shown), width }

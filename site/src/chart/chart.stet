@@ -4,6 +4,7 @@ import ../rules/hull
 import ../rules/vector { Vector }
 import ../rules/world { World }
 import ./camera { Frame }
+import ./ropes { Ropes }
 import ./scenery
 import ./svg
 import ./vessels
@@ -24,6 +25,7 @@ pub view Chart(world: World, frame: Frame) {
     for neighbor in world.lesson.setup().neighbors { <vessels.Moored neighbor={neighbor}/> }
     <scenery.Breeze weather={@weather} tick={world.tick}/>
     <vessels.Escort world={world}/>
+    <Ropes world={world}/>
   </svg>
 }
 
@@ -41,6 +43,6 @@ view BerthBox(world: World) {
       points={svg.points(hull.outline.corners)}
       transform={svg.place(berth.center, facing: Vector(world.berth().facing(), 0.0))}
     />
-    <text y="2.45">"YOUR BERTH"</text>
+    if (world.boat.position - berth.center).length() > 9.0 { <text y="2.45">"YOUR BERTH"</text> }
   </g>
 }

@@ -60,6 +60,16 @@ pub fn State.rope(self, lead: Lead) -> Rope? {
   }
 }
 
+// What a line's one button does.
+pub fn State.next_work(self) -> Work? {
+  match self {
+    :aboard => :pass
+    :in_hand(_) => :make_fast
+    :fast(_) => :ease
+    :flying(_) | :coiling(_) => none
+  }
+}
+
 // Work that makes no sense just now changes nothing.
 pub fn State.after_work(self, work: Work) -> State {
   claim if result is :fast(_) { self is :fast(_) | :in_hand(_) }

@@ -1,8 +1,18 @@
 // The keyboard. One list of commands feeds both the keys and the help sheet.
 import widgets/shortcuts { Command }
+import ../rules/boat { Side }
+import ../rules/lines { Line }
 import ./session
 
-pub type Act = throttle_by(Int) | neutral | wheel_by(Int) | midships | pause | hurry
+pub type Act =
+  | throttle_by(Int)
+  | neutral
+  | wheel_by(Int)
+  | midships
+  | fenders
+  | work(Line)
+  | pause
+  | hurry
 
 pub const at_the_helm: List<Command<Act>> = [
   Command { id: :throttle_by(1), label: "Throttle ahead", keys: "up" },
@@ -11,6 +21,11 @@ pub const at_the_helm: List<Command<Act>> = [
   Command { id: :wheel_by(-1), label: "Wheel to port", keys: "left" },
   Command { id: :wheel_by(1), label: "Wheel to starboard", keys: "right" },
   Command { id: :midships, label: "Wheel to midships", keys: "m" },
+  Command { id: :fenders, label: "Fenders to port, to starboard or in", keys: "f" },
+  Command { id: :work(:bow), label: "Bow line: pass, make fast or ease", keys: "1" },
+  Command { id: :work(:bow_spring), label: "The same for the bow spring", keys: "2" },
+  Command { id: :work(:stern_spring), label: "The same for the stern spring", keys: "3" },
+  Command { id: :work(:stern), label: "The same for the stern line", keys: "4" },
   Command { id: :pause, label: "Pause or go on", keys: "p" },
   Command { id: :hurry, label: "Triple speed", keys: "t" },
 ]
@@ -33,7 +48,15 @@ fn perform(act: Act) {
     :neutral => session.set_throttle(0)
     :wheel_by(step) => session.set_wheel(now.helm.wheel + step)
     :midships => session.set_wheel(0)
+    :fenders => session.give(:fenders(next_side(now.fenders.side)))
+    :work(line) => session.work(line)
     :pause => session.toggle_pause()
     :hurry => session.toggle_hurry()
   }
+}
+
+table next_side(side: Side?) -> Side? {
+  none             => :port
+  some(:port)      => :starboard
+  some(:starboard) => none
 }

@@ -1,6 +1,7 @@
 // The attempt that's being sailed.
 import ../rules/helm { Notch }
 import ../rules/lessons { Lesson }
+import ../rules/lines { Line }
 import ../rules/recording { Recording }
 import ../rules/world { Order }
 import ./pace { Pace }
@@ -42,6 +43,10 @@ pub fn set_throttle(position: Int) {
 pub fn set_wheel(position: Int) {
   notch = Notch.of(position) else return
   if notch != @attempt.world.helm.wheel { give(:wheel(notch)) }
+}
+
+pub fn work(line: Line) {
+  if @attempt.world.state(line).next_work() is some(next) { give(:line(line, next)) }
 }
 
 task sail {

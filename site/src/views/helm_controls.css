@@ -10,8 +10,9 @@
   --knob: var(--brass);
   display: flex;
   align-items: center;
+  justify-content: start;
   gap: 0.6rem;
-  min-height: 1.65rem;
+  min-height: clamp(1.65rem, 4dvh, 2.2rem);
   padding: 0 0.4rem;
   color: var(--muted-foreground);
 }
@@ -24,7 +25,7 @@
 
 .steering { display: grid; justify-items: center; align-content: space-between }
 .steering h3 { justify-self: start }
-.steering svg { width: 6rem; height: 6rem }
+.steering svg { width: clamp(5.5rem, 16dvh, 9rem) }
 .steering input { width: 100% }
 output { font-weight: 700 }
 .wheel { fill: none; stroke: #b9824a; stroke-linecap: round; transition: rotate 0.35s }

@@ -2,6 +2,9 @@ import icons { Icon }
 import ../chart/camera
 import ../chart/chart { Chart }
 import ../state/session
+import ../words/coach
+import ./checklist { Checklist }
+import ./deck_controls { FenderChoice, LineControls }
 import ./helm_controls { Throttle, Wheel }
 import ./instruments { Instruments }
 
@@ -29,10 +32,16 @@ pub view SailingScreen() {
         </button>
       </div>
     </div>
+    <div class="strip">
+      <p class="skipper" role="status">{coach.hint(@world)}</p>
+      <Checklist world={@world}/>
+    </div>
   </div>
   <aside class="panel">
     <h2 class="sr-only">"At the helm"</h2>
     <div class="pair"><Throttle helm={@world.helm}/><Wheel helm={@world.helm}/></div>
+    <FenderChoice hung={@world.fenders.side}/>
+    <LineControls world={@world}/>
     <div class="actions">
       <button on.click={session.start()}><Icon name={icons.rotate_ccw}/>"Start over"</button>
     </div>

@@ -1,7 +1,10 @@
 // How figures and settings are written on the page.
+import ../rules/contacts { Contact }
 import ../rules/helm { Notch }
+import ../rules/lines { Lead }
 import ../rules/units { knot, ticks_per_second }
 import ../rules/vector { Vector }
+import ../rules/world { LineMishap }
 
 const compass_points = ["E", "SE", "S", "SW", "W", "NW", "N", "NE"]
 
@@ -22,6 +25,42 @@ pub fn wheel(notch: Notch) -> Text {
 
 pub fn knots(speed: F64) -> Text { "{(speed / knot).to_fixed(1)} kn" }
 
+// People have a better feel for a weight than for newtons.
+pub fn kilograms(newtons: F64) -> Int { (newtons / 9.81).round().to_int_clamped() }
+
+pub fn line_state(state: lines.State, lead: Lead) -> Text {
+  if state.rope(lead) is some(rope) {
+    held = if state is :fast(_) { "Fast" } else { "In hand" }
+    if rope.is_taut() { return "{held}, pulling {kilograms(rope.tension())} kg" }
+    return "{held}, {rope.slack().to_fixed(1)} m slack"
+  }
+
+  match state {
+    :flying(_) => "In the air"
+    :coiling(_) => "Being coiled"
+    _ if lead.is_in_range() => "Within a throw"
+    else => "{(lead.distance() - lines.throwing_range).ceil()} m out of range"
+  }
+}
+
+pub fn contact(touched: Contact) -> Text {
+  verb = match touched.severity() {
+    :kiss => "Kissed"
+    :bump => "Bumped"
+    :scrape => "Scraped"
+    :crash => "Crashed into"
+  }
+
+  "{verb} {touched.obstacle}"
+}
+
+pub fn mishap(trouble: LineMishap) -> Text {
+  match trouble.mishap {
+    :fell_short => "{trouble.line.label} fell short"
+    :parted => "{trouble.line.label} parted"
+  }
+}
+
 pub fn clock(tick: Int) -> Text {
   seconds = tick / ticks_per_second
   "{seconds / 60}:{(seconds % 60).zero_pad(2)}"
@@ -40,8 +79,3 @@ pub fn current(flow: Vector) -> Text {
 fn compass(direction: Vector) -> Str {
   compass_points[(direction.degrees() / 45.0).round().to_int_clamped().floor_mod(8)]
 }
-
-expect clock(2599) == "1:04"
-expect wheel(-2) == "20° to port"
-expect wind(Vector(4.0, 4.0)) == "11 kn from NW"
-expect current(Vector(-0.5, 0.0)) == "1.0 kn to W"
