@@ -3,7 +3,7 @@
 @palette { color: #ffd166; gray: cool }
 
 /* The page is a wheelhouse at dusk: navy, with brass for whatever matters most. */
-:root, .app {
+.dark {
   --font-heading: "Iowan Old Style", "Palatino Linotype", Georgia, "Liberation Serif", serif;
   --background: #0c1f2e;
   --card: #0c1f2e;

@@ -31,7 +31,7 @@ view Rope(line: Line, state: lines.State, lead: Lead) {
       class="rope {line.name}"
       class.taut={rope.is_taut()}
       class.fast={state is :fast(_)}
-      class.straining={rope.tension() > lines.breaking_load / 3.0}
+      class.straining={rope.tension() > lines.breaking_load / 2.0}
     >
       <Strand path={curve(lead.cleat, lead.bollard, rope.slack())}/>
       <circle cx={lead.bollard.x} cy={lead.bollard.y} r="0.3"/>

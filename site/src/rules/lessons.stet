@@ -39,8 +39,8 @@ fn lay_out(lesson: Lesson) -> Setup {
     }
     :blown_on => Setup {
       berth: Berth { side: :port, required: [:bow, :stern] },
-      start: under_way(Vector(-27.0, 13.0), course: 90.0, knots: 1.5),
-      weather: Weather { wind: toward(0.0) * 9.0 * knot, gustiness: 0.1 },
+      start: under_way(Vector(-27.0, 10.0), course: 90.0, knots: 1.5),
+      weather: Weather { wind: toward(0.0) * 10.0 * knot, gustiness: 0.1 },
       neighbors: [Neighbor("Puffin", -15.0, 1.0), Neighbor("Gannet", 15.0, -1.0)],
     }
     :ferry_glide => Setup {
@@ -51,13 +51,13 @@ fn lay_out(lesson: Lesson) -> Setup {
     }
     :blown_off => Setup {
       berth: Berth { side: :port, required: [:bow, :bow_spring, :stern] },
-      start: under_way(Vector(-22.0, 15.0), course: 52.0, knots: 1.5),
+      start: under_way(Vector(-22.0, 16.0), course: 70.0, knots: 1.5),
       weather: Weather { wind: toward(180.0) * 13.0 * knot, gustiness: 0.1 },
       neighbors: [Neighbor("Gannet", 19.0, 1.0)],
     }
     :homecoming => Setup {
       berth: Berth { side: :starboard, required: [:bow, :bow_spring, :stern_spring, :stern] },
-      start: under_way(Vector(24.0, 17.0), course: 300.0, knots: 1.2),
+      start: under_way(Vector(18.0, 16.0), course: 278.0, knots: 1.2),
       weather: Weather {
         wind: toward(160.0) * 13.0 * knot,
         gustiness: 0.25,

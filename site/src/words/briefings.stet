@@ -31,7 +31,7 @@ pub fn of(lesson: Lesson) -> Briefing {
         + "loaded. It will park her for you, if you let it.",
       steps: [
         "Aim for a spot a boat's width outside the berth.",
-        "The bow blows down first, so keep it up with bursts ahead and the wheel to starboard.",
+        "The bow blows down first, so hold it up with a little starboard wheel.",
         "Stop level with the berth, and drift sideways onto your fenders.",
       ],
     }
@@ -41,7 +41,7 @@ pub fn of(lesson: Lesson) -> Briefing {
         + "she can steer while hardly moving over the ground.",
       steps: [
         "Motor up level with the berth, and hold her there between slow ahead and neutral.",
-        "Turn the bow a little toward the quay. The current slides her in sideways.",
+        "Angle the bow toward the quay. The current slides her in sideways.",
         "Straighten up, and make the bow line fast first, since it holds her against the stream.",
       ],
     }
@@ -50,7 +50,7 @@ pub fn of(lesson: Lesson) -> Briefing {
       story: "The wind is blowing off the quay, harder than anyone can pull. One rope and the engine "
         + "will do what the crew can't.",
       steps: [
-        "Come in steeply, and stop with the bow close to the far half of the berth.",
+        "Come in steeply, and stop with the bow just short of the quay.",
         "Pass the bow spring and make it fast. Steer away from the quay and go slow ahead.",
         "She swings in and stays pinned. Make the other lines fast, and only then go to neutral.",
       ],

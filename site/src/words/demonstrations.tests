@@ -1,0 +1,19 @@
+test "the skipper completes every lesson, with nothing harder than a kiss on the fenders" {
+  lesson = each(Lesson.all)
+  end = tape(lesson).replay().world
+  expect end.outcome() == :complete and end.mishaps.is_empty()
+  expect end.contacts.all.all(contact => contact.severity() == :kiss)
+  expect commentary(lesson, end.tick) == scripts[Int(lesson)].last()?.words
+}
+
+test "in the offshore wind, the same run fails without its spring" {
+  var run = tape(:blown_off)
+  for edit entry in run.entries {
+    if entry.order is :line(:bow_spring, _) { entry.order = :fenders(:port) }
+  }
+
+  expect run.replay().world.outcome() != :complete
+}
+
+expect commentary(:first_landing, 779).starts_with("Fenders to port")
+expect commentary(:first_landing, 780).starts_with("Neutral.")
