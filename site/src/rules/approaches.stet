@@ -1,0 +1,63 @@
+// Finds the times that she came near the berth, and then lost it again.
+import ./berth
+import ./boat { Boat }
+import ./units { knot }
+import ./vector { Vector }
+import ./weather { Weather }
+
+// An approach begins within this many meters of the berth, and is missed if she then loses
+// `lost_ground`. The next can't begin until she has won back `regained_ground`.
+const near = 8.0
+const lost_ground = 4.0
+const regained_ground = 2.0
+
+pub data Fix { tick: Int, boat: Boat, is_in_gear: Bool = false }
+
+fn Fix.distance(self) -> F64 { (@boat.position - berth.center).length() }
+
+pub type Cause = overshot | blown_away | swept_away | stood_off
+
+// `tick` is when she was closest.
+pub data Miss { tick: Int, distance: F64, speed: F64, cause: Cause }
+
+type Stage = closing(nearest: Int) | away(furthest: F64)
+
+pub fn misses(track: [Fix], weather: Weather) -> List<Miss> {
+  var found = List<Miss>(), stage = Stage.away(F64.infinity())
+  for index, fix in track {
+    distance = fix.distance()
+    stage = match stage {
+      :away(furthest) if distance <= min(near, furthest - regained_ground) => :closing(index)
+      :away(furthest) => :away(max(furthest, distance))
+      :closing(nearest) if distance < track[nearest].distance() => :closing(index)
+      :closing(nearest) if distance >= track[nearest].distance() + lost_ground => {
+        found.push(explain(track[nearest..=index], weather))
+        :away(distance)
+      }
+      :closing(_) => stage
+    }
+  }
+
+  found
+}
+
+// `retreat` runs from her closest point to where the approach was lost.
+fn explain(retreat: [Fix], weather: Weather) -> Miss {
+  closest = retreat[0]
+  drift = retreat[retreat.size - 1].boat.position - closest.boat.position
+  was_adrift = retreat.count(fix => fix.is_in_gear) * 2 < retreat.size
+  speed = closest.boat.speed()
+  cause: Cause = if speed > 0.8 * knot {
+    :overshot
+  } else if was_adrift and goes_with(drift, weather.wind) {
+    :blown_away
+  } else if was_adrift and goes_with(drift, weather.current) {
+    :swept_away
+  } else {
+    :stood_off
+  }
+
+  Miss { tick: closest.tick, distance: closest.distance(), speed, cause }
+}
+
+fn goes_with(drift: Vector, flow: Vector) -> Bool { drift.unit().dot(flow.unit()) > 0.7 }

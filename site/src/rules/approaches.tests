@@ -1,0 +1,37 @@
+// A track that runs straight out from the berth, at these distances.
+fn track_at(distances: [F64]) -> List<Fix> {
+  List.filled_by(distances.size, tick => Fix {
+    tick,
+    boat: Boat { position: berth.center + Vector(distances[tick], 0.0) },
+  })
+}
+
+fn missed_at(distances: [F64]) -> List<Int> {
+  misses(track_at(distances), Weather {}).map(miss => miss.tick)
+}
+
+expect missed_at([]) == []
+
+test "a wobble on the way in isn't a miss, and nor is passing far off" {
+  expect missed_at([20, 7, 3, 6.9, 0]) == []
+  expect missed_at([20, 8.1, 20]) == []
+}
+
+test "each miss is frozen where she was closest" {
+  expect missed_at([20, 8, 2, 3, 6, 15, 7, 5, 9, 0]) == [2, 7]
+}
+
+test "one long retreat is one miss" { expect missed_at([9, 0, 4, 5, 7, 9, 11, 20]) == [1] }
+
+test "the cause is her speed, or else whatever she drifted with" {
+  var track = track_at([1, 3, 6])
+  (along, against) = (Vector(1.0, 0.0), Vector(-1.0, 0.0))
+  expect explain(track, Weather { wind: along, current: against }).cause == :blown_away
+  expect explain(track, Weather { wind: against, current: along }).cause == :swept_away
+  expect explain(track, Weather {}).cause == :stood_off
+
+  for edit fix in track { fix.is_in_gear = true }
+  expect explain(track, Weather { wind: along }).cause == :stood_off
+  track[0].boat.velocity = along
+  expect explain(track, Weather { wind: along }).cause == :overshot
+}

@@ -1,0 +1,51 @@
+import ../words/demonstrations
+import ./recording { Entry }
+import ./world { Order }
+
+// Each order comes after a wait, in seconds.
+fn first_landing(orders: [(Size, Order)], last_wait: Size) -> Debrief {
+  entries = orders.map(((seconds, order)) => Entry { wait: seconds * ticks_per_second, order })
+  Debrief(Tape { lesson: :first_landing, entries, last_wait: last_wait * ticks_per_second })
+}
+
+test "an attempt that's given up at once has just its ending" {
+  debrief = first_landing([], 0)
+  expect debrief.freezes == [Freeze { tick: 0, event: :ending(none) }] and debrief.stars() == 0
+}
+
+test "every contact is frozen once, with its force well under way" {
+  debrief = first_landing([(0, :throttle(2))], 30)
+  all = debrief.replay.world.contacts.all
+  expect all.size >= 2
+  for contact in all {
+    expect debrief.freezes.count(freeze => freeze.event == :contact(contact)) == 1
+  }
+
+  first = debrief.freezes.filter(freeze => freeze.event == :contact(all[0]))[0].tick
+  frozen = debrief.timeline.at(first)
+  expect load_on(all[0], frozen) > 2.0 * load_on(all[0], debrief.timeline.at(all[0].tick))
+  expect debrief.freezes.is_sorted_by(freeze => freeze.tick)
+}
+
+test "a line that parts is frozen while it's still pulling" {
+  orders: List<(Size, Order)> = [
+    (0, :throttle(3)), (12, :line(:stern, :pass)), (1, :line(:stern, :make_fast)),
+  ]
+  debrief = first_landing(orders, 5)
+  parting = debrief.freezes.first_where(freeze => freeze.event is :mishap(_)) else panic("it held")
+  expect parting.event.tone() == :damage
+  forces = debrief.timeline.at(parting.tick).forces()
+  expect forces.any(force => force.source == :line(:stern) and force.push.length() > 8000.0)
+}
+
+test "a clean landing gets three stars, a slip costs one, and damage costs two" {
+  var tape = demonstrations.tape(:first_landing)
+  expect Debrief(tape).stars() == 3
+  tape.entries.insert(0, Entry { wait: 0, order: :line(:bow, :pass) })
+  expect Debrief(tape).stars() == 2
+
+  tape = demonstrations.tape(:blown_on)
+  tape.entries.retain(entry => entry.order is not :fenders(_))
+  tape.last_wait += 10 * ticks_per_second
+  expect Debrief(tape).stars() == 1
+}

@@ -1,0 +1,22 @@
+import ./lessons { Lesson }
+import ./recording { Recording }
+
+type Wait = Int where 0 <= it <= 45
+
+test "every instant is just as it was when it was sailed" (
+  lesson: Lesson,
+  steps: List<(Order, Wait)>,
+) {
+  var attempt = Recording(lesson), seen = List<World>()
+  for (order, ticks) in steps {
+    attempt.give(order)
+    for _ in 0..ticks {
+      seen.push(attempt.world)
+      attempt.tick()
+    }
+  }
+
+  timeline = Timeline(attempt.tape)
+  expect timeline.at(timeline.end) == attempt.world
+  for sailed in seen { expect timeline.at(sailed.tick) == sailed }
+}
