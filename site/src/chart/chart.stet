@@ -9,7 +9,8 @@ import ./scenery
 import ./svg
 import ./vessels
 
-pub view Chart(world: World, frame: Frame) {
+// `children` are drawn on top of everything else.
+pub view Chart(world: World, frame: Frame, children: view()) {
   live weather = world.lesson.setup().weather
 
   <svg
@@ -26,6 +27,7 @@ pub view Chart(world: World, frame: Frame) {
     <scenery.Breeze weather={@weather} tick={world.tick}/>
     <vessels.Escort world={world}/>
     <Ropes world={world}/>
+    children()
   </svg>
 }
 

@@ -13,6 +13,7 @@ pub type Act =
   | work(Line)
   | pause
   | hurry
+  | forces
 
 pub const at_the_helm: List<Command<Act>> = [
   Command { id: :throttle_by(1), label: "Throttle ahead", keys: "up" },
@@ -28,6 +29,7 @@ pub const at_the_helm: List<Command<Act>> = [
   Command { id: :work(:stern), label: "The same for the stern line", keys: "4" },
   Command { id: :pause, label: "Pause or go on", keys: "p" },
   Command { id: :hurry, label: "Triple speed", keys: "t" },
+  Command { id: :forces, label: "Show or hide the forces", keys: "v" },
 ]
 
 var listener = shortcuts.Listener()
@@ -51,6 +53,7 @@ fn perform(act: Act) {
     :fenders => session.give(:fenders(next_side(now.fenders.side)))
     :work(line) => session.work(line)
     :pause => session.toggle_pause()
+    :forces => session.toggle_forces()
     :hurry => session.toggle_hurry()
   }
 }

@@ -11,6 +11,7 @@ pub type Phase = briefing | sailing | paused
 pub var phase = Phase.briefing
 pub var attempt = Recording(:first_landing)
 pub var is_hurried = false
+pub var shows_forces = false
 
 pub live lesson = @attempt.tape.lesson
 pub live speed = if @is_hurried { 3 } else { 1 }
@@ -30,6 +31,7 @@ pub fn toggle_pause() {
   @phase = if @phase == :sailing { :paused } else { :sailing }
 }
 
+pub fn toggle_forces() { @shows_forces = not @shows_forces }
 pub fn toggle_hurry() { @is_hurried = not @is_hurried }
 
 // Orders can be given during a pause too, which gives a beginner time to think.

@@ -1,4 +1,5 @@
 import icons { Icon }
+import ../chart/arrows { Arrows }
 import ../chart/camera
 import ../chart/chart { Chart }
 import ../state/session
@@ -7,29 +8,28 @@ import ./checklist { Checklist }
 import ./deck_controls { FenderChoice, LineControls }
 import ./helm_controls { Throttle, Wheel }
 import ./instruments { Instruments }
+import ./tool { Tool }
 
 pub view SailingScreen() {
   live world = session.attempt.world
+  live frame = camera.following(@world.boat)
 
   <div class="stage">
     <div class="sea">
-      <Chart world={@world} frame={camera.following(@world.boat)}/>
+      <Chart world={@world} frame={@frame}>
+        if session.shows_forces { <Arrows world={@world} frame={@frame}/> }
+      </Chart>
       <Instruments world={@world}/>
       <div class="tools glass">
-        <button
-          class="ghost small"
-          aria-pressed={session.is_hurried}
-          on.click={session.toggle_hurry()}
-        >
-          <Icon name={icons.fast_forward}/>"3× speed"
-        </button>
-        <button
-          class="ghost small"
-          aria-pressed={session.phase == :paused}
-          on.click={session.toggle_pause()}
-        >
-          <Icon name={icons.pause}/>"Pause"
-        </button>
+        <Tool label="Forces" is_on={session.shows_forces} on.click={session.toggle_forces()}>
+          <Icon name={icons.move_up_right}/>
+        </Tool>
+        <Tool label="3× speed" is_on={session.is_hurried} on.click={session.toggle_hurry()}>
+          <Icon name={icons.fast_forward}/>
+        </Tool>
+        <Tool label="Pause" is_on={session.phase == :paused} on.click={session.toggle_pause()}>
+          <Icon name={icons.pause}/>
+        </Tool>
       </div>
     </div>
     <div class="strip">

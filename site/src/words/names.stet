@@ -1,6 +1,7 @@
 // How figures and settings are written on the page.
 import ../rules/contacts { Contact }
 import ../rules/helm { Notch }
+import ../rules/hull
 import ../rules/lines { Lead }
 import ../rules/units { knot, ticks_per_second }
 import ../rules/vector { Vector }
@@ -41,6 +42,12 @@ pub fn line_state(state: lines.State, lead: Lead) -> Text {
     _ if lead.is_in_range() => "Within a throw"
     else => "{(lead.distance() - lines.throwing_range).ceil()} m out of range"
   }
+}
+
+pub table part(which: hull.Part) -> Str {
+  :bow      => "Bow"
+  :midships => "Midships"
+  :stern    => "Stern"
 }
 
 pub fn contact(touched: Contact) -> Text {

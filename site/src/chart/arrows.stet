@@ -1,0 +1,66 @@
+// The forces on the boat, each drawn from the place where it acts.
+import ../rules/vector { Vector }
+import ../rules/world { World }
+import ../words/readings { Reading }
+import ./camera { Frame }
+import ./labels { Label }
+import ./svg
+
+pub view Arrows(world: World, frame: Frame) {
+  live shown = readings.of(world).filter(reading => reading.kilograms > 0)
+  live tags = labels.spread(@shown.map(reading => label_for(reading, frame)), frame)
+
+  for reading in @shown { <Arrow reading={reading}/> }
+  for i, reading in @shown { <Tag reading={reading} label={@tags[i]}/> }
+}
+
+// A crash is a thousand times a breeze, so an arrow grows as the square root of its force.
+fn length_of(reading: Reading) -> F64 { (reading.force.push.length().sqrt() / 8.0).clamp(0.8, 7.0) }
+
+fn tip_of(reading: Reading) -> Vector {
+  reading.force.at + reading.force.push.unit() * length_of(reading)
+}
+
+fn caption_of(reading: Reading) -> Text { "{reading.name} {reading.kilograms.with_commas()} kg" }
+
+// A label would like to sit just beyond its arrow's tip. It keeps one size on the screen.
+fn label_for(reading: Reading, frame: Frame) -> Label {
+  size = Vector(F64(caption_of(reading).size) * 0.35 + 0.6, 1.0) * (frame.width / 38.0)
+  direction = reading.force.push.unit()
+  beyond = Vector(direction.x * size.x, direction.y * size.y) / 2.0 + direction * 0.2
+  Label { center: tip_of(reading) + beyond, size }
+}
+
+view Arrow(reading: Reading) {
+  live neck = (length_of(reading) - 0.6).round_to(2)
+
+  <path
+    class="arrow"
+    data-force={reading.name}
+    d="M0 -.1H{@neck}v-.22l.6 .32l-.6 .32v-.22H0a.17 .17 0 1 1 0 -.2z"
+    fill={readings.color_of(reading.force.source)}
+    transform={svg.place(reading.force.at, facing: reading.force.push)}
+  />
+}
+
+view Tag(reading: Reading, label: Label) {
+  live color = readings.color_of(reading.force.source)
+  live corner = label.center - label.size / 2.0
+
+  <g class="tag">
+    <polyline
+      points={svg.points([tip_of(reading), label.nearest_to(tip_of(reading))])}
+      stroke={@color}
+    />
+    <rect
+      x={@corner.x}
+      y={@corner.y}
+      width={label.size.x}
+      height={label.size.y}
+      rx={label.size.y / 3.0}
+    />
+    <text x={label.center.x} y={label.center.y} font-size={label.size.y * 0.62} fill={@color}>
+      {caption_of(reading)}
+    </text>
+  </g>
+}

@@ -1,0 +1,45 @@
+// Keeps labels in sight, and off each other.
+import ../rules/vector { Vector }
+import ./camera { Frame }
+
+pub data Label { center: Vector, size: Vector }
+
+pub fn Label.nearest_to(self, point: Vector) -> Vector { within(point, @center, @size) }
+
+// Earlier labels get the places that they want, and later ones move up or down to the nearest gap.
+pub fn spread(wanted: [Label], frame: Frame) -> List<Label> {
+  claim result.size == wanted.size
+
+  var placed = List<Label>()
+  for label in wanted {
+    choices = List.filled_by(17, attempt => label.shifted(attempt, frame))
+    free = choices.first_where(choice => not placed.any(other => other.overlaps(choice)))
+    placed.push(free else choices[0])
+  }
+
+  placed
+}
+
+// The attempts go a row down, a row up, two rows down, and so on.
+fn Label.shifted(self, attempt: Int, frame: Frame) -> Label {
+  rows = if attempt % 2 == 1 { (attempt + 1) / 2 } else { -attempt / 2 }
+  moved = @center + Vector(0.0, F64(rows) * @size.y * 1.1)
+  Label { ..self, center: within(moved, frame.center, Vector(frame.width, frame.height()) - @size) }
+}
+
+fn Label.overlaps(self, other: Label) -> Bool {
+  (gap, needed) = (@center - other.center, (@size + other.size) / 2.0)
+  gap.x.abs() < needed.x and gap.y.abs() < needed.y
+}
+
+fn within(point: Vector, center: Vector, size: Vector) -> Vector {
+  (low, high) = (center - size / 2.0, center + size / 2.0)
+  Vector(point.x.clamp(low.x, high.x), point.y.clamp(low.y, high.y))
+}
+
+test "labels that want one place, off the chart, are brought in and stacked" {
+  label = Label { center: Vector(90.0, 0.0), size: Vector(4.0, 1.0) }
+  placed = spread([label, label, label], Frame { center: Vector {}, width: 30.0 })
+  expect placed.map(found => found.center)
+    == [Vector(13.0, 0.0), Vector(13.0, 1.1), Vector(13.0, -1.1)]
+}

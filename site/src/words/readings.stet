@@ -1,0 +1,57 @@
+// The forces as people see them. The arrows and the table are both drawn from this one list.
+import ../rules/force { Force, Source }
+import ../rules/hull
+import ../rules/world { World }
+import ./names
+
+pub data Reading {
+  key id: Int,
+  force: Force,
+  name: Text,
+  kilograms: Int,
+  // In kilogram meters, to starboard.
+  turning: Int,
+}
+
+// The strongest comes first. One that rounds to nothing is left out.
+pub fn of(world: World) -> List<Reading> {
+  var found = List<Reading>()
+  for id, force in world.forces() {
+    kilograms = names.kilograms(force.push.length())
+    turning = names.kilograms(force.turning_about(world.boat.position))
+    name = name_of(force.source, hull.part_at(world.boat.aboard(force.at)))
+    if kilograms != 0 or turning != 0 {
+      found.push(Reading { id, force, name, kilograms, turning })
+    }
+  }
+
+  found.sorted_by(reading => -reading.kilograms)
+}
+
+fn name_of(source: Source, part: hull.Part) -> Text {
+  match source {
+    :engine => "Engine"
+    :prop_walk => "Prop walk"
+    :rudder => "Rudder"
+    :wind => "Wind"
+    :current => "Current"
+    :drag => "Water drag"
+    :line(line) => line.label
+    :fender => "{names.part(part)} fender"
+    :impact => "{names.part(part)} impact"
+  }
+}
+
+pub fn color_of(source: Source) -> Literal {
+  match source {
+    :engine => "#8df58f"
+    :prop_walk => "#ff9bdc"
+    :rudder => "#c7b3ff"
+    :wind => "#ffffff"
+    :current => "#5ff0dd"
+    :drag => "#86c5ff"
+    :line(_) => "#ffd84d"
+    :fender => "#ffb070"
+    :impact => "#ff7a68"
+  }
+}
