@@ -43,6 +43,7 @@ main { display: grid; grid-template: minmax(0, 1fr) / minmax(0, 1fr) 23.5rem }
 .panel > * { flex: none }
 .panel :is(h2, p) { margin: 0 }
 .panel h2 { font: 700 1.9rem/1.15 var(--font-heading) }
+.forces :is(td, th) { height: auto; padding-block: 0.3rem }
 .pair { display: grid; grid-template-columns: 1fr 1fr; gap: 1rem }
 .actions { display: flex; flex-wrap: wrap; gap: 0.5rem }
 .actions button { flex: 1 0 auto }

@@ -2,6 +2,7 @@ import widgets/tooltips
 import ./state/keys
 import ./state/session
 import ./views/briefing { BriefingScreen }
+import ./views/debriefing { DebriefScreen }
 import ./views/header { Header }
 import ./views/sailing { SailingScreen }
 
@@ -12,6 +13,7 @@ view Page() {
       match session.phase {
         :briefing => <BriefingScreen/>
         :sailing | :paused => <SailingScreen/>
+        :debrief => <DebriefScreen/>
       }
     </main>
     <tooltips.Tooltips/>

@@ -1,4 +1,4 @@
-import test_tabs { BrowserTab, css, open_tab }
+import test_tabs { BrowserTab, css, open_tab, wait }
 
 // Four frames a second is ten ticks to a frame, which keeps long tests quick.
 pub fn open_lesson(title: Str) -> BrowserTab {
@@ -28,4 +28,21 @@ pub data Drawn { x: F64, y: F64, degrees: F64 }
 pub fn drawn_boat(tab: BrowserTab) -> Drawn {
   [x, y, degrees] = numbers_in(tab, ".escort", "transform") else panic("an unexpected transform")
   Drawn { x, y, degrees }
+}
+
+// Sails the first lesson by the keys, much as its briefing says to, until both lines are fast.
+pub fn make_first_landing(tab: BrowserTab) {
+  for (keys, then) in [("f up", 19.5s), ("n", 9.5s), ("down", 7s), ("n 1 4", 7s), ("1 4", 0s)] {
+    for key in keys.words() { tab.press(key) }
+    wait(then)
+  }
+}
+
+// Runs through the first lesson's berth at half ahead with no fenders, and opens the debrief.
+pub fn crash_and_debrief() -> BrowserTab {
+  tab = take_helm("First landing")
+  tab.click("Half ahead")
+  wait(24s)
+  tab.click("Stop and debrief")
+  tab
 }

@@ -1,4 +1,5 @@
 // The forces on the boat, each drawn from the place where it acts.
+import ../rules/hull
 import ../rules/vector { Vector }
 import ../rules/world { World }
 import ../words/readings { Reading }
@@ -6,9 +7,24 @@ import ./camera { Frame }
 import ./labels { Label }
 import ./svg
 
+// A smaller force than this would only be clutter.
+const least_kilograms = 3
+
 pub view Arrows(world: World, frame: Frame) {
-  live shown = readings.of(world).filter(reading => reading.kilograms > 0)
-  live tags = labels.spread(@shown.map(reading => label_for(reading, frame)), frame)
+  var is_phone = false
+  live shown = readings.of(world).filter(reading => reading.kilograms >= least_kilograms)
+
+  // A label keeps one size on the screen, however much of the harbor is showing.
+  live label_height = frame.width / if @is_phone { 23.0 } else { 38.0 }
+  live wanted = @shown.map(reading => label_for(reading, @label_height))
+  live tags = labels.spread(@wanted, frame, hull.outline_of(world.boat))
+
+  task watch_width {
+    loop {
+      @is_phone = Window.size().0 < 600
+      await Window.wait_for(["resize"])
+    }
+  }
 
   for reading in @shown { <Arrow reading={reading}/> }
   for i, reading in @shown { <Tag reading={reading} label={@tags[i]}/> }
@@ -23,9 +39,9 @@ fn tip_of(reading: Reading) -> Vector {
 
 fn caption_of(reading: Reading) -> Text { "{reading.name} {reading.kilograms.with_commas()} kg" }
 
-// A label would like to sit just beyond its arrow's tip. It keeps one size on the screen.
-fn label_for(reading: Reading, frame: Frame) -> Label {
-  size = Vector(F64(caption_of(reading).size) * 0.35 + 0.6, 1.0) * (frame.width / 38.0)
+// A label would like to sit just beyond its arrow's tip.
+fn label_for(reading: Reading, height: F64) -> Label {
+  size = Vector(F64(caption_of(reading).size) * 0.35 + 0.6, 1.0) * height
   direction = reading.force.push.unit()
   beyond = Vector(direction.x * size.x, direction.y * size.y) / 2.0 + direction * 0.2
   Label { center: tip_of(reading) + beyond, size }
@@ -59,7 +75,12 @@ view Tag(reading: Reading, label: Label) {
       height={label.size.y}
       rx={label.size.y / 3.0}
     />
-    <text x={label.center.x} y={label.center.y} font-size={label.size.y * 0.62} fill={@color}>
+    <text
+      x={label.center.x}
+      y={label.center.y + label.size.y * 0.22}
+      font-size={label.size.y * 0.62}
+      fill={@color}
+    >
       {caption_of(reading)}
     </text>
   </g>

@@ -1,6 +1,7 @@
 // Which part of the harbor the chart shows.
 import ../rules/berth
 import ../rules/boat { Boat }
+import ../rules/harbor
 import ../rules/vector { Vector }
 
 const aspect = 1.45
@@ -21,3 +22,8 @@ pub fn following(boat: Boat) -> Frame {
   width = max(closest_width, max(right - left, height * aspect))
   Frame { center: Vector((left + right) / 2.0, width / aspect / 2.0 - quay_shown), width }
 }
+
+// This leaves room all round her for the forces and their labels.
+pub fn close_up(boat: Boat) -> Frame { Frame { center: boat.position, width: 25.0 } }
+
+pub const whole_harbor = Frame { center: Vector(0.0, 24.0), width: 2.0 * (harbor.half_width + 6.0) }

@@ -1,16 +1,18 @@
 // The harbor from above.
+import ../rules/approaches { Fix }
 import ../rules/berth
 import ../rules/hull
 import ../rules/vector { Vector }
 import ../rules/world { World }
 import ./camera { Frame }
+import ./marks { Track }
 import ./ropes { Ropes }
 import ./scenery
 import ./svg
 import ./vessels
 
 // `children` are drawn on top of everything else.
-pub view Chart(world: World, frame: Frame, children: view()) {
+pub view Chart(world: World, frame: Frame, track: [Fix] = [], children: view()) {
   live weather = world.lesson.setup().weather
 
   <svg
@@ -25,6 +27,7 @@ pub view Chart(world: World, frame: Frame, children: view()) {
     <scenery.Quay/>
     for neighbor in world.lesson.setup().neighbors { <vessels.Moored neighbor={neighbor}/> }
     <scenery.Breeze weather={@weather} tick={world.tick}/>
+    <Track track={track}/>
     <vessels.Escort world={world}/>
     <Ropes world={world}/>
     children()

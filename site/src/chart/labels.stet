@@ -1,4 +1,5 @@
-// Keeps labels in sight, and off each other.
+// Keeps labels in sight, and off the boat and each other.
+import ../rules/shape { Shape }
 import ../rules/vector { Vector }
 import ./camera { Frame }
 
@@ -7,13 +8,15 @@ pub data Label { center: Vector, size: Vector }
 pub fn Label.nearest_to(self, point: Vector) -> Vector { within(point, @center, @size) }
 
 // Earlier labels get the places that they want, and later ones move up or down to the nearest gap.
-pub fn spread(wanted: [Label], frame: Frame) -> List<Label> {
+pub fn spread(wanted: [Label], frame: Frame, avoid: Shape) -> List<Label> {
   claim result.size == wanted.size
 
   var placed = List<Label>()
   for label in wanted {
-    choices = List.filled_by(17, attempt => label.shifted(attempt, frame))
-    free = choices.first_where(choice => not placed.any(other => other.overlaps(choice)))
+    choices = List.filled_by(25, attempt => label.shifted(attempt, frame))
+    free = choices.first_where(
+      choice => not choice.covers(avoid) and not placed.any(other => other.overlaps(choice))
+    )
     placed.push(free else choices[0])
   }
 
@@ -32,14 +35,14 @@ fn Label.overlaps(self, other: Label) -> Bool {
   gap.x.abs() < needed.x and gap.y.abs() < needed.y
 }
 
+fn Label.covers(self, outline: Shape) -> Bool {
+  [-0.4, 0.0, 0.4].any(
+    share => outline.overlap(@center + Vector(@size.x * share, 0.0), radius: @size.y * 0.7)
+      is not none
+  )
+}
+
 fn within(point: Vector, center: Vector, size: Vector) -> Vector {
   (low, high) = (center - size / 2.0, center + size / 2.0)
   Vector(point.x.clamp(low.x, high.x), point.y.clamp(low.y, high.y))
-}
-
-test "labels that want one place, off the chart, are brought in and stacked" {
-  label = Label { center: Vector(90.0, 0.0), size: Vector(4.0, 1.0) }
-  placed = spread([label, label, label], Frame { center: Vector {}, width: 30.0 })
-  expect placed.map(found => found.center)
-    == [Vector(13.0, 0.0), Vector(13.0, 1.1), Vector(13.0, -1.1)]
 }

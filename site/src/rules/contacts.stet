@@ -10,7 +10,15 @@ const clear_ticks = ticks_per_second
 
 pub type Severity = kiss | bump | scrape | crash
 
-pub data Contact { tick: Int, obstacle: Text, part: Part, surface: Surface, at: Vector, speed: F64 }
+// `spot` is where she touched, as seen from aboard.
+pub data Contact {
+  tick: Int,
+  obstacle: Text,
+  part: Part,
+  surface: Surface,
+  spot: Vector,
+  speed: F64,
+}
 
 pub fn Contact.severity(self) -> Severity {
   match @surface {
@@ -31,11 +39,12 @@ pub fn ContactLog.new() -> ContactLog { ContactLog {} }
 pub fn ContactLog.note(edit self, tick: Int, boat: Boat, touches: [Touch]) {
   for touch in touches {
     Touch { obstacle, surface, at, .. } = touch
-    part = hull.part_at(boat.aboard(at))
+    spot = boat.aboard(at)
+    part = hull.part_at(spot)
     last = @last_touched.get((obstacle, part, surface))
     if not (last is some(then) and tick - then <= clear_ticks) {
       speed = max(touch.closing_speed(boat), 0.0)
-      @all.push(Contact { tick, obstacle, part, surface, at, speed })
+      @all.push(Contact { tick, obstacle, part, surface, spot, speed })
     }
 
     @last_touched[(obstacle, part, surface)] = tick

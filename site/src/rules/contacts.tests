@@ -37,7 +37,7 @@ fn severity(surface: Surface, knots: F64) -> Severity {
     obstacle: "",
     part: :bow,
     surface,
-    at: Vector {},
+    spot: Vector {},
     speed: knots * knot,
   }.severity()
 }

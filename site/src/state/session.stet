@@ -5,8 +5,9 @@ import ../rules/lines { Line }
 import ../rules/recording { Recording }
 import ../rules/world { Order }
 import ./pace { Pace }
+import ./review
 
-pub type Phase = briefing | sailing | paused
+pub type Phase = briefing | sailing | paused | debrief
 
 pub var phase = Phase.briefing
 pub var attempt = Recording(:first_landing)
@@ -25,6 +26,11 @@ pub fn start() {
   @attempt = Recording(@lesson)
   @is_hurried = false
   @phase = :sailing
+}
+
+pub fn finish() {
+  review.open(@attempt.tape)
+  @phase = :debrief
 }
 
 pub fn toggle_pause() {
@@ -59,4 +65,6 @@ task sail {
     now = await Window.next_frame()
     for _ in 0..clock.ticks_due(now, @speed) { @attempt.tick() }
   }
+
+  finish()
 }

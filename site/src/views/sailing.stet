@@ -44,6 +44,7 @@ pub view SailingScreen() {
     <LineControls world={@world}/>
     <div class="actions">
       <button on.click={session.start()}><Icon name={icons.rotate_ccw}/>"Start over"</button>
+      <button on.click={session.finish()}><Icon name={icons.flag}/>"Stop and debrief"</button>
     </div>
   </aside>
 }

@@ -5,9 +5,8 @@ import ../rules/world { World }
 import ./names
 
 pub data Reading {
-  key id: Int,
+  key name: Text,
   force: Force,
-  name: Text,
   kilograms: Int,
   // In kilogram meters, to starboard.
   turning: Int,
@@ -15,17 +14,27 @@ pub data Reading {
 
 // The strongest comes first. One that rounds to nothing is left out.
 pub fn of(world: World) -> List<Reading> {
-  var found = List<Reading>()
-  for id, force in world.forces() {
-    kilograms = names.kilograms(force.push.length())
-    turning = names.kilograms(force.turning_about(world.boat.position))
+  all = forces_by_name(world).map((name, force) => Reading {
+    name,
+    force,
+    kilograms: names.kilograms(force.push.length()),
+    turning: names.kilograms(force.turning_about(world.boat.position)),
+  })
+
+  all
+    .filter(reading => reading.kilograms != 0 or reading.turning != 0)
+    .sorted_by(reading => -reading.kilograms)
+}
+
+// Two corners of the bow can press on the quay at once, and those are shown as one force.
+fn forces_by_name(world: World) -> Map<Text, Force> {
+  var found = Map<Text, Force>()
+  for force in world.forces() {
     name = name_of(force.source, hull.part_at(world.boat.aboard(force.at)))
-    if kilograms != 0 or turning != 0 {
-      found.push(Reading { id, force, name, kilograms, turning })
-    }
+    found[name] = found.get(name)?.joined(force) else force
   }
 
-  found.sorted_by(reading => -reading.kilograms)
+  found
 }
 
 fn name_of(source: Source, part: hull.Part) -> Text {

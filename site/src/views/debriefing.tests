@@ -1,0 +1,78 @@
+import test_tabs { css, wait }
+import ../helpers {
+  crash_and_debrief, drawn_boat, make_first_landing, numbers_in, take_helm, text_of,
+}
+
+with test_tabs
+
+test "a good landing ends by itself after five seconds, and leads to the next lesson" {
+  tab = take_helm("First landing")
+  make_first_landing(tab)
+  wait(4s)
+  expect text_of(tab, ".checklist .met") == "In the box | Lines 2/2 | Neutral | Still"
+  wait(2s)
+  expect text_of(tab, "h2, .score .won") == "★★★ | Sweetly done"
+  expect text_of(tab, ".freezes [aria-pressed=true] strong") == "All fast"
+  tab.click("Next lesson")
+  expect text_of(tab, "h2") == "The awkward side"
+}
+
+test "with the lines fast but the engine in gear, the task stays open" {
+  tab = take_helm("First landing")
+  make_first_landing(tab)
+  tab.click("Slow ahead")
+  wait(30s)
+  expect text_of(tab, ".checklist .met") == "In the box | Lines 2/2 | Still"
+  expect text_of(tab, ".skipper") == "All fast. Put her in neutral."
+  tab.click("Stop and debrief")
+  expect text_of(tab, "h2") == "Not moored yet" and not tab.is_visible("Next lesson")
+  tab.click(css(".freezes strong", text: "Stopped here"))
+  expect text_of(tab, ".skipper") == "Still to do: go to neutral, lie still for five seconds."
+}
+
+test "the debrief opens frozen at the missed approach" {
+  tab = crash_and_debrief()
+  expect text_of(tab, ".freezes strong")
+    == "Missed approach | Crashed into the quay | Scraped the quay | Stopped here"
+  expect tab.is_visible("Moments · 2 contacts")
+  wait(3s)
+  expect text_of(tab, ".time, .settings") == "0:19 | Half ahead · Midships"
+  expect drawn_boat(tab).x.abs() < 1.0
+  expect text_of(tab, ".skipper").starts_with("She was still making 3.6 kn here")
+
+  // 1600 N of thrust, and at 1.83 m/s there's 1510 N of drag from the water and 15 N from the air.
+  expect text_of(tab, ".tag text") == "Engine 163 kg | Water drag 154 kg"
+  expect text_of(tab, ".forces td")
+    == "Engine | 163 kg | – | Water drag | 154 kg | – | Wind | 2 kg | –"
+}
+
+test "a crash is marked on the quay's face, with an arrow that pushes her off" {
+  tab = crash_and_debrief()
+  tab.click(css(".freezes strong", text: "Crashed into the quay"))
+
+  // 3.6 knots at 19° to the quay is 1.2 knots toward it.
+  expect text_of(tab, ".freezes [aria-pressed=true] small") == "bow, 1.2 kn"
+  expect text_of(tab, ".skipper").contains("The fenders were stowed")
+  expect numbers_in(tab, ".contact-mark", "cy")[0].abs() < 0.1
+
+  // Friction of 0.3 leans it 16.7° back from straight out.
+  arrow = numbers_in(tab, "[data-force='Bow impact']", "transform")
+  expect arrow[1].abs() < 0.1 and arrow[2] == 106.7
+  expect tab.texts(css(".forces td"))[2].ends_with("↻")
+}
+
+test "the helm's keys do nothing in the debrief, and trying again starts afresh" {
+  tab = crash_and_debrief()
+  for key in ["up", "f", "1"] { tab.press(key) }
+  tab.click("Try again")
+  tab.click("Stop and debrief")
+  expect text_of(tab, ".freezes strong") == "Stopped here"
+  expect text_of(tab, ".time, .settings") == "0:00 | Neutral · Midships"
+}
+
+test "leaving the harbor opens the debrief" {
+  tab = take_helm("Ferry glide")
+  tab.click("Full ahead")
+  wait(40s)
+  expect text_of(tab, "h2, .freezes strong") == "Not moored yet | Left the harbor"
+}

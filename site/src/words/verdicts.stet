@@ -1,0 +1,102 @@
+// What the skipper says in the debrief.
+import ../rules/approaches { Miss }
+import ../rules/contacts { Contact }
+import ../rules/debrief { Event, Stars }
+import ../rules/lines
+import ../rules/world { LineMishap, World }
+import ./names
+
+pub table headline(stars: Stars) -> Str {
+  0 => "Not moored yet"
+  1 => "Moored, with damage"
+  2 => "Moored, with a slip"
+  3 => "Sweetly done"
+}
+
+pub fn title(event: Event) -> Text {
+  match event {
+    :contact(contact) => names.contact(contact)
+    :miss(_) => "Missed approach"
+    :mishap(trouble) => names.mishap(trouble)
+    :ending(some(:complete)) => "All fast"
+    :ending(some(:left_harbor)) => "Left the harbor"
+    :ending(some(:out_of_time)) => "Out of time"
+    :ending(none) => "Stopped here"
+  }
+}
+
+pub fn detail(event: Event) -> Text {
+  match event {
+    :contact(contact) => "{contact.part.name}, {names.knots(contact.speed)}"
+    :miss(miss) => "{miss.distance.to_fixed(1)} m off"
+    :mishap(_) | :ending(_) => ""
+  }
+}
+
+// `frozen` is the world at the event's freeze.
+pub fn advice(event: Event, frozen: World) -> Text {
+  match event {
+    :contact(contact) => on_contact(contact, frozen)
+    :miss(miss) => on_miss(miss)
+    :mishap(trouble) => on_mishap(trouble, frozen)
+    :ending(some(:complete)) => "In the box, in neutral and made fast. That's a boat alongside."
+    :ending(some(:left_harbor)) => "The berth is back there. Next time, slow down and turn sooner."
+    :ending(_) => "Still to do: {still_to_do(frozen).join(", ")}."
+  }
+}
+
+fn on_contact(contact: Contact, frozen: World) -> Text {
+  speed = names.knots(contact.speed)
+  match (contact.surface, contact.severity()) {
+    (:fender, :kiss) => "A touch at {speed}. That's what fenders are for."
+    (:fender, :bump) => "The fender took it, at {speed}. Aim for half a knot or less."
+    (:fender, _) => "No fender is made for {speed}. Take the way off her much sooner."
+    (:hull, _) => "Bare hull, at {speed}. {why_unprotected(contact, frozen)}"
+  }
+}
+
+fn why_unprotected(contact: Contact, frozen: World) -> Str {
+  spot = contact.spot
+  side = frozen.fenders.side else return "The fenders were stowed, so hang them before you come in."
+  if spot.x.abs() > 3.0 {
+    return "Fenders don't cover her ends, so straighten up before she touches."
+  }
+
+  if spot.y * side.sign < 0.0 { return "The fenders were on her other side." }
+  "The fenders couldn't keep that off. Leave more room, and go slower."
+}
+
+fn on_miss(miss: Miss) -> Text {
+  match miss.cause {
+    :overshot =>
+      "She was still making {names.knots(miss.speed)} here, and ran on past. Go astern sooner."
+    :blown_away =>
+      "This was her closest, and then the wind took her. Get a line fast, and motor on it."
+    :swept_away =>
+      "This was her closest, and then the current took her. Get the bow line fast sooner."
+    :stood_off => "This was her closest before she drew off again. Going round beats forcing it."
+  }
+}
+
+fn on_mishap(trouble: LineMishap, frozen: World) -> Text {
+  match trouble.mishap {
+    :fell_short => {
+      distance = frozen.lead(trouble.line).distance().to_fixed(1)
+      "The bollard was {distance} m away, and a throw carries {lines.throwing_range} m. Wait for green."
+    }
+    :parted => "A rope isn't a brake. Slow her first, and take up the strain gently."
+  }
+}
+
+fn still_to_do(frozen: World) -> List<Text> {
+  var jobs = List<Text>()
+  if not frozen.berth().holds(frozen.boat) {
+    jobs.push("get her into the box, {frozen.berth().side.name} side to")
+  }
+
+  loose = frozen.berth().required.count(line => frozen.state(line) is not :fast(_))
+  if loose > 0 { jobs.push("make {loose.with_noun("line", "lines")} fast") }
+  if frozen.helm.throttle != 0 { jobs.push("go to neutral") }
+  jobs.push("lie still for five seconds")
+  jobs
+}
