@@ -2,6 +2,8 @@
 import widgets/shortcuts { Command }
 import ../rules/boat { Side }
 import ../rules/lines { Line }
+import ../rules/units { ticks_per_second }
+import ./review
 import ./session
 
 pub type Act =
@@ -14,6 +16,8 @@ pub type Act =
   | pause
   | hurry
   | forces
+  | play
+  | skip(ticks: Int)
 
 pub const at_the_helm: List<Command<Act>> = [
   Command { id: :throttle_by(1), label: "Throttle ahead", keys: "up" },
@@ -32,14 +36,25 @@ pub const at_the_helm: List<Command<Act>> = [
   Command { id: :forces, label: "Show or hide the forces", keys: "v" },
 ]
 
+pub const in_the_debrief: List<Command<Act>> = [
+  Command { id: :play, label: "Play or freeze", keys: "p" },
+  Command { id: :skip(-ticks_per_second), label: "Back a second", keys: "left" },
+  Command { id: :skip(ticks_per_second), label: "On a second", keys: "right" },
+]
+
+live commands: List<Command<Act>> = match session.phase {
+  :briefing => []
+  :sailing | :paused => at_the_helm
+  :debrief => in_the_debrief
+}
+
 var listener = shortcuts.Listener()
 
 pub fn press(event: KeyEvent) {
-  if session.phase is not (:sailing | :paused) { return }
-  act = @listener.press(event, at_the_helm) else return
+  act = @listener.press(event, @commands) else return
 
   // Leaning on a key mustn't run the throttle up to full.
-  if event.repeat and act is not :wheel_by(_) { return }
+  if event.repeat and act is not (:wheel_by(_) | :skip(_)) { return }
   perform(act)
 }
 
@@ -55,6 +70,8 @@ fn perform(act: Act) {
     :pause => session.toggle_pause()
     :forces => session.toggle_forces()
     :hurry => session.toggle_hurry()
+    :play => review.toggle_play()
+    :skip(ticks) => review.seek(review.cursor + ticks)
   }
 }
 

@@ -1,9 +1,15 @@
 // The tape that's being gone over, and the instant of it that's showing.
 import ../rules/debrief { Debrief, Freeze }
 import ../rules/recording { Tape }
+import ./pace { Pace }
+
+pub type Sailor = you | skipper
 
 pub var report = Debrief(Tape { lesson: :first_landing })
+pub var sailor = Sailor.you
 pub var cursor = 0
+pub var is_playing = false
+pub var is_hurried = false
 
 // The position among the report's freezes of the one that's showing, if any is.
 pub var chosen: Int? = none
@@ -11,14 +17,55 @@ pub var chosen: Int? = none
 pub live shown = @report.timeline.at(@cursor)
 pub live freeze: Freeze? = if @chosen is some(index) { @report.freezes[index] } else { none }
 
-// This opens at the first thing that went wrong, or else at the ending.
-pub fn open(tape: Tape) {
+// Your own attempt opens at the first thing that went wrong. Anybody else's plays from its start.
+pub fn open(tape: Tape, sailed_by: Sailor) {
   @report = Debrief(tape)
-  trouble = @report.freezes.find_where(found => found.event.tone() != :fine)
-  choose(trouble else (@report.freezes.size - 1))
+  @sailor = sailed_by
+  @is_hurried = false
+  if sailed_by == :you {
+    choose(next_stop(0))
+  } else {
+    seek(0)
+    @is_playing = true
+  }
+}
+
+pub fn close() { @is_playing = false }
+
+pub fn seek(tick: Int) {
+  @cursor = tick.clamp(0, @report.timeline.end)
+  @chosen = none
+  @is_playing = false
 }
 
 pub fn choose(index: Int) {
+  seek(@report.freezes[index].tick)
   @chosen = index
-  @cursor = @report.freezes[index].tick
+}
+
+pub fn toggle_play() {
+  was_playing = @is_playing
+  seek(if @cursor == @report.timeline.end { 0 } else { @cursor })
+  @is_playing = not was_playing
+}
+
+pub fn toggle_hurry() { @is_hurried = not @is_hurried }
+
+// The replay stops for whatever went wrong, and at the ending.
+fn next_stop(from_tick: Int) -> Int {
+  trouble =
+    @report.freezes.find_where(found => found.tick >= from_tick and found.event.tone() != :fine)
+  trouble else (@report.freezes.size - 1)
+}
+
+task play {
+  run while @is_playing
+
+  var clock = Pace { last_frame: await Window.next_frame() }
+  loop {
+    now = await Window.next_frame()
+    stop = next_stop(@cursor + 1)
+    reached = @cursor + clock.ticks_due(now, if @is_hurried { 3 } else { 1 })
+    if reached >= @report.freezes[stop].tick { choose(stop) } else { @cursor = reached }
+  }
 }

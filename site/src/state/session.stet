@@ -4,6 +4,7 @@ import ../rules/lessons { Lesson }
 import ../rules/lines { Line }
 import ../rules/recording { Recording }
 import ../rules/world { Order }
+import ../words/demonstrations
 import ./pace { Pace }
 import ./review
 
@@ -18,18 +19,25 @@ pub live lesson = @attempt.tape.lesson
 pub live speed = if @is_hurried { 3 } else { 1 }
 
 pub fn choose(chosen: Lesson) {
+  review.close()
   @attempt = Recording(chosen)
   @phase = :briefing
 }
 
 pub fn start() {
+  review.close()
   @attempt = Recording(@lesson)
   @is_hurried = false
   @phase = :sailing
 }
 
 pub fn finish() {
-  review.open(@attempt.tape)
+  review.open(@attempt.tape, :you)
+  @phase = :debrief
+}
+
+pub fn watch_skipper() {
+  review.open(demonstrations.tape(@lesson), :skipper)
   @phase = :debrief
 }
 

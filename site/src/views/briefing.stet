@@ -4,6 +4,7 @@ import ../chart/chart { Chart }
 import ../state/session
 import ../words/briefings
 import ./instruments { Instruments }
+import ./next_steps { WatchButton }
 
 pub view BriefingScreen() {
   live world = session.attempt.world
@@ -34,6 +35,7 @@ pub view BriefingScreen() {
       <button class="primary" on.click={session.start()}>
         <Icon name={icons.ship_wheel}/>"Take the helm"
       </button>
+      <WatchButton/>
     </div>
   </aside>
 }

@@ -25,5 +25,5 @@
 .freezes small { margin-left: auto; color: #c5d3de }
 
 @media (width < 48rem) {
-  .settings { left: 0.4rem; font-size: 0.75rem }
+  .settings { inset: 2.6rem auto auto 0.4rem; padding-block: 0.1rem; font-size: 0.75rem }
 }

@@ -5,26 +5,27 @@ import ../chart/chart { Chart }
 import ../chart/marks { ContactMark }
 import ../state/review
 import ../state/session
+import ../words/demonstrations
 import ../words/names
 import ../words/verdicts
 import ./force_table { ForceTable }
 import ./instruments { Instruments }
+import ./next_steps { NextSteps }
 import ./stars { StarRow }
 import ./tool { Tool }
+import ./transport { Transport }
 
 pub view DebriefScreen() {
   <div class="stage">
     <FrozenChart/>
-    <div class="strip">
-      <p class="skipper" role="status">
-        if review.freeze is some(freeze) { {verdicts.advice(freeze.event, review.shown)} }
-      </p>
-    </div>
+    <div class="strip"><p class="skipper" role="status">{caption()}</p></div>
+    <Transport/>
   </div>
   <aside class="panel">
     <hgroup>
       <p class="eyebrow">
-        "Debrief" <span class="score"><StarRow stars={review.report.stars()}/></span>
+        {heading_for(review.sailor)}
+        <span class="score"><StarRow stars={review.report.stars()}/></span>
       </p>
       <h2>{verdicts.headline(review.report.stars())}</h2>
     </hgroup>
@@ -32,6 +33,20 @@ pub view DebriefScreen() {
     <FreezeList/>
     <ForceTable world={review.shown}/>
   </aside>
+}
+
+table heading_for(sailor: review.Sailor) -> Str {
+  :you     => "Your debrief"
+  :skipper => "The skipper's run"
+}
+
+fn caption() -> Text {
+  if review.freeze is some(freeze) { return verdicts.advice(freeze.event, review.shown) }
+  if review.sailor == :skipper {
+    return demonstrations.commentary(session.lesson, review.cursor)
+  }
+
+  "This is sailed again from the recorded controls. It freezes wherever something went wrong."
 }
 
 view FrozenChart() {
@@ -60,6 +75,9 @@ view FrozenChart() {
       <Tool label="Whole harbor" is_on={@shows_all} on.click={@shows_all = not @shows_all}>
         <Icon name={icons.zoom_out}/>
       </Tool>
+      <Tool label="3× speed" is_on={review.is_hurried} on.click={review.toggle_hurry()}>
+        <Icon name={icons.fast_forward}/>
+      </Tool>
     </div>
   </div>
 }
@@ -85,19 +103,4 @@ view FreezeList() {
       }
     </ol>
   </section>
-}
-
-view NextSteps() {
-  live next = if review.report.stars() > 0 { session.lesson.next() } else { none }
-
-  <div class="actions">
-    if @next is some(next) {
-      <button class="primary" on.click={session.choose(next)}>
-        "Next lesson"<Icon name={icons.arrow_right}/>
-      </button>
-    }
-    <button class.primary={@next is none} on.click={session.start()}>
-      <Icon name={icons.rotate_ccw}/>"Try again"
-    </button>
-  </div>
 }

@@ -1,0 +1,26 @@
+import icons { Icon }
+import ../state/review
+import ../state/session
+
+// Where to go from the debrief.
+pub view NextSteps() {
+  live is_yours = review.sailor == :you
+  live next = if @is_yours and review.report.stars() > 0 { session.lesson.next() } else { none }
+
+  <div class="actions">
+    if @next is some(next) {
+      <button class="primary" on.click={session.choose(next)}>
+        "Next lesson"<Icon name={icons.arrow_right}/>
+      </button>
+    }
+    <button class.primary={@next is none} on.click={session.start()}>
+      <Icon name={icons.ship_wheel}/>
+      if @is_yours { "Try again" } else { "Take the helm" }
+    </button>
+    if review.sailor != :skipper { <WatchButton/> }
+  </div>
+}
+
+pub view WatchButton() {
+  <button on.click={session.watch_skipper()}><Icon name={icons.eye}/>"Watch the skipper"</button>
+}

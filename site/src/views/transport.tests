@@ -1,0 +1,62 @@
+import test_tabs { css, wait }
+import ../helpers { crash_and_debrief, drawn_boat, open_lesson, take_helm, text_of }
+
+with test_tabs
+
+const chosen = ".freezes [aria-pressed=true] strong"
+
+test "the replay freezes by itself at each thing that went wrong, and then starts again" {
+  tab = crash_and_debrief()
+  tab.type("Time in the replay", "700")
+  expect text_of(tab, ".time") == "0:17" and text_of(tab, chosen) == ""
+  for title in ["Missed approach", "Crashed into the quay", "Scraped the quay", "Stopped here"] {
+    tab.click("Play")
+    wait(5s)
+    expect text_of(tab, chosen) == title
+  }
+
+  tab.press("p")
+  expect text_of(tab, ".time") == "0:00" and tab.is_visible("Freeze")
+}
+
+test "the replay puts her just where she was, whatever the frame rate and the pauses were" {
+  tab = take_helm("Home from France")
+  for (key, rate) in [
+    ("up", 60), ("right", 7), ("p", 4), ("down", 4), ("p", 23), ("t", 4), ("p", 4),
+  ] {
+    tab.set_frame_rate(rate)
+    tab.press(key)
+    wait(1.3s)
+  }
+
+  sailed = drawn_boat(tab)
+  tab.click("Stop and debrief")
+  expect drawn_boat(tab) == sailed
+  tab.press("left")
+  expect drawn_boat(tab) != sailed
+  for _ in 0..2 { tab.press("right") }
+  expect drawn_boat(tab) == sailed
+}
+
+test "the skipper talks through a run, and then hands over a fresh boat" {
+  tab = open_lesson("Spring her in")
+  start = drawn_boat(tab)
+  tab.click("Watch the skipper")
+  tab.click("3× speed")
+  wait(15s)
+  expect text_of(tab, ".skipper").starts_with("Spring fast.")
+  expect text_of(tab, ".settings") == "Slow ahead · 30° to starboard"
+  expect tab.count(css(".rope.bow_spring.fast.taut")) == 1
+  wait(10s)
+  expect text_of(tab, chosen) == "All fast" and not tab.is_visible("Next lesson")
+  tab.click("Take the helm")
+  expect drawn_boat(tab) == start
+}
+
+test "an attempt with no length can be played" {
+  tab = take_helm("First landing")
+  tab.click("Stop and debrief")
+  tab.click("Play")
+  wait(1s)
+  expect text_of(tab, chosen) == "Stopped here"
+}
