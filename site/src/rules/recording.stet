@@ -53,6 +53,18 @@ pub fn Tape.replay(self) -> Recording {
   Recording { tape: self, world: wait(now, @last_wait) }
 }
 
+// The attempt as it stood at this tick, after any orders that were given in it.
+pub fn Tape.up_to(self, tick: Size) -> Tape {
+  var kept = Tape { lesson: @lesson }, left = tick
+  for entry in @entries {
+    if entry.wait > left { return Tape { ..kept, last_wait: left } }
+    kept.entries.push(entry)
+    left -= entry.wait
+  }
+
+  Tape { ..kept, last_wait: min(left, @last_wait) }
+}
+
 fn wait(take now: World, ticks: Size) -> World {
   claim identical(result, waited(old now, ticks))
 

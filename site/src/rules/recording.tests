@@ -36,3 +36,22 @@ test "nothing is recorded after the end" {
   recording.tick()
   expect ended.is_over() and recording == ended
 }
+
+test "a tape that's cut short is the tape as it was then" (
+  before: List<(Order, u8)>,
+  after: List<(Order, u8)>,
+) {
+  var recording = Recording(:first_landing)
+  for (order, ticks) in before {
+    recording.run(ticks % 8)
+    recording.give(order)
+  }
+
+  earlier = copy recording
+  for (order, ticks) in after {
+    recording.run(1 + ticks % 8)
+    recording.give(order)
+  }
+
+  expect recording.tape.up_to(earlier.world.tick) == earlier.tape
+}

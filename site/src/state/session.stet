@@ -3,10 +3,13 @@ import ../rules/helm { Notch }
 import ../rules/lessons { Lesson }
 import ../rules/lines { Line }
 import ../rules/recording { Recording }
+import ../rules/units { ticks_per_second }
 import ../rules/world { Order }
 import ../words/demonstrations
 import ./pace { Pace }
 import ./review
+
+pub const retake_seconds = 10
 
 pub type Phase = briefing | sailing | paused | debrief
 
@@ -29,6 +32,14 @@ pub fn start() {
   @attempt = Recording(@lesson)
   @is_hurried = false
   @phase = :sailing
+}
+
+// Hands the boat back, paused, a little before the instant that the debrief is showing.
+pub fn retake() {
+  review.close()
+  @attempt = @attempt.tape.up_to(max(review.cursor - retake_seconds * ticks_per_second, 0)).replay()
+  @is_hurried = false
+  @phase = :paused
 }
 
 pub fn finish() {

@@ -76,3 +76,28 @@ test "leaving the harbor opens the debrief" {
   wait(40s)
   expect text_of(tab, "h2, .freezes strong") == "Not moored yet | Left the harbor"
 }
+
+test "a retake hands her back ten seconds before the crash, and the crash can be avoided" {
+  tab = crash_and_debrief()
+  tab.click(css(".freezes strong", text: "Crashed into the quay"))
+  tab.click("Retake last 10 s")
+  wait(3s)
+  expect text_of(tab, ".time, .gate [aria-pressed=true]") == "0:10 | Half ahead"
+  tab.click("Full astern")
+  tab.click("Go on")
+  wait(4s)
+  tab.click("Neutral")
+  wait(8s)
+  tab.click("Stop and debrief")
+  expect tab.is_visible("Moments · 0 contacts")
+}
+
+test "a retake that changes nothing has the same contacts" {
+  tab = crash_and_debrief()
+  contacts = text_of(tab, ".freezes .damage")
+  tab.click("Retake last 10 s")
+  tab.click("Go on")
+  wait(15s)
+  tab.click("Stop and debrief")
+  expect contacts != "" and text_of(tab, ".freezes .damage") == contacts
+}

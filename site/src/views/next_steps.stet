@@ -17,6 +17,15 @@ pub view NextSteps() {
       <Icon name={icons.ship_wheel}/>
       if @is_yours { "Try again" } else { "Take the helm" }
     </button>
+    if @is_yours {
+      <button
+        data-tip="Take the helm again, from just before this moment"
+        on.click={session.retake()}
+      >
+        <Icon name={icons.rewind}/>
+        "Retake last {session.retake_seconds} s"
+      </button>
+    }
     if review.sailor != :skipper { <WatchButton/> }
   </div>
 }

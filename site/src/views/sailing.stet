@@ -20,6 +20,12 @@ pub view SailingScreen() {
         if session.shows_forces { <Arrows world={@world} frame={@frame}/> }
       </Chart>
       <Instruments world={@world}/>
+      if session.phase == :paused {
+        <p class="paused glass">
+          "Paused. You can still give orders."
+          <button class="primary small" on.click={session.toggle_pause()}>"Go on"</button>
+        </p>
+      }
       <div class="tools glass">
         <Tool label="Forces" is_on={session.shows_forces} on.click={session.toggle_forces()}>
           <Icon name={icons.move_up_right}/>
