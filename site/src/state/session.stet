@@ -6,6 +6,7 @@ import ../rules/recording { Recording }
 import ../rules/units { ticks_per_second }
 import ../rules/world { Order }
 import ../words/demonstrations
+import ./logbook
 import ./pace { Pace }
 import ./review
 
@@ -44,6 +45,7 @@ pub fn retake() {
 
 pub fn finish() {
   review.open(@attempt.tape, :you)
+  logbook.enter(@lesson, review.report.stars())
   @phase = :debrief
 }
 

@@ -1,7 +1,9 @@
 import icons { Icon }
 import ../rules/lessons { Lesson }
+import ../state/logbook
 import ../state/session
 import ../words/briefings
+import ./stars { StarRow }
 
 pub view Header() {
   <header>
@@ -18,7 +20,7 @@ view LessonButton(lesson: Lesson) {
     aria-current={if lesson == session.lesson { "step" }}
     on.click={session.choose(lesson)}
   >
-    <small>"Lesson {Int(lesson) + 1}"</small>
+    <small>"Lesson {Int(lesson) + 1}" <StarRow stars={logbook.best(lesson)}/></small>
     <span>{briefings.of(lesson).title}</span>
   </button>
 }

@@ -1,0 +1,39 @@
+import test_tabs { BrowserTab, css, wait }
+import ../helpers { make_first_landing, open_lesson, take_helm, text_of }
+
+with test_tabs
+
+fn stars_for(tab: BrowserTab, number: Int) -> Text? {
+  tab.attribute(css("nav button:nth-child({number}) .stars"), "aria-label")
+}
+
+test "a lesson keeps its best stars, through a worse landing and a reload" {
+  tab = take_helm("First landing")
+  make_first_landing(tab)
+  wait(6s)
+
+  tab.click("Try again")
+  tab.press("1")
+  make_first_landing(tab)
+  wait(6s)
+  expect text_of(tab, "h2, .score .won") == "★★ | Moored, with a slip"
+
+  tab.reload()
+  expect stars_for(tab, 1) == "3 of 3 stars" and stars_for(tab, 2) == "0 of 3 stars"
+}
+
+test "watching the skipper earns nothing" {
+  tab = open_lesson("First landing")
+  tab.click("Watch the skipper")
+  tab.click(css(".freezes strong", text: "All fast"))
+  expect stars_for(tab, 1) == "0 of 3 stars"
+}
+
+test "a logbook that can't be read counts as empty" {
+  tab = open_lesson("First landing")
+  tab.store(:local, "logbook", `{"best":{"first_landing":2}}`)
+  expect stars_for(tab, 1) == "2 of 3 stars"
+  tab.store(:local, "logbook", `{"best":{"first_landing":9}}`)
+  tab.reload()
+  expect stars_for(tab, 1) == "0 of 3 stars"
+}
