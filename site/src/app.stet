@@ -1,3 +1,4 @@
+import widgets/toasts
 import widgets/tooltips
 import ./state/keys
 import ./state/session
@@ -16,6 +17,7 @@ view Page() {
         :debrief => <DebriefScreen/>
       }
     </main>
+    <toasts.ToastList/>
     <tooltips.Tooltips/>
   </div>
 }

@@ -3,7 +3,7 @@ import ../rules/debrief { Debrief, Freeze }
 import ../rules/recording { Tape }
 import ./pace { Pace }
 
-pub type Sailor = you | skipper
+pub type Sailor = you | skipper | friend
 
 pub var report = Debrief(Tape { lesson: :first_landing })
 pub var sailor = Sailor.you

@@ -2,7 +2,7 @@
 import ../rules/helm { Notch }
 import ../rules/lessons { Lesson }
 import ../rules/lines { Line }
-import ../rules/recording { Recording }
+import ../rules/recording { Recording, Tape }
 import ../rules/units { ticks_per_second }
 import ../rules/world { Order }
 import ../words/demonstrations
@@ -49,8 +49,11 @@ pub fn finish() {
   @phase = :debrief
 }
 
-pub fn watch_skipper() {
-  review.open(demonstrations.tape(@lesson), :skipper)
+pub fn watch_skipper() { watch(demonstrations.tape(@lesson), :skipper) }
+
+pub fn watch(tape: Tape, sailor: review.Sailor) {
+  choose(tape.lesson)
+  review.open(tape, sailor)
   @phase = :debrief
 }
 

@@ -38,6 +38,7 @@ pub view DebriefScreen() {
 table heading_for(sailor: review.Sailor) -> Str {
   :you     => "Your debrief"
   :skipper => "The skipper's run"
+  :friend  => "A shared run"
 }
 
 fn caption() -> Text {

@@ -1,6 +1,7 @@
 import icons { Icon }
 import ../state/review
 import ../state/session
+import ../state/sharing
 
 // Where to go from the debrief.
 pub view NextSteps() {
@@ -27,6 +28,9 @@ pub view NextSteps() {
       </button>
     }
     if review.sailor != :skipper { <WatchButton/> }
+    if @is_yours {
+      <button on.click={sharing.copy_link()}><Icon name={icons.link}/>"Copy link"</button>
+    }
   </div>
 }
 

@@ -1,0 +1,25 @@
+test "a tape reads back as it was written" (
+  lesson: Lesson,
+  steps: List<(u8, Order)>,
+  last_wait: u8,
+) {
+  tape = Tape { lesson, entries: steps.map(((wait, order)) => Entry { wait, order }), last_wait }
+  fits = steps.sum(step => Int(step.0)) + last_wait <= time_limit
+  expect parse(write(tape)) == if fits { some(tape) } else { none }
+}
+
+test "the letters keep their meanings" {
+  tape = parse("blown_on.0e520k0p1G80") else panic("it was refused")
+  expect tape.entries.map(entry => entry.order)
+    == [:throttle(1), :wheel(0), :fenders(:port), :line(:stern, :let_go)]
+}
+
+test "damaged text is refused" {
+  expect parse(each("", "blown_on", "nowhere.5")) is none
+  expect parse("blown_on." + each("", "e5", "5e", "5Z5", "-5", "5é5")) is none
+}
+
+test "a tape can last ten minutes, and no longer" {
+  expect parse("blown_on.4000e20000") is not none
+  expect parse(each("blown_on.4000e20001", "blown_on.99999999999999999999999")) is none
+}

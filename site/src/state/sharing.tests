@@ -1,0 +1,28 @@
+import test_tabs { open_tab }
+import ../helpers { crash_and_debrief, text_of }
+
+with test_tabs
+
+test "a friend who opens the link gets the identical list of contacts" {
+  tab = crash_and_debrief()
+  tab.click("Copy link")
+  copied = tab.copied() else panic("nothing was copied")
+  (_, some(run)) = copied.cut('#') else panic("the link holds no run")
+
+  friend = open_tab("/#{run}", browser: "friend")
+  expect friend.is_visible("Crashed into the quay") and not friend.is_visible("Retake last 10 s")
+  expect text_of(friend, ".freezes button") == text_of(tab, ".freezes button")
+}
+
+test "a link opens its own lesson, and isn't opened again by a reload" {
+  tab = open_tab("/#ferry_glide.0e80")
+  expect text_of(tab, "nav [aria-current] > span") == "Ferry glide"
+  tab.reload()
+  expect text_of(tab, "h2") == "First landing"
+}
+
+test "a damaged link says so, and leaves the page usable" {
+  tab = open_tab("/#first_landing.0e5Z")
+  expect tab.is_visible("That link doesn't hold a run that can be replayed.")
+  expect tab.is_visible("Take the helm")
+}
