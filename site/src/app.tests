@@ -57,3 +57,29 @@ test "starting over puts everything back" {
   expect drawn_boat(tab) == start
   expect text_of(tab, ".time, .gate [aria-pressed=true]") == "0:00 | Neutral"
 }
+
+test "reading the help pauses the boat, and its keys don't reach the helm" {
+  tab = take_helm("First landing")
+  tab.click("Help")
+  expect tab.is_visible("Wheel to port")
+  tab.press("up")
+  wait(5s)
+  tab.click("Close")
+  expect text_of(tab, ".time, .gate [aria-pressed=true]") == "0:00 | Neutral"
+}
+
+test "random clicks and keys break nothing" {
+  set_time_limit(120s)
+  tab = take_helm("Blown on")
+  tab.run_random_steps(60)
+}
+
+test "every screen fits a phone" {
+  set_time_limit(120s)
+  tab = open_lesson("Home from France")
+  tab.resize(360, 740)
+  for button in ["Take the helm", "Stop and debrief", "Help"] {
+    expect not tab.overflows_horizontally(css("html"))
+    tab.click(button)
+  }
+}

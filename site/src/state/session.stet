@@ -57,6 +57,10 @@ pub fn watch(tape: Tape, sailor: review.Sailor) {
   @phase = :debrief
 }
 
+pub fn pause() {
+  if @phase == :sailing { @phase = :paused }
+}
+
 pub fn toggle_pause() {
   @phase = if @phase == :sailing { :paused } else { :sailing }
 }

@@ -3,6 +3,7 @@ import ../chart/camera
 import ../chart/chart { Chart }
 import ../state/session
 import ../words/briefings
+import ./boat_diagram { BoatDiagram }
 import ./instruments { Instruments }
 import ./next_steps { WatchButton }
 
@@ -37,5 +38,6 @@ pub view BriefingScreen() {
       </button>
       <WatchButton/>
     </div>
+    <BoatDiagram/>
   </aside>
 }

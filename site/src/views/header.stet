@@ -3,6 +3,7 @@ import ../rules/lessons { Lesson }
 import ../state/logbook
 import ../state/session
 import ../words/briefings
+import ./help { HelpButton }
 import ./stars { StarRow }
 
 pub view Header() {
@@ -11,6 +12,7 @@ pub view Header() {
     <nav aria-label="Lessons">
       for lesson in Lesson.all { <LessonButton lesson={lesson}/> }
     </nav>
+    <HelpButton/>
   </header>
 }
 
