@@ -1,11 +1,15 @@
 // The skipper, who stands at your elbow and mentions the one thing that matters most just now.
 import ../rules/berth
+import ../rules/hull
 import ../rules/lines { Line }
 import ../rules/units { knot, ticks_per_second }
 import ../rules/world { World }
 import ./names
 
 const news_ticks = 3 * ticks_per_second
+
+// How far she can lie from the middle of the box before one of her ends pokes out.
+const room_to_spare = berth.half_length - hull.reach
 
 pub fn hint(world: World) -> Text {
   if news(world) is some(text) { return text }
@@ -35,7 +39,7 @@ fn news(world: World) -> Text? {
 
 fn approaching(world: World) -> Text {
   distance = (world.boat.position - berth.center).length()
-  if distance < 12.0 and world.boat.speed() > 1.8 * knot {
+  if world.boat.speed() > (1.2 + 0.12 * distance) * knot {
     return "That's too fast. Go astern to slow her."
   }
 
@@ -46,17 +50,31 @@ fn approaching(world: World) -> Text {
   "Work her toward the box, no faster than you'd care to hit it."
 }
 
-fn tying_up(world: World) -> Text {
-  required = world.berth().required
-  is_inside = world.berth().holds(world.boat)
-  if not is_inside and world.state(:bow_spring) is :fast(_) {
+fn warping_in(world: World) -> Text {
+  facing = world.berth().facing()
+  ahead = world.boat.position.x * facing
+  if world.boat.heading.x * facing <= 0.0 {
+    return "She's the wrong way round. Let go, and turn her."
+  }
+
+  if ahead < -room_to_spare {
+    return "She's short of the box. Ease any line that holds her back, and nudge ahead."
+  }
+
+  if ahead > room_to_spare {
+    return "She's past the box. Ease any line that holds her there, and nudge astern."
+  }
+
+  if world.state(:bow_spring) is :fast(_) {
     return "Steer away from the quay, and motor slow ahead against the spring."
   }
 
-  if not is_inside {
-    return "She isn't all in the box. Crew haul on a line in hand, and you can motor against one that's fast."
-  }
+  "The crew haul her in while a line is in hand. If they can't, make the bow spring fast."
+}
 
+fn tying_up(world: World) -> Text {
+  if not world.berth().holds(world.boat) { return warping_in(world) }
+  required = world.berth().required
   if required.first_where(line => world.state(line) is :in_hand(_)) is some(line) {
     return "Make the {line.label.lower_ascii()} fast."
   }
