@@ -37,6 +37,7 @@ pub view Escort(world: World) {
     <rect x="-3.9" y="-0.55" width="1.3" height="1.1" rx="0.1" fill="#b98a52"/>
     <Wheelhouse color="#f2622e"/>
     <Flag world={world}/>
+    if world.lesson == :homecoming { <SleepingSwimmer/> }
   </g>
 }
 
@@ -73,6 +74,12 @@ view Wheelhouse(color: Literal) {
   <path fill={color} d="M-1.2 -.98H1.2Q1.9 0 1.2 .98H-1.2z"/>
   <circle cx="0.6" r="0.32" fill="#fbf8f1"/>
   <rect x="2.7" y="-0.3" width="0.6" height="0.6" rx="0.1" fill="#1d3547" opacity="0.7"/>
+}
+
+view SleepingSwimmer() {
+  <rect x="-4.2" y="-1.3" width="1.7" height="0.62" rx="0.3" fill="#1f9d9a"/>
+  <circle cx="-2.4" cy="-1" r="0.19" fill="#f0b999"/>
+  <path d="M-2.4 -1.2a.2 .2 0 0 1 0 .4z" fill="#ff3d9a"/>
 }
 
 // An escort boat flies flag Alpha. It streams with the wind that's felt aboard.

@@ -57,7 +57,7 @@ fn lay_out(lesson: Lesson) -> Setup {
     }
     :homecoming => Setup {
       berth: Berth { side: :starboard, required: [:bow, :bow_spring, :stern_spring, :stern] },
-      start: under_way(Vector(18.0, 16.0), course: 278.0, knots: 1.2),
+      start: under_way(Vector(16.0, 15.0), course: 278.0, knots: 1.2),
       weather: Weather {
         wind: toward(160.0) * 13.0 * knot,
         gustiness: 0.25,

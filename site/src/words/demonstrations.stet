@@ -94,14 +94,14 @@ const homecoming: List<Step> = [
   at(0, "Fenders to starboard. Keep the bow up into the wind.", [
     :fenders(:starboard), :throttle(1), :wheel(1),
   ]),
-  at(24, "Midships and neutral. The wind and the tide slow her.", [:wheel(0), :throttle(0)]),
-  at(33.5, "A touch astern, and pass the bow spring.", [:throttle(-1), :line(:bow_spring, :pass)]),
-  at(36.5, "Spring fast. Wheel to port, and motor gently against it.", [
+  at(25, "Midships and neutral. The wind and the tide slow her.", [:wheel(0), :throttle(0)]),
+  at(36.5, "A touch astern, and pass the bow spring.", [:throttle(-1), :line(:bow_spring, :pass)]),
+  at(39.5, "Spring fast. Wheel to port, and motor gently against it.", [
     :line(:bow_spring, :make_fast), :wheel(-2), :throttle(1),
   ]),
-  at(61, "She's alongside. Pass the other three.", on([:bow, :stern_spring, :stern], :pass)),
-  at(66, "Make them fast.", on([:bow, :stern_spring, :stern], :make_fast)),
-  at(70.5, "Neutral. Somebody put the kettle on.", [:wheel(0), :throttle(0)]),
+  at(59, "She's alongside. Pass the other three.", on([:bow, :stern_spring, :stern], :pass)),
+  at(69, "Make them fast.", on([:bow, :stern_spring, :stern], :make_fast)),
+  at(72, "Neutral. Somebody put the kettle on.", [:wheel(0), :throttle(0)]),
 ]
 
 const neutral: List<Order> = [:throttle(0)]
