@@ -26,6 +26,7 @@ pub view Arrows(world: World, frame: Frame) {
     }
   }
 
+  for i, reading in @shown { <Leader reading={reading} label={@tags[i]}/> }
   for reading in @shown { <Arrow reading={reading}/> }
   for i, reading in @shown { <Tag reading={reading} label={@tags[i]}/> }
 }
@@ -59,15 +60,19 @@ view Arrow(reading: Reading) {
   />
 }
 
+view Leader(reading: Reading, label: Label) {
+  <polyline
+    class="leader"
+    points={svg.points([tip_of(reading), label.nearest_to(tip_of(reading))])}
+    stroke={readings.color_of(reading.force.source)}
+  />
+}
+
 view Tag(reading: Reading, label: Label) {
   live color = readings.color_of(reading.force.source)
   live corner = label.center - label.size / 2.0
 
   <g class="tag">
-    <polyline
-      points={svg.points([tip_of(reading), label.nearest_to(tip_of(reading))])}
-      stroke={@color}
-    />
     <rect
       x={@corner.x}
       y={@corner.y}

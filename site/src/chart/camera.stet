@@ -1,7 +1,5 @@
 // Which part of the harbor the chart shows.
-import ../rules/berth
 import ../rules/boat { Boat }
-import ../rules/harbor
 import ../rules/vector { Vector }
 
 const aspect = 1.45
@@ -14,16 +12,21 @@ pub data Frame { center: Vector, width: F64 }
 pub fn Frame.height(self) -> F64 { @width / aspect }
 pub fn Frame.corner(self) -> Vector { @center - Vector(@width, @height()) / 2.0 }
 
-// Keeps both the boat and the berth in sight, and so closes in as she arrives.
-pub fn following(boat: Boat) -> Frame {
-  left = min(boat.position.x - boat_margin, -berth.half_length - 6.0)
-  right = max(boat.position.x + boat_margin, berth.half_length + 6.0)
-  height = quay_shown + boat.position.y + boat_margin
-  width = max(closest_width, max(right - left, height * aspect))
+// This closes in as she arrives.
+pub fn following(boat: Boat) -> Frame { showing([boat.position]) }
+
+// Has room for the berth, and for the boat in each of these positions.
+pub fn showing(positions: [Vector]) -> Frame {
+  var left = -closest_width / 2.0, right = closest_width / 2.0, bottom = 0.0
+  for position in positions {
+    left = min(left, position.x - boat_margin)
+    right = max(right, position.x + boat_margin)
+    bottom = max(bottom, position.y + boat_margin)
+  }
+
+  width = max(right - left, (quay_shown + bottom) * aspect)
   Frame { center: Vector((left + right) / 2.0, width / aspect / 2.0 - quay_shown), width }
 }
 
 // This leaves room all round her for the forces and their labels.
 pub fn close_up(boat: Boat) -> Frame { Frame { center: boat.position, width: 25.0 } }
-
-pub const whole_harbor = Frame { center: Vector(0.0, 24.0), width: 2.0 * (harbor.half_width + 6.0) }

@@ -1,4 +1,4 @@
-import test_tabs { open_tab }
+import test_tabs { open_tab, wait }
 import ../helpers { crash_and_debrief, text_of }
 
 with test_tabs
@@ -25,4 +25,13 @@ test "a damaged link says so, and leaves the page usable" {
   tab = open_tab("/#first_landing.0e5Z")
   expect tab.is_visible("That link doesn't hold a run that can be replayed.")
   expect tab.is_visible("Take the helm")
+}
+
+test "the longest run, which leans on the quay for ten minutes, opens and plays" {
+  set_time_limit(120s)
+  tab = open_tab("/")
+  tab.visit("/#blown_on.0p0e700d23300")
+  expect tab.is_visible("Out of time")
+  wait(2.5s)
+  expect text_of(tab, ".time") == "0:02"
 }

@@ -53,8 +53,9 @@ fn caption() -> Text {
 view FrozenChart() {
   var shows_all = false
   live world = review.shown
+  live whole_track = camera.showing(review.report.track.map(fix => fix.boat.position))
   live frame = if @shows_all {
-    camera.whole_harbor
+    @whole_track
   } else if review.chosen is none {
     camera.following(@world.boat)
   } else {
@@ -73,7 +74,7 @@ view FrozenChart() {
       "{names.throttle(@world.helm.throttle)} · {names.wheel(@world.helm.wheel)}"
     </p>
     <div class="tools glass">
-      <Tool label="Whole harbor" is_on={@shows_all} on.click={@shows_all = not @shows_all}>
+      <Tool label="Whole track" is_on={@shows_all} on.click={@shows_all = not @shows_all}>
         <Icon name={icons.zoom_out}/>
       </Tool>
       <Tool label="3× speed" is_on={review.is_hurried} on.click={review.toggle_hurry()}>

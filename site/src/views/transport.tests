@@ -1,5 +1,5 @@
 import test_tabs { css, wait }
-import ../helpers { crash_and_debrief, drawn_boat, open_lesson, take_helm, text_of }
+import ../helpers { crash_and_debrief, drawn_boat, numbers_in, open_lesson, take_helm, text_of }
 
 with test_tabs
 
@@ -59,4 +59,14 @@ test "an attempt with no length can be played" {
   tab.click("Play")
   wait(1s)
   expect text_of(tab, chosen) == "Stopped here"
+}
+
+test "the whole track runs from her start to where she stopped, and is all in sight" {
+  tab = crash_and_debrief()
+  tab.click(css(".freezes strong", text: "Stopped here"))
+  track = numbers_in(tab, ".track", "points")
+  expect track.starts_with([-27.0, 12.0]) and track[track.size - 2].is_near(drawn_boat(tab).x, 1.0)
+  expect numbers_in(tab, ".chart", "viewBox")[0] > -27.0
+  tab.click("Whole track")
+  expect numbers_in(tab, ".chart", "viewBox")[0].is_near(-35.0, 0.001)
 }
