@@ -1,8 +1,10 @@
 import icons { Icon }
 import ../chart/camera
 import ../chart/chart { Chart }
+import ../rules/debrief { Debrief }
 import ../state/session
 import ../words/briefings
+import ../words/demonstrations
 import ./boat_diagram { BoatDiagram }
 import ./instruments { Instruments }
 import ./next_steps { WatchButton }
@@ -10,11 +12,13 @@ import ./next_steps { WatchButton }
 pub view BriefingScreen() {
   live world = session.attempt.world
   live briefing = briefings.of(session.lesson)
+  live suggested = Debrief(demonstrations.tape(session.lesson)).track
   live required = @world.berth().required.map(line => line.label.lower_ascii()).join(", ")
 
   <div class="stage">
     <div class="sea">
-      <Chart world={@world} frame={camera.following(@world.boat)}/>
+      <Chart world={@world} frame={camera.following(@world.boat)} track={@suggested}/>
+      <p class="legend glass">"The dots are the skipper's way in."</p>
       <Instruments world={@world}/>
     </div>
   </div>
@@ -38,6 +42,6 @@ pub view BriefingScreen() {
       </button>
       <WatchButton/>
     </div>
-    <BoatDiagram/>
+    <BoatDiagram berth={@world.berth()}/>
   </aside>
 }
