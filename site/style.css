@@ -69,9 +69,9 @@ main { display: grid; grid-template: minmax(0, 1fr) / minmax(0, 1fr) 23.5rem }
 @media (width < 48rem) {
   .app, main { display: block; height: auto }
   .stage { position: sticky; top: 0; z-index: 5 }
-  .sea { height: 36dvh }
+  .sea { height: 32dvh }
   .tools { padding: 0 }
-  .panel { padding: 0.7rem; border: 0 }
+  .panel { gap: 0.6rem; padding: 0.7rem; border: 0 }
 }
 
 @media (pointer: coarse) {

@@ -87,11 +87,17 @@ view FrozenChart() {
 view FreezeList() {
   live contacts = review.report.replay.world.contacts.all.size
 
+  task reveal_chosen {
+    restart on review.chosen
+
+    if review.chosen is some(index) { Window.scroll_into_view("freeze-{index}") }
+  }
+
   <section>
     <h3 class="eyebrow">"Moments · {@contacts.with_noun("contact", "contacts")}"</h3>
     <ol class="freezes">
       for index, freeze in review.report.freezes key index {
-        <li>
+        <li id="freeze-{index}">
           <button
             class="plain {freeze.event.tone().name}"
             aria-pressed={review.chosen == index}

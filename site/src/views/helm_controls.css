@@ -30,3 +30,8 @@
 output { font-weight: 700 }
 .wheel { fill: none; stroke: #b9824a; stroke-linecap: round; transition: rotate 0.35s }
 .king { stroke: var(--brass) }
+
+@media (width < 48rem) {
+  .gate button { min-height: 1.7rem }
+  .steering svg { width: 5rem }
+}

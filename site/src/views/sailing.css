@@ -1,5 +1,5 @@
 .paused {
-  bottom: 3rem;
+  bottom: 0.6rem;
   left: 50%;
   translate: -50%;
   display: flex;
@@ -8,4 +8,13 @@
   margin: 0;
   padding: 0.4rem 0.5rem 0.4rem 0.9rem;
   white-space: nowrap;
+}
+
+/* The chart's tools are at the bottom here, so this goes over the quay. */
+@media (width < 70rem) {
+  .paused { top: 4.2rem; bottom: auto }
+}
+
+@media (width < 48rem) {
+  .paused { top: 2.4rem; padding-block: 0; font-size: 0.75rem }
 }
