@@ -46,6 +46,14 @@ pub fn World.lead(self, line: Line) -> Lead {
 }
 
 pub fn World.is_moored(self) -> Bool {
+  claim if result {
+    @helm.throttle == 0 and @berth().holds(@boat) and berth.is_still(@boat)
+  }
+
+  claim if result {
+    every line in @berth().required { @state(line) is :fast(_) }
+  }
+
   @helm.throttle == 0
     and @berth().required.all(line => @state(line) is :fast(_))
     and @berth().holds(@boat)
@@ -88,6 +96,7 @@ pub fn World.after_order(take self, order: Order) -> World {
 
 pub fn World.after_tick(take self) -> World {
   claim result.tick == old @tick + 1
+  claim identical(result.boat, (old @boat).moved_by(old @forces()))
   claim result.moored_ticks == if result.is_moored() { old @moored_ticks + 1 } else { 0 }
 
   @boat = @boat.moved_by(@forces())

@@ -76,3 +76,15 @@ test "no handling makes the simulation blow up" (lesson: Lesson, steps: List<(Or
     expect world.boat.speed() < 4.0 and world.boat.spin.abs() < 1.5 and world.boat.position.y > 1.0
   }
 }
+
+test "in any handling, every line's force points at its bollard" (steps: List<(Order, u8)>) {
+  var world = World { ..tied_up(), lesson: :blown_off }
+  for (order, ticks) in steps {
+    world = world.after_order(order).after_ticks(ticks)
+    for force in world.forces() {
+      :line(line) = force.source else continue
+      toward = (world.berth().bollard(line) - force.at).unit()
+      expect (force.push - toward * force.push.length()).length() < 1e-6
+    }
+  }
+}
