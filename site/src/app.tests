@@ -84,3 +84,9 @@ test "every screen fits a phone" {
     tab.click(button)
   }
 }
+
+test "the briefing's diagram has the lesson's side toward the quay" {
+  (title, side) = each(("First landing", "port side"), ("Ferry glide", "starboard side"))
+  tab = open_lesson(title)
+  expect tab.attribute(css("text", text: side), "y") == "-0.65"
+}

@@ -44,6 +44,7 @@ test "a line is passed, hauled taut, made fast and let go" {
   wait(3s)
   tab.click("Neutral")
   expect text_of(tab, ".line-stern small") == "Within a throw"
+  expect text_of(tab, ".bollard-tag.in-range text") == "2 | 4"
 
   tab.click("Pass: Stern line")
   wait(3s)
@@ -57,4 +58,11 @@ test "a line is passed, hauled taut, made fast and let go" {
   expect text_of(tab, ".checklist li").contains("Lines 1/2")
   tab.click("Let go: Stern line")
   expect text_of(tab, ".checklist li").contains("Lines 0/2") and tab.count(css(".rope")) == 0
+}
+
+test "the required lines are marked, and at the start only neutral is ticked off" {
+  tab = take_helm("Spring her in")
+  expect text_of(tab, "li strong, li em")
+    == "Bow line | required | Bow spring | required | Stern spring | Stern line | required"
+  expect text_of(tab, ".checklist .met") == "Neutral"
 }

@@ -1,4 +1,4 @@
-import test_tabs { css, wait }
+import test_tabs { css, open_tab, wait }
 import ../helpers { crash_and_debrief, drawn_boat, numbers_in, open_lesson, take_helm, text_of }
 
 with test_tabs
@@ -69,4 +69,11 @@ test "the whole track runs from her start to where she stopped, and is all in si
   expect numbers_in(tab, ".chart", "viewBox")[0] > -27.0
   tab.click("Whole track")
   expect numbers_in(tab, ".chart", "viewBox")[0].is_near(-35.0, 0.001)
+}
+
+test "a pin stands at its moment's share of the run" {
+  tab = open_tab("/#first_landing.0f1000")
+
+  // At half ahead she's closest to the berth at tick 780.
+  expect numbers_in(tab, ".pins span:first-child", "style") == [78.0]
 }

@@ -58,11 +58,11 @@ fn on_contact(contact: Contact, frozen: World) -> Text {
 fn why_unprotected(contact: Contact, frozen: World) -> Str {
   spot = contact.spot
   side = frozen.fenders.side else return "The fenders were stowed, so hang them before you come in."
+  if spot.y * side.sign < -0.8 { return "The fenders were on her other side." }
   if spot.x.abs() > 3.0 {
     return "Fenders don't cover her ends, so straighten up before she touches."
   }
 
-  if spot.y * side.sign < 0.0 { return "The fenders were on her other side." }
   "The fenders couldn't keep that off. Leave more room, and go slower."
 }
 
@@ -91,7 +91,7 @@ fn on_mishap(trouble: LineMishap, frozen: World) -> Text {
 fn still_to_do(frozen: World) -> List<Text> {
   var jobs = List<Text>()
   if not frozen.berth().holds(frozen.boat) {
-    jobs.push("get her into the box, {frozen.berth().side.name} side to")
+    jobs.push("get her into the box {frozen.berth().side.name} side to")
   }
 
   loose = frozen.berth().required.count(line => frozen.state(line) is not :fast(_))
