@@ -14,6 +14,15 @@ pub fn take_helm(title: Str) -> BrowserTab {
   tab
 }
 
+// `run` is the part of a shared link after its "#".
+pub fn open_run(run: Str) -> BrowserTab {
+  tab = open_tab("/#{run}")
+  tab.set_frame_rate(4)
+  tab
+}
+
+pub fn choose_moment(tab: BrowserTab, title: Str) { tab.click(css(".freezes strong", text: title)) }
+
 pub fn text_of(tab: BrowserTab, selector: Str) -> Text { tab.texts(css(selector)).join(" | ") }
 
 // All the numbers in an attribute, such as a transform or a path.

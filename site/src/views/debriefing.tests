@@ -1,6 +1,7 @@
 import test_tabs { css, wait }
 import ../helpers {
-  crash_and_debrief, drawn_boat, make_first_landing, numbers_in, take_helm, text_of,
+  choose_moment, crash_and_debrief, drawn_boat, make_first_landing, numbers_in, open_run, take_helm,
+  text_of,
 }
 
 with test_tabs
@@ -100,4 +101,32 @@ test "a retake that changes nothing has the same contacts" {
   wait(15s)
   tab.click("Stop and debrief")
   expect contacts != "" and text_of(tab, ".freezes .damage") == contacts
+}
+
+// Its time, the speed on the instruments, and the advice.
+fn missed_approach(run: Str) -> Text {
+  tab = open_run(run)
+  choose_moment(tab, "Missed approach")
+  text_of(tab, ".instruments div:nth-child(-n+2) dd, .skipper")
+}
+
+test "a boat that backed through the berth is told to come out of astern" {
+  expect missed_approach("first_landing.0p0e1000d280b920")
+    == "0:43 | 1.8 kn | She was making 1.8 kn astern here, and backed on past. Come out of astern sooner."
+}
+
+test "a boat that ran on ahead is told to go astern" {
+  expect missed_approach("first_landing.0p0f960")
+    == "0:19 | 3.6 kn | She was still making 3.6 kn here, and ran on past. Go astern sooner."
+}
+
+test "a boat that backed away slowly only drew off" {
+  // She's backing at 0.4 knots, and the instruments count her sideways drift too.
+  expect missed_approach("first_landing.0p0e780d380c1240")
+    == "0:39 | 0.5 kn | This was her closest before she drew off again. Going round beats forcing it."
+}
+
+test "a boat that bounced off the quay in neutral was taken by the wind" {
+  expect missed_approach("blown_off.0p0e0i880d0k1400")
+    == "0:24 | 0.9 kn | This was her closest, and then the wind took her. Get a line fast, and motor on it."
 }
