@@ -43,6 +43,9 @@ pub fn misses(track: [Fix], weather: Weather) -> List<Miss> {
 
 // `retreat` runs from her closest point to where the approach was lost.
 fn explain(retreat: [Fix], weather: Weather) -> Miss {
+  spec way = retreat[0].boat.velocity.dot(retreat[0].boat.heading)
+  claim (result.cause == :overshot) == (way > 0.8 * knot)
+
   closest = retreat[0]
   drift = retreat[retreat.size - 1].boat.position - closest.boat.position
   was_adrift = retreat.count(fix => fix.is_in_gear) * 2 < retreat.size

@@ -11,7 +11,14 @@ const news_ticks = 3 * ticks_per_second
 // How far she can lie from the middle of the box before one of her ends pokes out.
 const room_to_spare = berth.half_length - hull.reach
 
+const go_astern = "That's too fast. Go astern to slow her."
+const go_ahead = "That's too fast astern. Go ahead to slow her."
+
 pub fn hint(world: World) -> Text {
+  // Somebody who obeys must never drive her harder the way that she's already going.
+  claim if result == go_astern { not (world.boat.velocity.dot(world.boat.heading) < 0.0) }
+  claim if result == go_ahead { world.boat.velocity.dot(world.boat.heading) < 0.0 }
+
   if news(world) is some(text) { return text }
   if world.is_moored() { return "That's it. Hands off, and let her settle." }
   side = world.berth().side
@@ -40,7 +47,7 @@ fn news(world: World) -> Text? {
 fn approaching(world: World) -> Text {
   distance = (world.boat.position - berth.center).length()
   if world.boat.speed() > (1.2 + 0.12 * distance) * knot {
-    return "That's too fast. Go astern to slow her."
+    return go_astern
   }
 
   if world.berth().required.any(line => world.lead(line).is_in_range()) {

@@ -1,5 +1,10 @@
 import ../rules/boat { Side }
+import ../rules/debrief { Debrief }
+import ../rules/helm { Notch }
+import ../rules/lessons { Lesson }
+import ../rules/units { knot, tick_seconds, ticks_per_second }
 import ../rules/vector { Vector }
+import ./demonstrations
 
 fn excuse(side: Side?, spot: Vector) -> Text {
   scrape = Contact { tick: 0, obstacle: "the quay", part: :bow, surface: :hull, spot, speed: 0.1 }
@@ -17,4 +22,28 @@ test "the advice on a scrape says why the fenders didn't help" {
 test "an attempt that's given up lists what was left" {
   expect advice(:ending(none), World(:ferry_glide))
     == "Still to do: get her into the box starboard side to, make 3 lines fast, lie still for five seconds."
+}
+
+test "after any mistimed throttle, the advice on a miss follows the way that she was going" (
+  lesson: Lesson,
+  delay: u8,
+  notch: Notch,
+) {
+  var run = demonstrations.tape(lesson).up_to((20 + Int(delay) % 20) * ticks_per_second).replay()
+  run.give(:throttle(notch))
+  for _ in 0..30 * ticks_per_second { run.tick() }
+
+  report = Debrief(run.tape)
+  for freeze in report.freezes.filter(it => it.event is :miss(_)) {
+    frozen = report.timeline.at(freeze.tick)
+    said = advice(freeze.event, frozen)
+    shown = names.knots(frozen.boat.speed())
+
+    // This is measured from where she was a tick before.
+    knots =
+      -frozen.boat.aboard(report.timeline.at(freeze.tick - 1).boat.position).x / tick_seconds / knot
+    expect said.contains("Go astern") == (knots > 0.8)
+    expect said.contains("Come out of astern") == (knots < -0.8 and frozen.helm.throttle < 0)
+    expect said.contains("making {shown}") or said.starts_with("This was her closest")
+  }
 }
