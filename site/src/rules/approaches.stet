@@ -1,6 +1,7 @@
 // Finds the times that she came near the berth, and then lost it again.
 import ./berth
 import ./boat { Boat }
+import ./helm { Notch }
 import ./units { knot }
 import ./vector { Vector }
 import ./weather { Weather }
@@ -11,11 +12,14 @@ const near = 8.0
 const lost_ground = 4.0
 const regained_ground = 2.0
 
-pub data Fix { tick: Int, boat: Boat, is_in_gear: Bool = false }
+// Any faster than this along her own length, and it's her own way that took her past.
+const passing_speed = 0.8 * knot
+
+pub data Fix { tick: Int, boat: Boat, throttle: Notch = 0 }
 
 fn Fix.distance(self) -> F64 { (@boat.position - berth.center).length() }
 
-pub type Cause = overshot | blown_away | swept_away | stood_off
+pub type Cause = overshot | backed_past | blown_away | swept_away | stood_off
 
 // `tick` is when she was closest.
 pub data Miss { tick: Int, distance: F64, speed: F64, cause: Cause }
@@ -45,13 +49,16 @@ pub fn misses(track: [Fix], weather: Weather) -> List<Miss> {
 fn explain(retreat: [Fix], weather: Weather) -> Miss {
   spec way = retreat[0].boat.velocity.dot(retreat[0].boat.heading)
   claim (result.cause == :overshot) == (way > 0.8 * knot)
+  claim (result.cause == :backed_past) == (way < -0.8 * knot and retreat[0].throttle < 0)
 
   closest = retreat[0]
   drift = retreat[retreat.size - 1].boat.position - closest.boat.position
-  was_adrift = retreat.count(fix => fix.is_in_gear) * 2 < retreat.size
+  was_adrift = retreat.count(fix => fix.throttle != 0) * 2 < retreat.size
   speed = closest.boat.speed()
-  cause: Cause = if speed > 0.8 * knot {
+  cause: Cause = if closest.boat.speed_ahead() > passing_speed {
     :overshot
+  } else if closest.boat.speed_ahead() < -passing_speed and closest.throttle < 0 {
+    :backed_past
   } else if was_adrift and goes_with(drift, weather.wind) {
     :blown_away
   } else if was_adrift and goes_with(drift, weather.current) {

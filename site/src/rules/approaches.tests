@@ -30,8 +30,26 @@ test "the cause is her speed, or else whatever she drifted with" {
   expect explain(track, Weather { wind: against, current: along }).cause == :swept_away
   expect explain(track, Weather {}).cause == :stood_off
 
-  for edit fix in track { fix.is_in_gear = true }
+  for edit fix in track { fix.throttle = 1 }
   expect explain(track, Weather { wind: along }).cause == :stood_off
   track[0].boat.velocity = along
   expect explain(track, Weather { wind: along }).cause == :overshot
+}
+
+// She points east, and then drifts that way with the current.
+fn cause_at(knots_ahead: F64, knots_sideways: F64, throttle: Notch) -> Cause {
+  var track = track_at([1, 3, 6])
+  track[0].boat.velocity = Vector(knots_ahead, knots_sideways) * knot
+  track[0].throttle = throttle
+  explain(track, Weather { current: Vector(1.0, 0.0) }).cause
+}
+
+test cause_at {
+  0.81, 0.0, -3  => :overshot
+  0.8, 2.0, 1    => :swept_away
+  0.0, 2.0, -1   => :swept_away
+  -0.8, 2.0, -1  => :swept_away
+  -0.81, 0.0, -1 => :backed_past
+  -2.0, 0.0, 0   => :swept_away
+  -2.0, 0.0, 1   => :swept_away
 }

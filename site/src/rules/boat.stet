@@ -33,6 +33,9 @@ pub fn Boat.velocity_at(self, point: Vector) -> Vector {
 
 pub fn Boat.speed(self) -> F64 { @velocity.length() }
 
+// Her speed over the ground along her own length, which is negative when she's moving backward.
+pub fn Boat.speed_ahead(self) -> F64 { @velocity.dot(@heading) }
+
 // Where she is one tick later. The speeds change before the position does, which keeps stiff
 // springs such as ropes and fenders from gaining energy.
 pub fn Boat.moved_by(self, forces: [Force]) -> Boat {

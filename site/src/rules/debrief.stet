@@ -40,7 +40,7 @@ pub fn Debrief.new(tape: Tape) -> Debrief {
   replay = tape.replay()
   timeline = Timeline(tape)
   track = timeline.samples()
-    .map(then => Fix { tick: then.tick, boat: then.boat, is_in_gear: then.helm.throttle != 0 })
+    .map(then => Fix { tick: then.tick, boat: then.boat, throttle: then.helm.throttle })
   freezes = find_freezes(replay.world, timeline, track)
   Debrief { replay, timeline, track, freezes }
 }

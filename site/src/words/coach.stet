@@ -47,7 +47,7 @@ fn news(world: World) -> Text? {
 fn approaching(world: World) -> Text {
   distance = (world.boat.position - berth.center).length()
   if world.boat.speed() > (1.2 + 0.12 * distance) * knot {
-    return go_astern
+    return if world.boat.speed_ahead() < 0.0 { go_ahead } else { go_astern }
   }
 
   if world.berth().required.any(line => world.lead(line).is_in_range()) {

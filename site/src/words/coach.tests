@@ -37,3 +37,11 @@ test "somebody whose spring is too short is told to ease it, and that works" {
   pinned = sail(eased, [([:line(:bow_spring, :make_fast), :wheel(2)], 30)])
   expect hint(pinned) == "Get the bow line ashore."
 }
+
+test "the way to slow her follows her motion, whatever the throttle says" {
+  charging = sail(World(:first_landing), [([:fenders(:port), :throttle(1)], 22)])
+  backing = sail(charging, [([], 3), ([:throttle(0)], 7), ([:throttle(-2)], 12)])
+  order = Order.throttle(each(-3, 0, 3))
+  expect hint(charging.after_order(order)) == "That's too fast. Go astern to slow her."
+  expect hint(backing.after_order(order)) == "That's too fast astern. Go ahead to slow her."
+}

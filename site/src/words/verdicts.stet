@@ -67,9 +67,11 @@ fn why_unprotected(contact: Contact, frozen: World) -> Str {
 }
 
 fn on_miss(miss: Miss) -> Text {
+  speed = names.knots(miss.speed)
   match miss.cause {
-    :overshot =>
-      "She was still making {names.knots(miss.speed)} here, and ran on past. Go astern sooner."
+    :overshot => "She was still making {speed} here, and ran on past. Go astern sooner."
+    :backed_past =>
+      "She was making {speed} astern here, and backed on past. Come out of astern sooner."
     :blown_away =>
       "This was her closest, and then the wind took her. Get a line fast, and motor on it."
     :swept_away =>

@@ -24,12 +24,9 @@ test "an attempt that's given up lists what was left" {
     == "Still to do: get her into the box starboard side to, make 3 lines fast, lie still for five seconds."
 }
 
-test "after any mistimed throttle, the advice on a miss follows the way that she was going" (
-  lesson: Lesson,
-  delay: u8,
-  notch: Notch,
-) {
-  var run = demonstrations.tape(lesson).up_to((20 + Int(delay) % 20) * ticks_per_second).replay()
+// Sails as the skipper does for so many seconds, and then leaves the throttle at `notch`.
+fn check_advice_on_misses(lesson: Lesson, seconds: Size, notch: Notch) {
+  var run = demonstrations.tape(lesson).up_to(seconds * ticks_per_second).replay()
   run.give(:throttle(notch))
   for _ in 0..30 * ticks_per_second { run.tick() }
 
@@ -46,4 +43,16 @@ test "after any mistimed throttle, the advice on a miss follows the way that she
     expect said.contains("Come out of astern") == (knots < -0.8 and frozen.helm.throttle < 0)
     expect said.contains("making {shown}") or said.starts_with("This was her closest")
   }
+}
+
+test "after any mistimed throttle, the advice on a miss follows the way that she was going" (
+  lesson: Lesson,
+  delay: u8,
+  notch: Notch,
+) {
+  check_advice_on_misses(lesson, 20 + delay % 20, notch)
+}
+
+test "backing down the stream isn't running on past" {
+  check_advice_on_misses(:ferry_glide, 35, -1)
 }
