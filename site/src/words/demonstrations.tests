@@ -1,9 +1,20 @@
+import ../rules/timeline { Timeline }
+
 test "the skipper completes every lesson, with nothing harder than a kiss on the fenders" {
   lesson = each(Lesson.all)
   end = tape(lesson).replay().world
   expect end.outcome() == :complete and end.mishaps.is_empty()
   expect end.contacts.all.all(contact => contact.severity() == :kiss)
   expect commentary(lesson, end.tick) == scripts[Int(lesson)].last()?.words
+}
+
+test "the skipper never talks of going astern to stop her while she's moving backward" {
+  lesson = each(Lesson.all)
+  for then in Timeline(tape(lesson)).samples() {
+    said = commentary(lesson, then.tick).lower_ascii()
+    is_braking = said.contains("astern") and said.contains("stop")
+    expect not is_braking or then.boat.speed_ahead() >= 0.0
+  }
 }
 
 test "in the offshore wind, the same run fails without its spring" {
