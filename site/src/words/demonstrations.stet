@@ -82,6 +82,7 @@ const blown_off: List<Step> = [
   at(28.5, "Astern to stop her, and pass the bow spring.", [
     :throttle(-1), :line(:bow_spring, :pass),
   ]),
+  at(33, "That's her headway gone. Stand by to make the spring fast.", []),
   at(36.5, "Spring fast. Steer away from the quay, slow ahead, and watch her swing.", [
     :line(:bow_spring, :make_fast), :wheel(3), :throttle(1),
   ]),
