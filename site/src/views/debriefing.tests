@@ -130,3 +130,25 @@ test "a boat that bounced off the quay in neutral was taken by the wind" {
   expect missed_approach("blown_off.0p0e0i880d0k1400")
     == "0:24 | 0.9 kn | This was her closest, and then the wind took her. Get a line fast, and motor on it."
 }
+
+test "one touch where midships meets the stern is one contact, and one force, midships" {
+  tab = open_run("first_landing.0e780d380c280d0r0D240")
+  expect text_of(tab, ".freezes .damage") == "0:41 Scraped the quay midships, 0.2 kn"
+  expect tab.is_visible("Moments · 1 contact")
+  choose_moment(tab, "Scraped the quay")
+  expect tab.texts(css(".forces td")).filter(it => it.ends_with("impact")) == ["Midships impact"]
+}
+
+test "later touches further forward are contacts of their own" {
+  tab = open_run("first_landing.0e780d380c280d0r0D360")
+  expect text_of(tab, ".freezes .damage small")
+    == "midships, 0.2 kn | midships, 0.0 kn | bow, 0.0 kn"
+  expect tab.is_visible("Moments · 3 contacts")
+}
+
+test "two fenders that touch in the same second are two contacts" {
+  tab = open_run("first_landing.0p0e1000d280b920")
+  expect tab.is_visible("Moments · 4 contacts")
+  expect tab.texts(css(".freezes button")).filter(it => it.starts_with("0:36"))
+    == ["0:36 Kissed the quay midships, 0.4 kn", "0:36 Bumped the quay stern, 0.8 kn"]
+}
