@@ -1,3 +1,4 @@
+import ../words/readings
 import ./vector { Vector }
 
 fn World.after_ticks(take self, count: Int) -> World {
@@ -87,4 +88,36 @@ test "in any handling, every line's force points at its bollard" (steps: List<(O
       expect (force.push - toward * force.push.length()).length() < 1e-6
     }
   }
+}
+
+// She's turned so that only this corner of her hull is on the quay, at `x`, and is sliding along
+// it.
+fn leaning_on(corner: Size, x: F64) -> World {
+  corners = hull.outline.corners
+  spot = corners[corner]
+  (before, after) =
+    (corners[(corner - 1).floor_mod(corners.size)], corners[(corner + 1) % corners.size])
+  outward = ((spot - before).unit() + (spot - after).unit()).unit()
+  heading = Vector(0.0, -1.0).turned_back(outward)
+  position = Vector(x, -0.001) - spot.turned(heading)
+  World { lesson: :first_landing, boat: Boat { position, heading, velocity: Vector(0.1, -0.03) } }
+}
+
+fn check_each_corner(x: F64) {
+  for corner, spot in hull.outline.corners {
+    part = if -2.5 <= spot.x <= 1.5 { "midships" } else if spot.x > 0.0 { "bow" } else { "stern" }
+    var world = leaning_on(corner, x)
+    for _ in 0..8 {
+      world = world.after_tick()
+      forces = readings.of(world).map(reading => reading.name.lower_ascii())
+      expect forces.filter(name => name.ends_with("impact")) == ["{part} impact"]
+      expect world.contacts.all.map(contact => contact.part.name) == [part]
+    }
+  }
+}
+
+test "wherever a spot touches, it's one contact and one force, both named for its own part" (
+  decimeters: i8,
+) {
+  check_each_corner(F64(decimeters) / 10.0 - 5.0)
 }
