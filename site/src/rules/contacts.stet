@@ -38,9 +38,8 @@ pub fn ContactLog.new() -> ContactLog { ContactLog {} }
 
 pub fn ContactLog.note(edit self, tick: Int, boat: Boat, touches: [Touch]) {
   for touch in touches {
-    Touch { obstacle, surface, at, .. } = touch
-    spot = boat.aboard(at)
-    part = hull.part_at(spot)
+    Touch { obstacle, surface, spot, .. } = touch
+    part = touch.part()
     last = @last_touched.get((obstacle, part, surface))
     if not (last is some(then) and tick - then <= clear_ticks) {
       speed = max(touch.closing_speed(boat), 0.0)

@@ -4,7 +4,8 @@ const closing = Boat { velocity: Vector(1.0, -0.25) }
 
 fn touch_at(x: F64, surface: Surface = :fender) -> Touch {
   overlap = Overlap { outward: Vector(0.0, 1.0), depth: 0.01 }
-  Touch { obstacle: "the quay", surface, at: Vector(x, -2.0), overlap }
+  spot = Vector(x, -2.0)
+  Touch { obstacle: "the quay", surface, at: spot, spot, overlap }
 }
 
 test "a touch that goes on is one contact, and one that comes back later is another" {

@@ -1,7 +1,6 @@
 // What's worth going over after an attempt. All of it comes from the tape.
 import ./approaches { Fix, Miss }
 import ./contacts { Contact }
-import ./hull
 import ./recording { Recording, Tape }
 import ./timeline { Timeline }
 import ./units { ticks_per_second }
@@ -78,7 +77,7 @@ fn hardest_tick(contact: Contact, timeline: Timeline) -> Int {
 fn load_on(contact: Contact, then: World) -> F64 {
   then.touches()
     .filter(touch => touch.obstacle == contact.obstacle and touch.surface == contact.surface)
-    .filter(touch => hull.part_at(then.boat.aboard(touch.at)) == contact.part)
+    .filter(touch => touch.part() == contact.part)
     .sum(touch => touch.force(then.boat).push.length())
 }
 

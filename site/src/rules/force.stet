@@ -1,7 +1,17 @@
+import ./hull { Part }
 import ./lines { Line }
 import ./vector { Vector }
 
-pub type Source = engine | prop_walk | rudder | wind | current | drag | line(Line) | fender | impact
+pub type Source =
+  | engine
+  | prop_walk
+  | rudder
+  | wind
+  | current
+  | drag
+  | line(Line)
+  | fender(Part)
+  | impact(Part)
 
 // One thing that acts on the boat. The same list of these moves her and is drawn in the debrief.
 pub data Force {
@@ -27,8 +37,8 @@ pub fn Force.joined(self, other: Force) -> Force {
 }
 
 test "a joined force turns her as its parts did" {
-  near = Force { source: :impact, at: Vector(2.0, 0.0), push: Vector(0.0, 10.0) }
-  far = Force { source: :impact, at: Vector(3.0, 0.0), push: Vector(0.0, 30.0) }
+  near = Force { source: :impact(:bow), at: Vector(2.0, 0.0), push: Vector(0.0, 10.0) }
+  far = Force { source: :impact(:bow), at: Vector(3.0, 0.0), push: Vector(0.0, 30.0) }
   expect near.joined(far).push == Vector(0.0, 40.0)
   expect near.joined(far).turning_about(Vector {}) == 110.0
 }

@@ -1,7 +1,7 @@
 // Where the boat presses on something solid, and how hard that pushes back.
 import ./boat { Boat }
 import ./force { Force }
-import ./hull { Fenders }
+import ./hull { Fenders, Part }
 import ./shape { Overlap, Shape }
 import ./vector { Vector }
 
@@ -16,7 +16,11 @@ pub table Surface | stiffness: F64 | damping: F64 | friction: F64 {
 // Friction fades below this sliding speed, so that it doesn't flip from tick to tick.
 const sliding_speed = 0.25
 
-pub data Touch { obstacle: Text, surface: Surface, at: Vector, overlap: Overlap }
+// `at` is on the chart, and `spot` is the same place as seen from aboard. Both are kept, since a
+// spot that's taken to the chart and back can be rounded into the next part of the hull.
+pub data Touch { obstacle: Text, surface: Surface, at: Vector, spot: Vector, overlap: Overlap }
+
+pub fn Touch.part(self) -> Part { hull.part_at(@spot) }
 
 pub fn Obstacle.touches(self, boat: Boat, fenders: Fenders) -> List<Touch> {
   if @shape.overlap(boat.position, radius: hull.reach) is none { return [] }
@@ -26,20 +30,21 @@ pub fn Obstacle.touches(self, boat: Boat, fenders: Fenders) -> List<Touch> {
     center = boat.on_chart(spot)
     overlap = @shape.overlap(center, radius: fenders.radius()) else continue
     at = center - overlap.outward * fenders.radius()
-    found.push(Touch { obstacle: @name, surface: :fender, at, overlap })
+    found.push(Touch { obstacle: @name, surface: :fender, at, spot: boat.aboard(at), overlap })
   }
 
   for spot in hull.outline.corners {
     at = boat.on_chart(spot)
     overlap = @shape.overlap(at) else continue
-    found.push(Touch { obstacle: @name, surface: :hull, at, overlap })
+    found.push(Touch { obstacle: @name, surface: :hull, at, spot, overlap })
   }
 
   // A sharp corner can also poke into her side, between two of her own corners.
   for at in @shape.corners {
-    inside = hull.outline.overlap(boat.aboard(at)) else continue
+    spot = boat.aboard(at)
+    inside = hull.outline.overlap(spot) else continue
     overlap = Overlap { ..inside, outward: -inside.outward.turned(boat.heading) }
-    found.push(Touch { obstacle: @name, surface: :hull, at, overlap })
+    found.push(Touch { obstacle: @name, surface: :hull, at, spot, overlap })
   }
 
   found
@@ -54,7 +59,7 @@ pub fn Touch.force(self, boat: Boat) -> Force {
   along = @overlap.outward.quarter_turn()
   sliding = (boat.velocity_at(@at).dot(along) / sliding_speed).clamp(-1.0, 1.0)
   Force {
-    source: if @surface == :fender { :fender } else { :impact },
+    source: if @surface == :fender { :fender(@part()) } else { :impact(@part()) },
     at: @at,
     push: (@overlap.outward - along * (sliding * @surface.friction)) * pressure,
   }

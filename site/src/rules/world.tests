@@ -121,3 +121,7 @@ test "wherever a spot touches, it's one contact and one force, both named for it
 ) {
   check_each_corner(F64(decimeters) / 10.0 - 5.0)
 }
+
+test "rounding doesn't move the corner where midships ends into the stern" {
+  check_each_corner(-5.0)
+}

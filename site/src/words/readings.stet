@@ -1,6 +1,5 @@
 // The forces as people see them. The arrows and the table are both drawn from this one list.
 import ../rules/force { Force, Source }
-import ../rules/hull
 import ../rules/world { World }
 import ./names
 
@@ -30,14 +29,14 @@ pub fn of(world: World) -> List<Reading> {
 fn forces_by_name(world: World) -> Map<Text, Force> {
   var found = Map<Text, Force>()
   for force in world.forces() {
-    name = name_of(force.source, hull.part_at(world.boat.aboard(force.at)))
+    name = name_of(force.source)
     found[name] = found.get(name)?.joined(force) else force
   }
 
   found
 }
 
-fn name_of(source: Source, part: hull.Part) -> Text {
+fn name_of(source: Source) -> Text {
   match source {
     :engine => "Engine"
     :prop_walk => "Prop walk"
@@ -46,8 +45,8 @@ fn name_of(source: Source, part: hull.Part) -> Text {
     :current => "Current"
     :drag => "Water drag"
     :line(line) => line.label
-    :fender => "{names.part(part)} fender"
-    :impact => "{names.part(part)} impact"
+    :fender(part) => "{names.part(part)} fender"
+    :impact(part) => "{names.part(part)} impact"
   }
 }
 
@@ -60,7 +59,7 @@ pub fn color_of(source: Source) -> Literal {
     :current => "#5ff0dd"
     :drag => "#86c5ff"
     :line(_) => "#ffd84d"
-    :fender => "#ffb070"
-    :impact => "#ff7a68"
+    :fender(_) => "#ffb070"
+    :impact(_) => "#ff7a68"
   }
 }
