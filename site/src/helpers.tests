@@ -1,4 +1,4 @@
-import test_tabs { BrowserTab, css, open_tab, wait }
+import test_tabs { BoundingBox, BrowserTab, css, open_tab, wait }
 
 // Four frames a second is ten ticks to a frame, which keeps long tests quick.
 pub fn open_lesson(title: Str) -> BrowserTab {
@@ -30,6 +30,12 @@ pub fn numbers_in(tab: BrowserTab, selector: Str, attribute: Str) -> List<F64> {
   text = tab.attribute(css(selector), attribute) else panic("the attribute is missing")
   spaced = text.bytes.map(byte => if byte is '0'..='9' | '.' | '-' { byte } else { ' ' })
   spaced.utf8_lossy().words().list().filter_map(word => word.to_float())
+}
+
+// This allows half a pixel, since the browser rounds.
+pub fn is_within(inner: BoundingBox, outer: BoundingBox) -> Bool {
+  inner.x >= outer.x - 0.5 and inner.x + inner.width <= outer.x + outer.width + 0.5
+    and inner.y >= outer.y - 0.5 and inner.y + inner.height <= outer.y + outer.height + 0.5
 }
 
 pub data Drawn { x: F64, y: F64, degrees: F64 }

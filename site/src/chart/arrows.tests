@@ -1,5 +1,5 @@
-import test_tabs { css, wait }
-import ../helpers { drawn_boat, numbers_in, take_helm }
+import test_tabs { BrowserTab, css, wait }
+import ../helpers { choose_moment, drawn_boat, is_within, numbers_in, open_run, take_helm, text_of }
 
 test "going astern draws the engine's arrow aft and the prop walk's to port, from the propeller"
     with test_tabs {
@@ -20,4 +20,27 @@ test "going astern draws the engine's arrow aft and the prop walk's to port, fro
 
   // The square root of 1300, over 8, less the head.
   expect numbers_in(tab, "[data-force='Engine']", "d")[2] == 3.91
+}
+
+// Every button, instrument and caption that's near the chart.
+const furniture = "header, .stage :is(button, input, dl, p, ul)"
+
+fn check_labels_are_readable(tab: BrowserTab) {
+  chart = tab.bounding_box(css(".chart"))
+  others = tab.bounding_boxes(css(furniture))
+  tags = tab.bounding_boxes(css(".tag"))
+  for tag in tags {
+    expect is_within(tag, chart)
+    expect others.filter(other => other.overlaps(tag)) == []
+    expect tags.filter(other => other.overlaps(tag)) == [tag]
+  }
+}
+
+test "on a phone, the labels of a crash can each be read whole" with test_tabs {
+  set_time_limit(120s)
+  tab = open_run("blown_off.0p0e0i880d0k1400")
+  tab.resize(390, 800)
+  choose_moment(tab, "Crashed into the quay")
+  expect text_of(tab, ".tag text") == "Bow impact 2,430 kg | Water drag 45 kg | Wind 26 kg"
+  check_labels_are_readable(tab)
 }
