@@ -44,3 +44,40 @@ test "on a phone, the labels of a crash can each be read whole" with test_tabs {
   expect text_of(tab, ".tag text") == "Bow impact 2,430 kg | Water drag 45 kg | Wind 26 kg"
   check_labels_are_readable(tab)
 }
+
+// A label can go anywhere on the chart, so nothing may lie over any of it.
+fn check_chart_is_clear(tab: BrowserTab) {
+  for (width, height) in [
+    (390, 800), (320, 640), (667, 375), (800, 390), (820, 1100), (1440, 900),
+  ] {
+    tab.resize(width, height)
+    chart = tab.bounding_box(css(".chart"))
+    expect tab.bounding_boxes(css(furniture)).filter(other => other.overlaps(chart)) == []
+    expect chart.height >= 0.3 * F64(height) and chart.width >= 0.4 * F64(width)
+    check_labels_are_readable(tab)
+
+    sea = tab.bounding_box(css(".sea"))
+    expect tab.bounding_boxes(css(".glass, .glass *")).all(part => is_within(part, sea))
+  }
+}
+
+test "at the helm, nothing lies over the chart on any screen, even in a pause" with test_tabs {
+  set_time_limit(120s)
+  tab = take_helm("Home from France")
+  for button in ["Forces", "Full astern"] { tab.click(button) }
+  wait(2s)
+  check_chart_is_clear(tab)
+  tab.click("Pause")
+  check_chart_is_clear(tab)
+}
+
+test "in the debrief, nothing lies over the chart on any screen, even the longest caption"
+    with test_tabs {
+  set_time_limit(120s)
+  tab = open_run("homecoming.0c0n200")
+  choose_moment(tab, "Stopped here")
+  expect text_of(tab, ".settings") == "Slow astern · 30° to starboard"
+  check_chart_is_clear(tab)
+  tab.click("Whole track")
+  check_chart_is_clear(tab)
+}

@@ -14,3 +14,10 @@ test "labels that want one place, off the chart, are brought in and stacked" {
 test "a label leaves the boat by the nearer side" {
   expect spread_from(Vector {}, 1) == [Vector(0.0, -2.2)]
 }
+
+test "wherever labels want to be, each ends up wholly on the chart" (places: List<(i8, i8)>) {
+  wanted = places.map(((x, y)) => Label { center: Vector(F64(x), F64(y)), size: Vector(8.0, 1.0) })
+  for label in spread(wanted, sight, deck) {
+    expect label.center.x.abs() + 4.0 <= 15.0 and label.center.y.abs() + 0.5 <= 10.345
+  }
+}
