@@ -23,9 +23,20 @@
 main { display: grid; grid-template: minmax(0, 1fr) / minmax(0, 1fr) 23.5rem }
 
 .stage { display: grid; grid-template: minmax(0, 1fr) / minmax(0, 1fr); background: var(--background) }
-.sea { position: relative; overflow: hidden }
-.glass { position: absolute; border-radius: 0.6rem; background: #0c1f2ee6 }
-.tools { top: 0.6rem; right: 0.6rem; display: flex; gap: 0.15rem; padding: 0.25rem }
+
+/* The chart has a cell to itself, so that nothing can cover a force's label. The caption's row is
+   there even when it's empty, so that a pause doesn't move the chart. */
+.sea {
+  position: relative;
+  display: grid;
+  grid-template: "instruments tools" auto "chart chart" 1fr "caption caption" 2.9rem / 1fr auto;
+  place-items: center start;
+  overflow: hidden;
+}
+
+.glass { position: relative; margin: 0.3rem 0.6rem; border-radius: 0.6rem; background: #0c1f2ee6 }
+.caption { grid-area: caption; display: flex; align-items: center; padding: 0.3rem 0.7rem }
+.tools { grid-area: tools; align-items: center; display: flex; gap: 0.15rem; padding: 0.25rem }
 .tools [aria-pressed="true"] { background: var(--brass); color: var(--background) }
 
 .strip { display: flex; align-items: center; gap: 0.3rem 1rem; min-height: 3.9rem; padding: 0.4rem 1rem }
@@ -59,19 +70,37 @@ main { display: grid; grid-template: minmax(0, 1fr) / minmax(0, 1fr) 23.5rem }
   text-transform: uppercase;
 }
 
+/* With less room, the instruments are a bar above the chart, and the rest a bar below it. */
 @media (width < 70rem) {
-  .tools { top: auto; bottom: 0.4rem; right: 0.4rem }
+  .sea {
+    grid-template: "instruments instruments" auto "chart chart" 1fr "caption tools" auto / 1fr auto;
+    place-items: stretch;
+  }
+
+  .sea .chart { overflow: hidden }
+  .sea .glass { margin: 0; padding-block: 0.1rem; border-radius: 0; font-size: 0.75rem; line-height: 1.1 }
+  .tools { min-height: 2rem }
   .strip { flex-wrap: wrap; padding-inline: 0.7rem }
   .strip .skipper { flex-basis: 100%; min-height: 2.5em; font-size: 1rem }
+}
+
+@media (width < 56rem) {
+  .sea button { padding-inline: 0.4rem; font-size: 0.8rem }
+  .tools [aria-pressed="false"] { background: var(--secondary) }
+  .tools svg { display: none }
 }
 
 /* On a phone the chart stays in sight, and the panel scrolls under it. */
 @media (width < 48rem) {
   .app, main { display: block; height: auto }
   .stage { position: sticky; top: 0; z-index: 5 }
-  .sea { height: 32dvh }
-  .tools { padding: 0 }
+  .sea { grid-template-rows: auto 32dvh auto }
   .panel { gap: 0.6rem; padding: 0.7rem; border: 0 }
+}
+
+/* A phone on its side has no height to spare, so the rest goes beside the chart. */
+@media (width < 70rem) and (height < 30rem) and (orientation: landscape) {
+  .sea { grid-template: "chart instruments" auto "chart caption" 1fr "chart tools" auto / 1fr min-content; min-height: 32dvh }
 }
 
 @media (pointer: coarse) {

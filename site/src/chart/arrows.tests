@@ -28,7 +28,9 @@ const furniture = "header, .stage :is(button, input, dl, p, ul)"
 fn check_labels_are_readable(tab: BrowserTab) {
   chart = tab.bounding_box(css(".chart"))
   others = tab.bounding_boxes(css(furniture))
-  tags = tab.bounding_boxes(css(".tag"))
+
+  // Chromium pads the box of the text itself to whole meters, so this measures the plate behind it.
+  tags = tab.bounding_boxes(css(".tag rect"))
   for tag in tags {
     expect is_within(tag, chart)
     expect others.filter(other => other.overlaps(tag)) == []
@@ -53,9 +55,10 @@ fn check_chart_is_clear(tab: BrowserTab) {
     tab.resize(width, height)
     chart = tab.bounding_box(css(".chart"))
     expect tab.bounding_boxes(css(furniture)).filter(other => other.overlaps(chart)) == []
-    expect chart.height >= 0.3 * F64(height) and chart.width >= 0.4 * F64(width)
     check_labels_are_readable(tab)
 
+    // Room mustn't be made by squeezing the chart away, or by cutting off the rest.
+    expect chart.height >= 0.3 * F64(height) and chart.width >= 0.5 * F64(min(width, height))
     sea = tab.bounding_box(css(".sea"))
     expect tab.bounding_boxes(css(".glass, .glass *")).all(part => is_within(part, sea))
   }

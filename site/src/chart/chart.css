@@ -1,5 +1,8 @@
+/* The scenery runs on beyond the chart's frame, and under the instruments. */
 .chart {
+  grid-area: chart;
   position: absolute;
+  overflow: visible;
   inset: 0;
   width: 100%;
   height: 100%;

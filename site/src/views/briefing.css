@@ -6,4 +6,4 @@ ol { display: grid; gap: 0.7rem; margin: 0; padding-left: 1.4rem }
 li { margin: 0; padding-left: 0.2rem }
 li::marker { color: var(--brass); font-weight: 700 }
 
-.legend { bottom: 0.4rem; left: 0.6rem; margin: 0; padding: 0.3rem 0.7rem; font-size: 0.85rem }
+.legend { font-size: 0.85rem }

@@ -18,7 +18,7 @@ pub view BriefingScreen() {
   <div class="stage">
     <div class="sea">
       <Chart world={@world} frame={camera.following(@world.boat)} track={@suggested}/>
-      <p class="legend glass">"The dots are the skipper's way in."</p>
+      <p class="legend caption glass">"The dots are the skipper's way in."</p>
       <Instruments world={@world}/>
     </div>
   </div>

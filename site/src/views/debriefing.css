@@ -1,5 +1,5 @@
 .score { margin-left: auto; font-size: 1.3rem; line-height: 1 }
-.settings { bottom: 0.4rem; left: 0.6rem; margin: 0; padding: 0.3rem 0.7rem; font-weight: 600 }
+.settings { font-weight: 600 }
 
 .freezes { max-height: max(9rem, 25dvh); margin: 0; padding: 0; overflow-y: auto; list-style: none }
 .freezes li { margin: 0 0 0.2rem }
@@ -23,7 +23,3 @@
 .freezes :is(button:hover, button[aria-pressed="true"]) { background: var(--accent) }
 .freezes time { font-variant-numeric: tabular-nums }
 .freezes small { margin-left: auto; color: #c5d3de }
-
-@media (width < 48rem) {
-  .settings { inset: 2.6rem auto auto 0.4rem; padding-block: 0.1rem; font-size: 0.75rem }
-}

@@ -70,7 +70,7 @@ view FrozenChart() {
       <Arrows world={@world} frame={@frame}/>
     </Chart>
     <Instruments world={@world}/>
-    <p class="settings glass">
+    <p class="settings caption glass">
       "{names.throttle(@world.helm.throttle)} · {names.wheel(@world.helm.wheel)}"
     </p>
     <div class="tools glass">

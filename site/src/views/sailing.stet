@@ -21,7 +21,7 @@ pub view SailingScreen() {
       </Chart>
       <Instruments world={@world}/>
       if session.phase == :paused {
-        <p class="paused glass">
+        <p class="paused caption glass">
           "Paused. You can still give orders."
           <button class="primary small" on.click={session.toggle_pause()}>"Go on"</button>
         </p>
