@@ -28,3 +28,48 @@ test "on a phone, a link to the fifth lesson shows its name" {
   choose_moment(tab, "Crashed into the quay")
   check_in_sight(tab, "Spring her in")
 }
+
+test "every lesson's name is in sight after its link, and after the phone is turned" {
+  set_time_limit(120s)
+  tab = open_phone()
+  for lesson in Lesson.all.reversed() {
+    tab.visit("/#{lesson.name}.0")
+    for (width, height) in [(390, 800), (800, 390), (320, 640)] {
+      tab.resize(width, height)
+      check_in_sight(tab, briefings.of(lesson).title)
+    }
+  }
+}
+
+test "each new screen brings the name back, if the lessons were scrolled away from it" {
+  set_time_limit(120s)
+  tab = open_phone()
+  tab.visit("/")
+  for button in ["Take the helm", "Stop and debrief", "Watch the skipper"] {
+    scroll_to_last_lesson(tab)
+    tab.click(button)
+    check_in_sight(tab, "First landing")
+  }
+
+  for run in ["0e40", "0f40"] {
+    scroll_to_last_lesson(tab)
+    tab.visit("/#first_landing.{run}")
+    check_in_sight(tab, "First landing")
+  }
+}
+
+fn scroll_to_last_lesson(tab: BrowserTab) {
+  tab.focus(css("nav button:last-child"))
+  expect tab.bounding_box(css(current)).x < 0.0
+}
+
+test "the name stays in sight when the debrief scrolls down to a moment" {
+  set_time_limit(120s)
+  tab = open_phone()
+  tab.resize(390, 664)
+  tab.visit("/#first_landing.0p0e1000d280b920")
+  choose_moment(tab, "Stopped here")
+  expect tab.bounding_box(css(".app")).y < -100.0
+  check_in_sight(tab, "First landing")
+  expect not tab.bounding_box(css("header")).overlaps(tab.bounding_box(css(".chart")))
+}
