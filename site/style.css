@@ -79,7 +79,7 @@ main { display: grid; grid-template: minmax(0, 1fr) / minmax(0, 1fr) 23.5rem }
 
   .sea .chart { overflow: hidden }
   .sea .glass { margin: 0; padding-block: 0.1rem; border-radius: 0; font-size: 0.75rem; line-height: 1.1 }
-  .tools { min-height: 2rem }
+  .caption, .tools { min-height: 2rem }
   .strip { flex-wrap: wrap; padding-inline: 0.7rem }
   .strip .skipper { flex-basis: 100%; min-height: 2.5em; font-size: 1rem }
 }
@@ -96,6 +96,11 @@ main { display: grid; grid-template: minmax(0, 1fr) / minmax(0, 1fr) 23.5rem }
   .stage { position: sticky; top: 0; z-index: 5 }
   .sea { grid-template-rows: auto 32dvh auto }
   .panel { gap: 0.6rem; padding: 0.7rem; border: 0 }
+
+  /* The debrief scrolls down to each moment by itself, so there the lessons stay in sight too. */
+  .app { --title-height: 2.75rem }
+  .debriefing > header { position: sticky; top: calc(-1 * var(--title-height)); z-index: 5; background: var(--background) }
+  .debriefing .stage { top: 3.3rem }
 }
 
 /* A phone on its side has no height to spare, so the rest goes beside the chart. */

@@ -1,6 +1,7 @@
 import widgets/toasts
 import widgets/tooltips
 import ./state/keys
+import ./state/review
 import ./state/session
 import ./views/briefing { BriefingScreen }
 import ./views/debriefing { DebriefScreen }
@@ -16,8 +17,20 @@ task show_top {
   Window.scroll_to("top")
 }
 
+// A phone has room for only some of the lessons. Its height changes as it's scrolled, so only a new
+// width counts.
+task show_lesson {
+  restart on @screen, review.report.replay.tape
+
+  loop {
+    Window.scroll_into_view("lesson-{session.lesson.name}")
+    width = Window.size().0
+    while Window.size().0 == width { await Window.wait_for(["resize"]) }
+  }
+}
+
 view Page() {
-  <div id="top" class="app dark" on.keydown={keys.press(event)}>
+  <div id="top" class="app dark" class.debriefing={session.phase == :debrief} on.keydown={keys.press(event)}>
     <Header/>
     <main>
       match session.phase {

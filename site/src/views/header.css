@@ -19,3 +19,7 @@ nav small { display: flex; align-items: center; gap: 0.4rem; color: var(--muted-
   h1 { font-size: 1.1rem }
   nav { order: 1; width: 100% }
 }
+
+@media (width < 48rem) {
+  h1 { height: var(--title-height) }
+}

@@ -18,6 +18,7 @@ pub view Header() {
 
 view LessonButton(lesson: Lesson) {
   <button
+    id="lesson-{lesson.name}"
     class="ghost"
     aria-current={if lesson == session.lesson { "step" }}
     on.click={session.choose(lesson)}

@@ -59,7 +59,7 @@ test "each new screen brings the name back, if the lessons were scrolled away fr
 }
 
 fn scroll_to_last_lesson(tab: BrowserTab) {
-  tab.focus(css("nav button:last-child"))
+  tab.scroll_by(css("nav"), 600.0, 0.0)
   expect tab.bounding_box(css(current)).x < 0.0
 }
 
