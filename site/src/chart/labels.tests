@@ -21,3 +21,10 @@ test "wherever labels want to be, each ends up wholly on the chart" (places: Lis
     expect label.center.x.abs() + 4.0 <= 15.0 and label.center.y.abs() + 0.5 <= 10.345
   }
 }
+
+test "where there's no gap beside the boat, labels lie over her and not over each other" {
+  ship = Shape.box(-5.0, -9.0, 5.0, 9.0)
+  label = Label { center: Vector(0.0, each(-10.0, 0.0, 4.0)), size: Vector(4.0, 1.0) }
+  placed = spread(List.filled(each(2..=12), label), sight, ship)
+  expect placed.all(one => placed.count(other => other.overlaps(one)) == 1)
+}
