@@ -14,10 +14,12 @@ pub fn spread(wanted: [Label], frame: Frame, avoid: Shape) -> List<Label> {
   var placed = List<Label>()
   for label in wanted {
     choices = List.filled_by(25, attempt => label.shifted(attempt, frame))
-    free = choices.first_where(
-      choice => not choice.covers(avoid) and not placed.any(other => other.overlaps(choice))
+    free = choices.filter(choice => not placed.any(other => other.overlaps(choice)))
+
+    // It's better to lie over the boat than over another label.
+    placed.push(
+      free.first_where(choice => not choice.covers(avoid)) else free.first() else choices[0]
     )
-    placed.push(free else choices[0])
   }
 
   placed
