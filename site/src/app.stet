@@ -30,7 +30,12 @@ task show_lesson {
 }
 
 view Page() {
-  <div id="top" class="app dark" class.debriefing={session.phase == :debrief} on.keydown={keys.press(event)}>
+  <div
+    id="top"
+    class="app dark"
+    class.debriefing={session.phase == :debrief}
+    on.keydown={keys.press(event)}
+  >
     <Header/>
     <main>
       match session.phase {

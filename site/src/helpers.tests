@@ -34,8 +34,10 @@ pub fn numbers_in(tab: BrowserTab, selector: Str, attribute: Str) -> List<F64> {
 
 // This allows half a pixel, since the browser rounds.
 pub fn is_within(inner: BoundingBox, outer: BoundingBox) -> Bool {
-  inner.x >= outer.x - 0.5 and inner.x + inner.width <= outer.x + outer.width + 0.5
-    and inner.y >= outer.y - 0.5 and inner.y + inner.height <= outer.y + outer.height + 0.5
+  inner.x >= outer.x - 0.5
+    and inner.x + inner.width <= outer.x + outer.width + 0.5
+    and inner.y >= outer.y - 0.5
+    and inner.y + inner.height <= outer.y + outer.height + 0.5
 }
 
 pub data Drawn { x: F64, y: F64, degrees: F64 }
