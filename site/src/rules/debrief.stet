@@ -37,7 +37,7 @@ pub fn Debrief.new(tape: Tape) -> Debrief {
   claim identical(result.replay, tape.replay())
 
   replay = tape.replay()
-  timeline = Timeline(tape)
+  timeline = Timeline(replay)
   track = timeline.samples()
     .map(then => Fix { tick: then.tick, boat: then.boat, throttle: then.helm.throttle })
   freezes = find_freezes(replay.world, timeline, track)

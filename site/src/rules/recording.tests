@@ -1,3 +1,6 @@
+import ../words/demonstrations
+import ./world { Outcome }
+
 fn Recording.run(edit self, ticks: Int) {
   for _ in 0..ticks { @tick() }
 }
@@ -54,4 +57,26 @@ test "a tape that's cut short is the tape as it was then" (
   }
 
   expect recording.tape.up_to(earlier.world.tick) == earlier.tape
+}
+
+fn ended_by(outcome: Outcome) -> Recording {
+  if outcome == :complete { return demonstrations.tape(:first_landing).replay() }
+  var recording = Recording(if outcome == :left_harbor { :ferry_glide } else { :first_landing })
+  while not recording.is_over() { recording.tick() }
+  recording
+}
+
+test "a replay stops at each kind of ending, whatever is added to the tape" {
+  outcome = each(Outcome.all)
+  ended = ended_by(outcome)
+  expect ended.world.outcome() == outcome
+
+  // The first of these puts an order in the very tick of the ending.
+  for extra in [0, 1, 600] {
+    var longer = Tape { ..ended.tape, last_wait: ended.tape.last_wait + extra }
+    expect longer.replay() == ended
+    longer.entries.push(Entry { wait: longer.last_wait, order: :throttle(3) })
+    longer.last_wait = 400
+    expect longer.replay() == ended
+  }
 }

@@ -1,5 +1,5 @@
 // A tape that has been sailed through once, so that any instant of it can be found quickly.
-import ./recording { Tape }
+import ./recording { Recording }
 import ./units { ticks_per_second }
 import ./world { Order, World }
 
@@ -10,7 +10,9 @@ data Playhead { world: World, cues_done: Int = 0 }
 
 pub type Timeline { pub readonly end: Int, cues: List<Cue>, snapshots: List<Playhead> }
 
-pub fn Timeline.new(tape: Tape) -> Timeline {
+// This takes a recording, since a bare tape might go on after its ending.
+pub fn Timeline.new(run: Recording) -> Timeline {
+  tape = run.tape
   var cues = List<Cue>(), tick = 0
   for entry in tape.entries {
     tick += entry.wait

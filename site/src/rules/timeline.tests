@@ -16,7 +16,7 @@ test "every instant is just as it was when it was sailed" (
     }
   }
 
-  timeline = Timeline(attempt.tape)
+  timeline = Timeline(attempt)
   expect timeline.at(timeline.end) == attempt.world
   for sailed in seen { expect timeline.at(sailed.tick) == sailed }
 }

@@ -35,3 +35,13 @@ test "the longest run, which leans on the quay for ten minutes, opens and plays"
   wait(2.5s)
   expect text_of(tab, ".time") == "0:02"
 }
+
+test "a link that was edited to go on after she's moored ends where she was moored" {
+  tab = open_tab("/#first_landing.0p0e780d380c280d0r0D260s0E600g400")
+  expect text_of(tab, ".freezes strong") == "Kissed the quay | Kissed the quay | All fast"
+  expect text_of(tab, ".freezes li:last-child time, .transport time") == "0:47 | 0:47"
+  expect text_of(tab, "h2, .score .won") == "★★★ | Sweetly done"
+
+  // They're a friend's stars, so the logbook doesn't get them.
+  expect text_of(tab, "nav button:first-child .won") == ""
+}

@@ -14,7 +14,7 @@ fn sail(take world: World, steps: [(List<Order>, Int)]) -> World {
 }
 
 test "the skipper never calls the skipper's own approach too fast" {
-  run = Timeline(demonstrations.tape(each(Lesson.all)))
+  run = Timeline(demonstrations.tape(each(Lesson.all)).replay())
   expect not run.samples().any(then => hint(then).starts_with("That's too fast"))
 }
 
@@ -24,7 +24,7 @@ test "charging at the berth is too fast" {
 }
 
 test "somebody whose spring is too short is told to ease it, and that works" {
-  arriving = Timeline(demonstrations.tape(:first_landing)).at(23 * ticks_per_second)
+  arriving = Timeline(demonstrations.tape(:first_landing).replay()).at(23 * ticks_per_second)
   held = sail(arriving, [
     ([:throttle(-2), :line(:bow_spring, :pass)], 4),
     ([:throttle(0)], 20),

@@ -10,7 +10,7 @@ test "the skipper completes every lesson, with nothing harder than a kiss on the
 
 test "the skipper never talks of going astern to stop her while she's moving backward" {
   lesson = each(Lesson.all)
-  for then in Timeline(tape(lesson)).samples() {
+  for then in Timeline(tape(lesson).replay()).samples() {
     said = commentary(lesson, then.tick).lower_ascii()
     is_braking = said.contains("astern") and said.contains("stop")
     expect not is_braking or then.boat.speed_ahead() >= 0.0
