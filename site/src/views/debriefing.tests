@@ -152,3 +152,9 @@ test "two fenders that touch in the same second are two contacts" {
   expect tab.texts(css(".freezes button")).filter(it => it.starts_with("0:36"))
     == ["0:36 Kissed the quay midships, 0.4 kn", "0:36 Bumped the quay stern, 0.8 kn"]
 }
+
+test "a fender that passes 3 cm clear of a neighbor's corner doesn't touch her" {
+  tab = open_run("blown_on.0p0e0l118k1327c150d1188r0D175s0E2582")
+  moments = text_of(tab, ".freezes strong")
+  expect not moments.contains("Gannet") and moments.contains("Kissed the quay")
+}
