@@ -16,12 +16,26 @@ pub type Recording { pub readonly tape: Tape, pub readonly world: World }
     goes_on(ordered(@tape.lesson, @tape.entries[..done]), entry.wait + 1)
   }
   claim goes_on(ordered(@tape.lesson, @tape.entries), @tape.last_wait)
-  claim @tape.last_wait <= @world.tick <= time_limit
+  claim @world.tick == @tape.length() and @world.tick <= time_limit
 
 pub proof fn replay_gives_identical_contacts(recording: Recording) {
   claim identical(recording.tape.replay().world, recording.world)
   claim identical(recording.tape.replay().world.contacts.all, recording.world.contacts.all)
   claim identical(recording.tape.replay().tape, recording.tape)
+}
+
+// `give` and `tick` leave the earlier instants alone, so `world_at` is what was seen at the helm.
+pub proof fn tape_ends_with_the_present(recording: Recording) {
+  claim identical(recording.tape.world_at(recording.world.tick), recording.world)
+}
+
+pub proof fn retake_starts_as_it_was_sailed(recording: Recording, tick: Size) {
+  require tick <= recording.world.tick
+
+  claim identical(recording.tape.up_to(tick).replay().world, recording.tape.world_at(tick))
+
+  cut = recording.tape.up_to(tick)
+  between_orders(recording.tape, cut.entries.size, cut.last_wait)
 }
 
 pub fn Recording.new(lesson: Lesson) -> Recording {
@@ -33,6 +47,9 @@ pub fn Recording.new(lesson: Lesson) -> Recording {
 // Once the attempt has ended, neither orders nor time change it.
 pub fn Recording.give(edit self, order: Order) {
   claim identical(@world, if old @is_over() { old @world } else { (old @world).after_order(order) })
+  claim every tick in 0..old @world.tick {
+    identical(@tape.world_at(tick), (old @tape).world_at(tick))
+  }
 
   if @is_over() { return }
   @world = @world.after_order(order)
@@ -42,6 +59,7 @@ pub fn Recording.give(edit self, order: Order) {
 
 pub fn Recording.tick(edit self) {
   claim identical(@world, if old @is_over() { old @world } else { (old @world).after_tick() })
+  claim identical(@tape, Tape { ..old @tape, last_wait: @tape.last_wait })
 
   if @is_over() { return }
   @world = @world.after_tick()
@@ -82,8 +100,14 @@ pub spec fn Tape.starts_with(self, part: Tape) -> Bool {
 
 // The attempt as it stood at this tick, after any orders that were given in it.
 pub fn Tape.up_to(self, tick: Size) -> Tape {
+  claim @starts_with(result) and result.length() == min(tick, @length())
+  claim result.entries.size == @entries.size or result.last_wait < @wait_after(result.entries.size)
+
   var kept = Tape { lesson: @lesson }, left = tick
-  for entry in @entries {
+  for done, entry in @entries {
+    invariant kept.lesson == @lesson and identical(kept.entries, @entries[..done])
+    invariant left == tick - elapsed(@entries[..done])
+
     if entry.wait > left { return Tape { ..kept, last_wait: left } }
     kept.entries.push(entry)
     left -= entry.wait
@@ -119,4 +143,44 @@ spec fn waited(start: World, ticks: Int) -> World {
 spec fn ordered(lesson: Lesson, entries: [Entry]) -> World {
   last = entries.last() else return World(lesson)
   waited(ordered(lesson, entries[..entries.size - 1]), last.wait).after_order(last.order)
+}
+
+// The tick in which the last of these orders was given.
+pub spec fn elapsed(entries: [Entry]) -> Int { entries.sum(entry => entry.wait) }
+
+pub spec fn Tape.length(self) -> Int { elapsed(@entries) + @last_wait }
+
+// The world after this many of the orders, and then this many ticks.
+pub spec fn Tape.world_after(self, done: Int, ticks: Int) -> World {
+  require 0 <= done <= @entries.size
+
+  waited(ordered(@lesson, @entries[..done]), ticks)
+}
+
+// The world at this tick, after any orders that were given in it.
+pub spec fn Tape.world_at(self, tick: Int) -> World { sailed(@lesson, @entries, tick) }
+
+spec fn sailed(lesson: Lesson, entries: [Entry], tick: Int) -> World {
+  if entries.is_empty() or elapsed(entries) <= tick {
+    return waited(ordered(lesson, entries), tick - elapsed(entries))
+  }
+
+  sailed(lesson, entries[..entries.size - 1], tick)
+}
+
+// Orders that are still to come make no difference to an instant.
+pub proof fn between_orders(tape: Tape, done: Int, ticks: Int) {
+  require 0 <= done <= tape.entries.size and ticks >= 0
+  require done == tape.entries.size or ticks < tape.wait_after(done)
+
+  claim identical(
+    tape.world_at(elapsed(tape.entries[..done]) + ticks),
+    tape.world_after(done, ticks),
+  )
+
+  tick = elapsed(tape.entries[..done]) + ticks
+  prove every later in done + 1..=tape.entries.size { elapsed(tape.entries[..later]) > tick }
+  prove every later in done..=tape.entries.size {
+    identical(sailed(tape.lesson, tape.entries[..later], tick), tape.world_after(done, ticks))
+  }
 }

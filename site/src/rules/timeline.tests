@@ -5,7 +5,7 @@ type Wait = Int where 0 <= it <= 45
 
 test "every instant is just as it was when it was sailed" (
   lesson: Lesson,
-  steps: List<(Order, Wait)>,
+  steps: List<(world.Order, Wait)>,
 ) {
   var attempt = Recording(lesson), seen = List<World>()
   for (order, ticks) in steps {
