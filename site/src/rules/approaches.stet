@@ -27,8 +27,13 @@ pub data Miss { tick: Int, distance: F64, speed: F64, cause: Cause }
 type Stage = closing(nearest: Int) | away(furthest: F64)
 
 pub fn misses(track: [Fix], weather: Weather) -> List<Miss> {
+  claim never panics
+
   var found = List<Miss>(), stage = Stage.away(F64.infinity())
   for index, fix in track {
+    invariant found.size <= index
+    invariant if stage is :closing(nearest) { 0 <= nearest < index }
+
     distance = fix.distance()
     stage = match stage {
       :away(furthest) if distance <= min(near, furthest - regained_ground) => :closing(index)
@@ -47,6 +52,8 @@ pub fn misses(track: [Fix], weather: Weather) -> List<Miss> {
 
 // `retreat` runs from her closest point to where the approach was lost.
 fn explain(retreat: [Fix], weather: Weather) -> Miss {
+  proved require not retreat.is_empty()
+
   spec way = retreat[0].boat.velocity.dot(retreat[0].boat.heading)
   claim (result.cause == :overshot) == (way > 0.8 * knot)
   claim (result.cause == :backed_past) == (way < -0.8 * knot and retreat[0].throttle < 0)

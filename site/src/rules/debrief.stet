@@ -32,6 +32,41 @@ pub type Debrief {
   // These are in order of time, and the last is the ending.
   pub readonly freezes: List<Freeze>,
 }
+  claim identical(@timeline.tape, @replay.tape) and @timeline.end == @replay.world.tick
+  // The track is where she really was, every half second.
+  claim @track.size == @replay.world.tick / 20 + 1
+  claim every index, fix in @track {
+    then = @replay.tape.world_at(index * 20)
+    fix.tick == index * 20 and identical(fix.boat, then.boat) and fix.throttle == then.helm.throttle
+  }
+  // No event is left out, repeated or made up.
+  claim is_permutation(@freezes.map(freeze => freeze.event), all_events(@replay.world, @track))
+  claim every later in 1..@freezes.size { @freezes[later - 1].tick <= @freezes[later].tick }
+  claim every freeze in @freezes { is_time_to_freeze(freeze.tick, freeze.event, @replay.tape) }
+
+spec fn is_time_to_freeze(tick: Int, event: Event, tape: Tape) -> Bool {
+  match event {
+    :contact(contact) => is_hardest(tick, contact, tape)
+    :miss(miss) => tick == miss.tick
+    :mishap(mishap) => tick == mishap.tick - 1
+    :ending(_) => tick == tape.length()
+  }
+}
+
+spec fn is_hardest(tick: Int, contact: Contact, tape: Tape) -> Bool {
+  last = min(contact.tick + ticks_per_second, tape.length())
+  contact.tick <= tick <= last and every other in contact.tick..=last {
+    load = load_on(contact, tape.world_at(other))
+    not (load > 0.0 and load > load_on(contact, tape.world_at(tick)))
+  }
+}
+
+spec fn all_events(end: World, track: [Fix]) -> [Event] {
+  end.contacts.all.map(contact => Event.contact(contact))
+    + approaches.misses(track, end.lesson.setup().weather).map(miss => Event.miss(miss))
+    + end.mishaps.map(mishap => Event.mishap(mishap))
+    + [Event.ending(end.outcome())]
+}
 
 pub fn Debrief.new(tape: Tape) -> Debrief {
   claim identical(result.replay, tape.replay())
@@ -45,28 +80,44 @@ pub fn Debrief.new(tape: Tape) -> Debrief {
 }
 
 fn find_freezes(end: World, timeline: Timeline, track: [Fix]) -> List<Freeze> {
-  var freezes = end.contacts.all.map(contact => Freeze {
-    tick: hardest_tick(contact, timeline),
-    event: :contact(contact),
-  })
+  claim is_permutation(result.map(freeze => freeze.event), all_events(end, track))
+  claim every later in 1..result.size { result[later - 1].tick <= result[later].tick }
+  claim every freeze in result { is_time_to_freeze(freeze.tick, freeze.event, timeline.tape) }
 
-  for miss in approaches.misses(track, end.lesson.setup().weather) {
-    freezes.push(Freeze { tick: miss.tick, event: :miss(miss) })
-  }
-
-  // One tick earlier, the line is still there to be seen.
-  for mishap in end.mishaps {
-    freezes.push(Freeze { tick: mishap.tick - 1, event: :mishap(mishap) })
-  }
-
-  freezes.push(Freeze { tick: end.tick, event: :ending(end.outcome()) })
+  events = end.contacts.all.map(contact => Event.contact(contact))
+    + approaches.misses(track, end.lesson.setup().weather).map(miss => Event.miss(miss))
+    + end.mishaps.map(mishap => Event.mishap(mishap))
+    + [Event.ending(end.outcome())]
+  freezes = events.map(event => Freeze { tick: freezing_tick(event, timeline), event })
+  prove identical(freezes.map(freeze => freeze.event), events)
   freezes.sorted_by(freeze => freeze.tick)
+}
+
+fn freezing_tick(event: Event, timeline: Timeline) -> Int {
+  claim is_time_to_freeze(result, event, timeline.tape)
+
+  match event {
+    :contact(contact) => hardest_tick(contact, timeline)
+    :miss(miss) => miss.tick
+    // One tick earlier, the line is still there to be seen.
+    :mishap(mishap) => mishap.tick - 1
+    :ending(_) => timeline.end
+  }
 }
 
 // A contact begins with next to no force, so it's frozen at the hardest point of its first second.
 fn hardest_tick(contact: Contact, timeline: Timeline) -> Int {
+  claim is_hardest(result, contact, timeline.tape)
+
   var hardest = contact.tick, most = 0.0
-  for then in timeline.between(contact.tick, min(contact.tick + ticks_per_second, timeline.end)) {
+  last = min(contact.tick + ticks_per_second, timeline.end)
+  for done, then in timeline.between(contact.tick, last) {
+    invariant contact.tick <= hardest <= last and most >= 0.0
+    invariant most == 0.0 or most == load_on(contact, timeline.tape.world_at(hardest))
+    invariant every tick in contact.tick..contact.tick + done {
+      not (load_on(contact, timeline.tape.world_at(tick)) > most)
+    }
+
     load = load_on(contact, then)
     if load > most { (hardest, most) = (then.tick, load) }
   }
@@ -86,8 +137,47 @@ pub type Stars = Int where 0 <= it <= 3
 // One star is for mooring her, the second for doing no damage, and the third for no slips at all.
 pub fn Debrief.stars(self) -> Stars {
   claim (result > 0) == (@replay.world.outcome() == :complete)
+  claim (result >= 2) == (result > 0 and is_undamaged(@replay.world))
+  claim (result == 3) == (result > 0 and is_faultless(@replay.world, @track))
+
+  spec events = all_events(@replay.world, @track)
+  spec frozen = @freezes.map(freeze => freeze.event)
+  proof permutation_all(frozen, events, event => event.tone() != :damage)
+  proof permutation_all(frozen, events, event => event.tone() == :fine)
+  prove every i, freeze in @freezes { identical(frozen[i], freeze.event) }
+  proof tones_follow_the_run(@replay.world, @track)
 
   if @replay.world.outcome() != :complete { return 0 }
   if @freezes.any(freeze => freeze.event.tone() == :damage) { return 1 }
   if @freezes.any(freeze => freeze.event.tone() == :slip) { 2 } else { 3 }
+}
+
+spec fn is_undamaged(end: World) -> Bool {
+  end.contacts.all.all(contact => contact.severity() is :kiss | :bump)
+    and end.mishaps.all(trouble => trouble.mishap != :parted)
+}
+
+spec fn is_faultless(end: World, track: [Fix]) -> Bool {
+  end.contacts.all.all(contact => contact.severity() == :kiss)
+    and end.mishaps.is_empty()
+    and approaches.misses(track, end.lesson.setup().weather).is_empty()
+}
+
+proof fn tones_follow_the_run(end: World, track: [Fix]) {
+  claim all_events(end, track).all(event => event.tone() != :damage) == is_undamaged(end)
+  claim all_events(end, track).all(event => event.tone() == :fine)
+    == (is_faultless(end, track) and end.outcome() == :complete)
+
+  events = all_events(end, track)
+  misses = approaches.misses(track, end.lesson.setup().weather)
+  prove every i, contact in end.contacts.all { identical(events[i], Event.contact(contact)) }
+  prove every i, miss in misses {
+    identical(events[end.contacts.all.size + i], Event.miss(miss))
+  }
+
+  prove every i, mishap in end.mishaps {
+    identical(events[end.contacts.all.size + misses.size + i], Event.mishap(mishap))
+  }
+
+  prove identical(events[events.size - 1], Event.ending(end.outcome()))
 }

@@ -1,4 +1,6 @@
 import ../words/demonstrations
+import ./boat { Side }
+import ./force { Source }
 import ./recording { Entry }
 import ./world { Order }
 
@@ -48,4 +50,23 @@ test "a clean landing gets three stars, a slip costs one, and damage costs two" 
   tape.entries.retain(entry => entry.order is not :fenders(_))
   tape.last_wait += 10 * ticks_per_second
   expect Debrief(tape).stars() == 1
+}
+
+// The claims measure a contact by `load_on`, so this measures it by the forces that are drawn.
+test "no tick of a contact's first second has more force on that part than the frozen one" {
+  debrief = first_landing([(0, :fenders(each(none, some(Side.port)))), (0, :throttle(2))], 30)
+  for freeze in debrief.freezes {
+    :contact(contact) = freeze.event else continue
+    source: Source = if contact.surface == :fender {
+      :fender(contact.part)
+    } else {
+      :impact(contact.part)
+    }
+
+    loads = debrief.timeline.between(contact.tick, contact.tick + 40).map(then => {
+      then.forces().filter(force => force.source == source).sum(force => force.push.length())
+    })
+
+    expect loads.max() == loads[freeze.tick - contact.tick]
+  }
 }
