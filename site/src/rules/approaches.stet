@@ -29,10 +29,26 @@ type Stage = closing(nearest: Int) | away(furthest: F64)
 pub fn misses(track: [Fix], weather: Weather) -> List<Miss> {
   claim never panics
 
+  // Nobody is blamed for an approach that they didn't miss, and nobody who missed one gets off.
+  claim every miss in result { happened(miss, track) }
+  spec is_measured = track.all(fix => not fix.distance().is_nan())
+  claim if is_measured and result.is_empty() { is_never_lost(track, track.size) }
+
   var found = List<Miss>(), stage = Stage.away(F64.infinity())
   for index, fix in track {
     invariant found.size <= index
     invariant if stage is :closing(nearest) { 0 <= nearest < index }
+    invariant if stage is :closing(nearest) { is_closest(track, nearest, index) }
+    invariant every miss in found { happened(miss, track) }
+    invariant if is_measured and found.is_empty() { is_never_lost(track, index) }
+    invariant if is_measured and found.is_empty() and stage is :closing(nearest) {
+      every earlier in 0..index { track[nearest].distance() <= track[earlier].distance() }
+    }
+
+    invariant if is_measured and found.is_empty() and stage is :away(furthest) {
+      furthest == F64.infinity()
+        and every earlier in 0..index { not (track[earlier].distance() <= 8.0) }
+    }
 
     distance = fix.distance()
     stage = match stage {
@@ -43,11 +59,45 @@ pub fn misses(track: [Fix], weather: Weather) -> List<Miss> {
         found.push(explain(track[nearest..=index], weather))
         :away(distance)
       }
-      :closing(_) => stage
+      :closing(nearest) => {
+        prove every fix_before in track[..index] {
+          (least, other) = (track[nearest].distance(), fix_before.distance())
+          if least <= other { least + 4.0 <= other + 4.0 }
+        }
+
+        stage
+      }
     }
   }
 
   found
+}
+
+// She came within 8 m, was closest just where the miss says, and then lost 4 m.
+spec fn happened(miss: Miss, track: [Fix]) -> Bool {
+  any lost in 0..track.size {
+    any nearest in 0..lost {
+      miss.tick == track[nearest].tick
+        and miss.distance == track[nearest].distance()
+        and is_closest(track, nearest, lost)
+        and track[lost].distance() >= track[nearest].distance() + 4.0
+    }
+  }
+}
+
+spec fn is_closest(track: [Fix], nearest: Int, until: Int) -> Bool {
+  0 <= nearest < until <= track.size
+    and track[nearest].distance() <= 8.0
+    and every later in nearest..until { not (track[later].distance() < track[nearest].distance()) }
+}
+
+spec fn is_never_lost(track: [Fix], until: Int) -> Bool {
+  until <= track.size and every later in 0..until {
+    every earlier in 0..later {
+      distance = track[earlier].distance()
+      not (distance <= 8.0 and track[later].distance() >= distance + 4.0)
+    }
+  }
 }
 
 // `retreat` runs from her closest point to where the approach was lost.
@@ -55,6 +105,7 @@ fn explain(retreat: [Fix], weather: Weather) -> Miss {
   proved require not retreat.is_empty()
 
   spec way = retreat[0].boat.velocity.dot(retreat[0].boat.heading)
+  claim result.tick == retreat[0].tick and identical(result.distance, retreat[0].distance())
   claim (result.cause == :overshot) == (way > 0.8 * knot)
   claim (result.cause == :backed_past) == (way < -0.8 * knot and retreat[0].throttle < 0)
 

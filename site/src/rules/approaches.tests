@@ -53,3 +53,8 @@ test cause_at {
   -2.0, 0.0, 0   => :swept_away
   -2.0, 0.0, 1   => :swept_away
 }
+
+test "a second approach begins only once she has won back two meters" {
+  expect missed_at([9, 1, 6, 4.1, 9]) == [1]
+  expect missed_at([9, 1, 6, 4, 9]) == [1, 3]
+}
