@@ -84,6 +84,14 @@ pub fn State.after_work(self, work: Work) -> State {
 }
 
 pub fn State.after_tick(self, lead: Lead) -> (State, Mishap?) {
+  // Time alone never secures a line, and only too much strain undoes one that's fast.
+  claim if result.0 is :fast(_) { identical(result.0, self) }
+  claim (result.1 == :parted) == (self is :fast(_) and @tension(lead) > 12_000.0)
+  claim if self is :fast(_) and result.1 != :parted { identical(result.0, self) }
+  claim if result.0 is :in_hand(_) {
+    self is :in_hand(_) or (self is :flying(_) and lead.distance() <= 7.0)
+  }
+
   match self {
     :flying(left) if left > 1 => (:flying(left - 1), none)
     :flying(_) if lead.is_in_range() => (:in_hand(lead.distance() + landing_slack), none)
@@ -96,7 +104,19 @@ pub fn State.after_tick(self, lead: Lead) -> (State, Mishap?) {
   }
 }
 
-pub fn State.tension(self, lead: Lead) -> F64 { @rope(lead)?.tension() else 0.0 }
+pub fn State.tension(self, lead: Lead) -> F64 {
+  // A line that's stretched by a millimeter pulls, unless its cleat is closing at over 0.3 m/s.
+  spec closing = lead.cleat_velocity.dot(lead.span().unit())
+  claim if self is :in_hand(length) | :fast(length)
+      and 0.001 <= lead.distance() - length <= 200.0
+      and -10.0 <= closing <= 0.3 {
+    result >= 3.0
+  }
+
+  claim if self is :in_hand(_) { result <= 150.0 }
+
+  @rope(lead)?.tension() else 0.0
+}
 
 // The crew haul in until they have all the strain that they can hold, and then let the line run.
 fn tended(length: F64, distance: F64) -> F64 {

@@ -48,3 +48,8 @@ test "a line can be eased back into hand, or let go" {
   expect State.fast(5.0).after_work(:ease) == :in_hand(5.0)
   expect State.fast(5.0).after_work(:let_go).rope(lead_of(9.0)) is none
 }
+
+test "a cleat moves with her swing as well as with her way" {
+  boat = Boat { velocity: Vector(1.0, 0.0), spin: 0.125 }
+  expect Lead(boat, Vector(4.0, 2.0), Vector {}).cleat_velocity == Vector(0.75, 0.5)
+}

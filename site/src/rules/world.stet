@@ -123,11 +123,53 @@ pub fn World.touches(self) -> List<Touch> {
 
 // All that's acting on her now, and so all that will move her in the next tick.
 pub fn World.forces(self) -> List<Force> {
+  // The brief's first rule. A taut line has one force in this list, and any other line has none.
+  claim every line in Line.all {
+    result.count(force => force.source == :line(line)) == if @is_taut(line) { 1 } else { 0 }
+  }
+
+  claim every force in result {
+    if force.source is :line(line) { @is_pull_of(line, force) }
+  }
+
   weather = @lesson.setup().weather
-  @helm.forces(@boat, weather.current)
-    + weather.forces(@boat, @tick)
-    + Line.all.filter_map(line => @line_force(line))
-    + @touches().map(touch => touch.force(@boat))
+  afloat = @helm.forces(@boat, weather.current) + weather.forces(@boat, @tick)
+  pulls = @line_forces()
+  presses = @touches().map(touch => touch.force(@boat))
+  prove every force in afloat { force.source is not :line(_) }
+  prove every force in presses { force.source is not :line(_) }
+  prove every line in Line.all { afloat.count(force => force.source == :line(line)) == 0 }
+  prove every line in Line.all { presses.count(force => force.source == :line(line)) == 0 }
+  afloat + pulls + presses
+}
+
+fn World.line_forces(self) -> List<Force> {
+  claim every line in Line.all {
+    result.count(force => force.source == :line(line)) == if @is_taut(line) { 1 } else { 0 }
+  }
+
+  Line.all.filter_map(line => @line_force(line))
+}
+
+spec fn World.is_taut(self, line: Line) -> Bool {
+  @state(line) is :in_hand(length) | :fast(length) and @lead(line).span().length() > length
+}
+
+spec fn World.is_pull_of(self, line: Line, force: Force) -> Bool {
+  cleat = @boat.on_chart(line.cleat_on(@berth().side))
+  span = @berth().bollard(line) - cleat
+  identical(force.at, cleat)
+    and force.twist == 0.0
+    and not rope.opposes(force.push.x, span.x)
+    and not rope.opposes(force.push.y, span.y)
+    and rope.is_pull_along(span, @state(line).tension(@lead(line)), force.push)
+}
+
+// Nor can a slack line act on her under some other name.
+pub proof fn slack_lines_might_as_well_be_aboard(world: World) {
+  require every line in Line.all { not world.is_taut(line) }
+
+  claim identical(world.forces(), World { ..world, states: [lines.State.aboard; 4] }.forces())
 }
 
 fn World.line_force(self, line: Line) -> Force? {
@@ -137,6 +179,8 @@ fn World.line_force(self, line: Line) -> Force? {
   claim if result is some(force) {
     not rope.opposes(force.push.x, span.x) and not rope.opposes(force.push.y, span.y)
   }
+
+  claim if result is some(force) { force.source == :line(line) and @is_pull_of(line, force) }
 
   lead = @lead(line)
   ashore = try @state(line).rope(lead)

@@ -90,6 +90,33 @@ test "in any handling, every line's force points at its bollard" (steps: List<(O
   }
 }
 
+test "each line pulls from its cleat on the quay's side, harder as that cleat draws away" {
+  (lesson, facing) = each((Lesson.first_landing, 1.0), (Lesson.wrong_side, -1.0))
+
+  // These are on the chart, for a boat that points east from the middle of the berth.
+  (line, cleat_x, cleat_y, bollard_x) = each(
+    (Line.bow, 4.2, 1.75, 7.5),
+    (Line.bow_spring, 2.0, 0.75, -2.5),
+    (Line.stern_spring, -2.6, 0.7, 2.5),
+    (Line.stern, -4.6, 0.9, -7.5),
+  )
+  cleat = Vector(cleat_x * facing, cleat_y)
+  span = Vector(bollard_x * facing, -0.7) - cleat
+  boat = Boat { position: berth.center, heading: Vector(facing, 0.0), velocity: span.unit() * -0.2 }
+
+  // Ten centimeters of stretch is 1400 N, and drawing away at 0.2 m/s adds half as much again.
+  for (state, newtons) in [
+    (lines.State.fast(span.length() - 0.1), 2100.0),
+    (lines.State.in_hand(span.length() - 0.1), 150.0),
+  ] {
+    var world = World { lesson, boat }
+    world.states[Int(line)] = state
+    [force] = world.forces().filter(it => it.source is :line(_)) else panic("one line is taut")
+    expect force.source == :line(line) and (force.at - cleat).length() < 1e-9
+    expect (force.push - span.unit() * newtons).length() < 1e-6
+  }
+}
+
 // She's turned so that only this corner of her hull is on the quay, at `x`, and is sliding along
 // it.
 fn leaning_on(corner: Size, x: F64) -> World {
