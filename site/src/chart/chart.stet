@@ -39,9 +39,9 @@ view BerthBox(world: World) {
   <g class="berth" class.occupied={world.berth().holds(world.boat)}>
     <rect
       x={-berth.half_length}
-      y="-1"
+      y={-berth.under_quay}
       width={2.0 * berth.half_length}
-      height={berth.width + 1.0}
+      height={berth.width + berth.under_quay}
       rx="0.2"
     />
     <polygon

@@ -9,3 +9,9 @@ test "the wind's streaks and the current's chevrons point the way that each is g
   expect numbers_in(tab, "#breeze", "patternTransform")[2] == 70.0
   expect numbers_in(tab, "#stream", "patternTransform")[2] == 0.0
 }
+
+test "the box that's drawn is the one that she has to lie in" with test_tabs {
+  tab = open_lesson("First landing")
+  box = ["x", "y", "width", "height"].flat_map(name => numbers_in(tab, ".berth rect", name))
+  expect box == [-7.0, -1.0, 14.0, 5.6]
+}

@@ -10,6 +10,9 @@ import ./vector { Vector }
 pub const half_length = 7.0
 pub const width = 4.6
 
+// It runs this far under the quay, since a hull that presses on the quay sinks in a little.
+pub const under_quay = 1.0
+
 // Where her middle is when she lies on her fenders.
 pub const center = Vector(0.0, 2.2)
 
@@ -30,13 +33,68 @@ pub fn Berth.bollard(self, line: Line) -> Vector { Vector(line.bollard * @facing
 pub fn bollard_near(x: F64) -> Vector { Vector((x / 5.0).floor() * 5.0 + 2.5, bollard_y) }
 
 pub fn Berth.holds(self, boat: Boat) -> Bool {
+  // The quay is to the north, so her port side is toward it when she points east.
+  spec is_right_way_round = if @side == :port { boat.heading.x > 0.0 } else { boat.heading.x < 0.0 }
+  claim result
+    == (is_right_way_round and every spot in hull.outline.corners { lies_in_box(boat, spot) })
+
+  prove (boat.heading.x * @facing() > 0.0) == is_right_way_round by { cases @side }
+  prove every spot in hull.outline.corners {
+    is_in_box(boat.on_chart(spot)) == lies_in_box(boat, spot)
+  }
+
   boat.heading.x * @facing() > 0.0
     and hull.outline.corners.all(spot => is_in_box(boat.on_chart(spot)))
 }
 
-fn is_in_box(point: Vector) -> Bool { point.x.abs() <= half_length and point.y <= width }
+fn is_in_box(point: Vector) -> Bool {
+  point.x.abs() <= half_length and -under_quay <= point.y <= width
+}
+
+// This works out for itself where the spot is, so that it checks `on_chart` too.
+spec fn lies_in_box(boat: Boat, spot: Vector) -> Bool {
+  (cosine, sine) = (boat.heading.x, boat.heading.y)
+  east = boat.position.x + (cosine * spot.x + -sine * spot.y)
+  south = boat.position.y + (sine * spot.x + cosine * spot.y)
+  -7.0 <= east <= 7.0 and -1.0 <= south <= 4.6
+}
 
 // A boat that spins on the spot isn't still, so this counts the speed of her ends.
 pub fn is_still(boat: Boat) -> Bool {
+  spec limit = 0.2 * (1852.0 / 3600.0)
+  spec way = boat.velocity
+  claim result
+    == ((way.x * way.x + way.y * way.y).sqrt() <= limit and boat.spin.abs() * 5.3 <= limit)
+
   boat.speed() <= still_speed and boat.spin.abs() * hull.reach <= still_speed
+}
+
+// Her way and her swing have a limit each, so together they can move an end at twice that.
+pub proof fn no_part_of_a_still_boat_moves_fast(boat: Boat, point: Vector) {
+  require is_still(boat) and (point - boat.position).length() <= hull.reach
+
+  claim boat.velocity_at(point).length() <= 0.41 * knot
+
+  (way, arm) = (boat.velocity, point - boat.position)
+  swing = arm.quarter_turn() * boat.spin
+  prove way.x.abs() <= 1.0 and way.y.abs() <= 1.0
+  prove way.dot(way) <= 0.0106
+  prove arm.x.abs() <= 6.0 and arm.y.abs() <= 6.0
+  prove arm.dot(arm) <= 28.1
+  prove boat.spin.abs() <= 0.01942
+  prove swing.dot(swing) <= 0.0106
+  slow_speeds_add_up(way, swing)
+}
+
+// 0.0106 is the square of 0.2 knots, in meters a second.
+proof fn slow_speeds_add_up(first: Vector, second: Vector) {
+  require first.x.abs() <= 1.0, first.y.abs() <= 1.0, first.dot(first) <= 0.0106
+  require second.x.abs() <= 1.0, second.y.abs() <= 1.0, second.dot(second) <= 0.0106
+
+  claim (first + second).length() <= 0.21
+
+  (sum, gap) = (first + second, first - second)
+  prove gap.x * gap.x >= 0.0 and gap.y * gap.y >= 0.0
+  prove sum.dot(sum) + gap.dot(gap) <= 2.0 * first.dot(first) + 2.0 * second.dot(second) + 1e-9
+  prove sum.dot(sum) <= 0.0425
 }
