@@ -1,5 +1,6 @@
 // The brief's third rule: replaying the recorded controls gives the identical list of contacts.
 import ./lessons { Lesson }
+import ./units { ticks_per_second }
 import ./world { Order, World, time_limit }
 
 // An order, and how many ticks passed between the one before and this one.
@@ -17,6 +18,12 @@ pub type Recording { pub readonly tape: Tape, pub readonly world: World }
   }
   claim goes_on(ordered(@tape.lesson, @tape.entries), @tape.last_wait)
   claim @world.tick == @tape.length() and @world.tick <= time_limit
+  // The world's count of ticks moored is true of what was really sailed.
+  claim 0 <= @world.moored_ticks <= @world.tick
+  claim every tick in @world.tick - @world.moored_ticks + 1..@world.tick {
+    @tape.world_at(tick).is_moored()
+  }
+  claim @world.moored_ticks == 0 or @world.is_moored()
 
 pub proof fn replay_gives_identical_contacts(recording: Recording) {
   claim identical(recording.tape.replay().world, recording.world)
@@ -36,6 +43,17 @@ pub proof fn retake_starts_as_it_was_sailed(recording: Recording, tick: Size) {
 
   cut = recording.tape.up_to(tick)
   between_orders(recording.tape, cut.entries.size, cut.last_wait)
+}
+
+// The brief's second rule, with no counter in it.
+pub proof fn complete_only_after_five_seconds_moored(recording: Recording) {
+  require recording.world.outcome() == :complete
+
+  spec end = recording.world.tick
+  claim end >= 5 * ticks_per_second
+  claim every tick in end - 5 * ticks_per_second + 1..=end {
+    recording.tape.world_at(tick).is_moored()
+  }
 }
 
 pub fn Recording.new(lesson: Lesson) -> Recording {

@@ -54,6 +54,12 @@ pub fn World.is_moored(self) -> Bool {
     every line in @berth().required { @state(line) is :fast(_) }
   }
 
+  // Nothing more is asked of her.
+  spec is_secured = every line in @berth().required { @state(line) is :fast(_) }
+  claim if @helm.throttle == 0 and is_secured and @berth().holds(@boat) and berth.is_still(@boat) {
+    result
+  }
+
   @helm.throttle == 0
     and @berth().required.all(line => @state(line) is :fast(_))
     and @berth().holds(@boat)
@@ -73,6 +79,12 @@ pub fn World.outcome(self) -> Outcome? {
 
   claim if @is_moored() and @moored_ticks >= 5 * ticks_per_second { result == :complete }
 
+  spec is_in_harbor = @boat.position.x.abs() <= 42.0 and @boat.position.y <= 36.0
+  claim if result != :complete {
+    (result == :left_harbor) == (not is_in_harbor)
+      and (result == :out_of_time) == (is_in_harbor and @tick >= 600 * ticks_per_second)
+  }
+
   if @moored_ticks >= hold_ticks and @is_moored() { return :complete }
   if not harbor.has(@boat.position) { return :left_harbor }
   if @tick >= time_limit { return :out_of_time }
@@ -82,6 +94,14 @@ pub fn World.outcome(self) -> Outcome? {
 pub fn World.after_order(take self, order: Order) -> World {
   claim result.tick == old @tick and identical(result.boat, old @boat)
   claim result.moored_ticks == if result.is_moored() { old @moored_ticks } else { 0 }
+  claim result.helm.throttle == if order is :throttle(notch) { notch } else { old @helm.throttle }
+
+  // A line is only secured by the order to make that very line fast.
+  claim every line in Line.all {
+    if result.state(line) is :fast(_) {
+      (old self).state(line) is :fast(_) or order == :line(line, :make_fast)
+    }
+  }
 
   match order {
     :throttle(notch) => @helm.throttle = notch
@@ -98,6 +118,7 @@ pub fn World.after_tick(take self) -> World {
   claim result.tick == old @tick + 1
   claim identical(result.boat, (old @boat).moved_by(old @forces()))
   claim result.moored_ticks == if result.is_moored() { old @moored_ticks + 1 } else { 0 }
+  claim result.helm.throttle == old @helm.throttle
 
   @boat = @boat.moved_by(@forces())
   @tick += 1

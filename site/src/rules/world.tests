@@ -25,6 +25,24 @@ test "a required line that's only in hand, or let go, leaves the task open" {
   expect tied_up().after_order(order).after_ticks(400).outcome() is none
 }
 
+test "each lesson needs just its own lines fast" {
+  (lesson, needed) = each(
+    (Lesson.first_landing, [true, false, false, true]),
+    (Lesson.wrong_side, [true, false, false, true]),
+    (Lesson.blown_on, [true, false, false, true]),
+    (Lesson.ferry_glide, [true, false, true, true]),
+    (Lesson.blown_off, [true, true, false, true]),
+    (Lesson.homecoming, [true, true, true, true]),
+  )
+  boat = Boat { position: berth.center, heading: Vector(lesson.setup().berth.facing(), 0.0) }
+  for index, is_needed in needed {
+    var world = World { lesson, boat, states: [lines.State.fast(6.0); 4] }
+    expect world.is_moored()
+    world.states[index] = :in_hand(6.0)
+    expect world.is_moored() != is_needed
+  }
+}
+
 test "a touch of the throttle starts the five seconds again, even with no tick in between" {
   world = tied_up().after_ticks(199).after_order(:throttle(each(-1, 1))).after_order(:throttle(0))
   expect world.after_ticks(199).outcome() is none
