@@ -23,6 +23,8 @@ pub fn outline_of(boat: Boat) -> Shape { Shape(outline.corners.map(spot => boat.
 pub type Part = bow | midships | stern
 
 pub fn part_at(spot: Vector) -> Part {
+  claim (result == :bow) == (spot.x > 1.5) and (result == :stern) == (spot.x < -2.5)
+
   if spot.x > 1.5 { :bow } else if spot.x < -2.5 { :stern } else { :midships }
 }
 

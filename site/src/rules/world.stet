@@ -34,6 +34,7 @@ pub type World {
 
 pub fn World.new(lesson: Lesson) -> World {
   claim result.lesson == lesson and result.tick == 0 and result.moored_ticks == 0
+  claim result.contacts.is_blank()
 
   World { lesson, boat: lesson.setup().start }
 }
@@ -93,6 +94,7 @@ pub fn World.outcome(self) -> Outcome? {
 
 pub fn World.after_order(take self, order: Order) -> World {
   claim result.tick == old @tick and identical(result.boat, old @boat)
+  claim identical(result.contacts, old @contacts)
   claim result.moored_ticks == if result.is_moored() { old @moored_ticks } else { 0 }
   claim result.helm.throttle == if order is :throttle(notch) { notch } else { old @helm.throttle }
 
@@ -117,6 +119,7 @@ pub fn World.after_order(take self, order: Order) -> World {
 pub fn World.after_tick(take self) -> World {
   claim result.tick == old @tick + 1
   claim identical(result.boat, (old @boat).moved_by(old @forces()))
+  claim result.contacts.follows(old @contacts, result.tick, result.boat, result.touches())
   claim result.moored_ticks == if result.is_moored() { old @moored_ticks + 1 } else { 0 }
   claim result.helm.throttle == old @helm.throttle
 
