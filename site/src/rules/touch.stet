@@ -23,6 +23,17 @@ pub data Touch { obstacle: Text, surface: Surface, at: Vector, spot: Vector, ove
 pub fn Touch.part(self) -> Part { hull.part_at(@spot) }
 
 pub fn Obstacle.touches(self, boat: Boat, fenders: Fenders) -> List<Touch> {
+  claim every touch in result { @explains(touch, boat, fenders) }
+
+  // None is left out, once she's within reach.
+  claim if @shape.overlap(boat.position, radius: hull.reach) is not none {
+    result.size
+      == fenders.spots()
+          .count(spot => @shape.overlap(boat.on_chart(spot), radius: fenders.radius()) is not none)
+        + hull.outline.corners.count(spot => @shape.overlap(boat.on_chart(spot)) is not none)
+        + @shape.corners.count(corner => hull.outline.overlap(boat.aboard(corner)) is not none)
+  }
+
   if @shape.overlap(boat.position, radius: hull.reach) is none { return [] }
 
   var found = List<Touch>()
@@ -48,6 +59,22 @@ pub fn Obstacle.touches(self, boat: Boat, fenders: Fenders) -> List<Touch> {
   }
 
   found
+}
+
+// A touch is a fender that overlaps the obstacle, a corner of hers that's inside it, or a corner of
+// the obstacle's that's inside her.
+pub spec fn Obstacle.explains(self, touch: Touch, boat: Boat, fenders: Fenders) -> Bool {
+  touch.obstacle == @name and match touch.surface {
+    :fender => any spot in fenders.spots() {
+      identical(@shape.overlap(boat.on_chart(spot), radius: fenders.radius()), some(touch.overlap))
+    }
+    :hull => (any spot in hull.outline.corners {
+      identical(touch.spot, spot) and @shape.overlap(boat.on_chart(spot)) is not none
+    })
+      or (any corner in @shape.corners {
+        identical(touch.spot, boat.aboard(corner)) and hull.outline.overlap(touch.spot) is not none
+      })
+  }
 }
 
 // This is negative while that part of her is moving away.

@@ -142,6 +142,10 @@ fn World.tend_lines(edit self) {
 }
 
 pub fn World.touches(self) -> List<Touch> {
+  claim every touch in result {
+    any obstacle in @lesson.obstacles() { obstacle.explains(touch, @boat, @fenders) }
+  }
+
   @lesson.obstacles().flat_map(obstacle => obstacle.touches(@boat, @fenders))
 }
 

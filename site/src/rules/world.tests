@@ -170,3 +170,13 @@ test "wherever a spot touches, it's one contact and one force, both named for it
 test "rounding doesn't move the corner where midships ends into the stern" {
   check_each_corner(-5.0)
 }
+
+test "each neighbor that's drawn can be hit, is named in the contact, and pushes her off" {
+  lesson = each(Lesson.all)
+  for neighbor in lesson.setup().neighbors {
+    position = neighbor.boat.position + Vector(0.0, 6.69)
+    world = World { lesson, boat: Boat { position, heading: Vector(0.0, -1.0) } }.after_tick()
+    expect world.contacts.all.map(it => "{it.obstacle} {it.part.name}") == ["{neighbor.name} bow"]
+    expect world.forces().any(force => force.source == :impact(:bow) and force.push.y > 1000.0)
+  }
+}
