@@ -1,12 +1,16 @@
 import widgets/toasts
 import widgets/tooltips
 import ./state/keys
+import ./state/logbook
 import ./state/review
 import ./state/session
 import ./views/briefing { BriefingScreen }
 import ./views/debriefing { DebriefScreen }
 import ./views/header { Header }
 import ./views/sailing { SailingScreen }
+
+// Stars are only saved from the debrief of one's own attempt, and never from a watched one.
+claim before logbook.enter(_, _) { review.open(sailed_by: :you) returned _ }
 
 live screen = (session.lesson, session.phase == :briefing, session.phase == :debrief)
 
