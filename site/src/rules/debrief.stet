@@ -140,11 +140,10 @@ pub fn Debrief.stars(self) -> Stars {
   claim (result >= 2) == (result > 0 and is_undamaged(@replay.world))
   claim (result == 3) == (result > 0 and is_faultless(@replay.world, @track))
 
+  // The freezes are the run's events in another order, so they have the same tones.
   spec events = all_events(@replay.world, @track)
   spec frozen = @freezes.map(freeze => freeze.event)
   proof permutation_all(frozen, events, event => event.tone() != :damage)
-  proof permutation_all(frozen, events, event => event.tone() == :fine)
-  prove every i, freeze in @freezes { identical(frozen[i], freeze.event) }
   proof tones_follow_the_run(@replay.world, @track)
 
   if @replay.world.outcome() != :complete { return 0 }

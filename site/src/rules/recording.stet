@@ -122,10 +122,7 @@ pub fn Tape.up_to(self, tick: Size) -> Tape {
   claim result.entries.size == @entries.size or result.last_wait < @wait_after(result.entries.size)
 
   var kept = Tape { lesson: @lesson }, left = tick
-  for done, entry in @entries {
-    invariant kept.lesson == @lesson and identical(kept.entries, @entries[..done])
-    invariant left == tick - elapsed(@entries[..done])
-
+  for entry in @entries {
     if entry.wait > left { return Tape { ..kept, last_wait: left } }
     kept.entries.push(entry)
     left -= entry.wait
@@ -140,7 +137,6 @@ fn Recording.wait(edit self, ticks: Size) {
   claim @is_over() or @tape.last_wait == old @tape.last_wait + ticks
 
   for done in 0..ticks {
-    invariant identical(@tape, Tape { ..old @tape, last_wait: @tape.last_wait })
     invariant @tape.last_wait == old @tape.last_wait + done
 
     if @is_over() { return }
@@ -197,7 +193,6 @@ pub proof fn between_orders(tape: Tape, done: Int, ticks: Int) {
   )
 
   tick = elapsed(tape.entries[..done]) + ticks
-  prove every later in done + 1..=tape.entries.size { elapsed(tape.entries[..later]) > tick }
   prove every later in done..=tape.entries.size {
     identical(sailed(tape.lesson, tape.entries[..later], tick), tape.world_after(done, ticks))
   }

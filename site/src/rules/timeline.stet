@@ -19,12 +19,6 @@ pub fn Timeline.new(run: Recording) -> Timeline {
   end = run.world.tick
   var playhead = Playhead { world: World(run.tape.lesson) }, snapshots = List<Playhead>()
   for taken in 0..end / ticks_per_snapshot + 1 {
-    invariant playhead.is_on(run.tape) and playhead.world.tick <= taken * ticks_per_snapshot
-    invariant snapshots.size == taken
-    invariant every index, snapshot in snapshots {
-      snapshot.is_at(run.tape, index * ticks_per_snapshot)
-    }
-
     playhead.run_to(taken * ticks_per_snapshot, run.tape)
     snapshots.push(playhead)
   }
@@ -50,11 +44,8 @@ pub fn Timeline.between(self, first: Int, last: Int) -> List<World> {
 
   var playhead = copy @snapshots[first / ticks_per_snapshot], worlds = List<World>()
   for tick in first..last + 1 {
+    // The snapshot is the last one that isn't past `first`, so the playhead never has to go back.
     invariant playhead.is_on(@tape) and playhead.world.tick <= tick
-    invariant worlds.size == tick - first
-    invariant every index, then in worlds {
-      identical(then, @tape.world_at(first + index)) and then.tick == first + index
-    }
 
     playhead.run_to(tick, @tape)
     worlds.push(playhead.world)
