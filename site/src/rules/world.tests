@@ -92,7 +92,10 @@ test "no handling makes the simulation blow up" (lesson: Lesson, steps: List<(Or
   var world = World { ..tied_up(), lesson }
   for (order, ticks) in steps {
     world = world.after_order(order).after_ticks(ticks)
-    expect world.boat.speed() < 4.0 and world.boat.spin.abs() < 1.5 and world.boat.position.y > 1.0
+    expect world.boat.speed() < 4.0 and world.boat.spin.abs() < 1.5
+
+    // This sails on after she has left the harbor, so she can round the quay's end, 200 m along.
+    expect world.boat.position.y > 1.0 or world.boat.position.x.abs() > 200.0
   }
 }
 
