@@ -37,7 +37,6 @@ pub fn misses(track: [Fix], weather: Weather) -> List<Miss> {
   var found = List<Miss>(), stage = Stage.away(F64.infinity())
   for index, fix in track {
     invariant found.size <= index
-    invariant if stage is :closing(nearest) { 0 <= nearest < index }
     invariant if stage is :closing(nearest) { is_closest(track, nearest, index) }
     invariant every miss in found { happened(miss, track) }
     invariant if is_measured and found.is_empty() { is_never_lost(track, index) }
@@ -60,6 +59,7 @@ pub fn misses(track: [Fix], weather: Weather) -> List<Miss> {
         :away(distance)
       }
       :closing(nearest) => {
+        // She hasn't lost 4 m from her closest point, so nor has she from any other.
         prove every fix_before in track[..index] {
           (least, other) = (track[nearest].distance(), fix_before.distance())
           if least <= other { least + 4.0 <= other + 4.0 }

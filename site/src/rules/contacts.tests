@@ -48,3 +48,5 @@ expect severity(:fender, 0.51) == :bump
 expect severity(:fender, 1.21) == :crash
 expect severity(:hull, 0.01) == :scrape
 expect severity(:hull, 0.51) == :crash
+expect severity(:fender, 1.2) == :bump
+expect severity(:hull, 0.5) == :scrape

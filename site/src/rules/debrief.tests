@@ -70,3 +70,13 @@ test "no tick of a contact's first second has more force on that part than the f
     expect loads.max() == loads[freeze.tick - contact.tick]
   }
 }
+
+// The player stops at the last freeze if it finds no other.
+test "the ending comes last, even if she's stopped in the very tick of a contact" {
+  whole = first_landing([(0, :throttle(2))], 30).replay
+  contact = whole.world.contacts.all[0]
+  expect Debrief(whole.tape.up_to(contact.tick)).freezes.ends_with([
+    Freeze { tick: contact.tick, event: :contact(contact) },
+    Freeze { tick: contact.tick, event: :ending(none) },
+  ])
+}

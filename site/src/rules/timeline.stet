@@ -3,7 +3,7 @@ import ./recording { Recording, Tape }
 import ./units { ticks_per_second }
 import ./world { World }
 
-pub const ticks_per_snapshot = ticks_per_second / 2
+const ticks_per_snapshot = ticks_per_second / 2
 
 // A place on a tape: `done` of its orders have been given, and `ticks` have passed since.
 data Playhead { world: World, done: Int = 0, ticks: Int = 0 }

@@ -1,11 +1,12 @@
 import ./lessons { Lesson }
 import ./recording { Recording }
+import ./world { Order }
 
 type Wait = Int where 0 <= it <= 45
 
 test "every instant is just as it was when it was sailed" (
   lesson: Lesson,
-  steps: List<(world.Order, Wait)>,
+  steps: List<(Order, Wait)>,
 ) {
   var attempt = Recording(lesson), seen = List<World>()
   for (order, ticks) in steps {

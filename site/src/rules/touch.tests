@@ -81,3 +81,9 @@ test "her reach covers every corner and fender" {
   expect hull.outline.corners.all(corner => corner.length() <= hull.reach)
   expect port_fenders.spots().all(spot => spot.length() + port_fenders.radius() <= hull.reach)
 }
+
+test "a fender touches at its rim, on the side toward the wall" {
+  touch = wall.touches(off_wall(0.4), port_fenders).first() else panic("it should touch")
+  expect (touch.at - Vector(-0.8, -0.06)).length() < 1e-9
+    and touch.overlap.depth.is_near(0.06, 1e-9)
+}
