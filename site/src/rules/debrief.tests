@@ -80,3 +80,19 @@ test "the ending comes last, even if she's stopped in the very tick of a contact
     Freeze { tick: contact.tick, event: :ending(none) },
   ])
 }
+
+test "a contact's load leaves out other obstacles, parts and surfaces" {
+  debrief = first_landing([(0, :throttle(2))], 30)
+  contact = debrief.replay.world.contacts.all[0]
+  then = debrief.timeline.at(contact.tick)
+  expect load_on(contact, then) > 0.0
+  expect load_on(Contact { ..contact, obstacle: "Gannet" }, then) == 0.0
+  expect load_on(Contact { ..contact, part: :stern }, then) == 0.0
+  expect load_on(Contact { ..contact, surface: :fender }, then) == 0.0
+}
+
+test "a short throw is frozen in the last tick of its flight" {
+  debrief = first_landing([(0, :line(:bow, :pass))], 2)
+  expect debrief.freezes.map(freeze => freeze.tick) == [39, 80]
+  expect debrief.timeline.at(39).state(:bow) == :flying(1)
+}

@@ -21,6 +21,11 @@ test "fenders that have only just been ordered protect nothing, and ordering the
   expect port_fenders.hung_on(:port) == port_fenders
 }
 
+test "fenders that change sides have to be hung all over again" {
+  moved = Fenders { ..port_fenders, side: :starboard }.hung_on(:port)
+  expect wall.touches(off_wall(0.05), moved) == []
+}
+
 test "a corner that pokes her flat side pushes her away" {
   post = Obstacle {
     name: "a post",
