@@ -158,3 +158,18 @@ test "a fender that passes 3 cm clear of a neighbor's corner doesn't touch her" 
   moments = text_of(tab, ".freezes strong")
   expect not moments.contains("Gannet") and moments.contains("Kissed the quay")
 }
+
+test "one corner of her stern crashes while the other is leaning on the quay" {
+  tab = open_run("first_landing.0p0e767d376c268d0r0a0D251s0E1200")
+  expect tab.texts(css(".freezes .damage"))
+    .ends_with(["0:45 Scraped the quay stern, 0.0 kn", "1:08 Crashed into the quay stern, 0.6 kn"])
+}
+
+test "a bow that's scraping along the quay is thrown against it" {
+  tab = open_run("ferry_glide.0q0e920m320k0d271k80f0n1007")
+  expect tab.texts(css(".freezes .damage")).ends_with([
+    "1:01 Scraped the quay bow, 0.1 kn",
+    "1:02 Crashed into Puffin bow, 2.4 kn",
+    "1:03 Crashed into the quay bow, 1.5 kn",
+  ])
+}
