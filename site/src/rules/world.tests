@@ -183,3 +183,32 @@ test "each neighbor that's drawn can be hit, is named in the contact, and pushes
     expect world.forces().any(force => force.source == :impact(:bow) and force.push.y > 1000.0)
   }
 }
+
+// This goes by where her corners are, and not by her touches. The quay is at y < 0.
+test "however she's driven along the quay, each corner that strikes it is in a contact's first second" (
+  corner: u8,
+  burst: (Notch, Notch),
+  wheel: Notch,
+  is_astern: Bool,
+) {
+  var world = leaning_on(corner % hull.outline.corners.size, -25.0), arrivals = 0
+  for (throttle, turn) in [burst, (if is_astern { -3 } else { 3 }, wheel)] {
+    world = world.after_order(:throttle(throttle)).after_order(:wheel(turn))
+    for _ in 0..6 * ticks_per_second {
+      before = copy world.boat
+      world = world.after_tick()
+      for spot in hull.outline.corners {
+        (was, now) = (before.on_chart(spot).y, world.boat.on_chart(spot).y)
+        if now >= 0.0 or (was < 0.0 and world.tick > 1) { continue }
+        arrivals += 1
+        if (was - now) / units.tick_seconds < 0.52 * units.knot { continue }
+        expect world.contacts.all.any(
+          it => it.part == hull.part_at(spot) and world.tick - it.tick <= ticks_per_second
+        )
+      }
+
+      // One unbroken touch of one spot is never listed twice.
+      expect world.contacts.all.size <= arrivals
+    }
+  }
+}
