@@ -8,6 +8,13 @@ import ./vector { Vector }
 // A part that has been clear for longer than this makes a new contact when it touches again.
 const clear_ticks = ticks_per_second
 
+// Any faster than this is more than a kiss or a scrape.
+pub const gentle_speed = 0.5 * knot
+
+// Touches closer than this are at one place. That's more than another boat's corner can slide in a
+// tick, and less than the gap between two of her own.
+const place_size = 0.3
+
 pub type Severity = kiss | bump | scrape | crash
 
 // `spot` is where she touched, as seen from aboard.
@@ -22,9 +29,9 @@ pub data Contact {
 
 pub fn Contact.severity(self) -> Severity {
   match @surface {
-    :fender if @speed <= 0.5 * knot => :kiss
+    :fender if @speed <= gentle_speed => :kiss
     :fender if @speed <= 1.2 * knot => :bump
-    :hull if @speed <= 0.5 * knot => :scrape
+    :hull if @speed <= gentle_speed => :scrape
     else => :crash
   }
 }
@@ -32,11 +39,19 @@ pub fn Contact.severity(self) -> Severity {
 // Touches of one kind run together into one contact. The text is the obstacle's name.
 type Kind = (Text, Part, Surface)
 
-pub type ContactLog { pub readonly all: List<Contact> = [], last_touched: Map<Kind, Int> = Map() }
+pub type ContactLog {
+  pub readonly all: List<Contact> = [],
+  last_touched: Map<Kind, Int> = Map(),
+  last_listed: Map<Kind, Int> = Map(),
+  // The touches of the tick before.
+  pressing: List<Touch> = [],
+}
 
 pub fn ContactLog.new() -> ContactLog { ContactLog {} }
 
-pub spec fn ContactLog.is_blank(self) -> Bool { @all.is_empty() and @last_touched.is_empty() }
+pub spec fn ContactLog.is_blank(self) -> Bool {
+  @all.is_empty() and @last_touched.is_empty() and @last_listed.is_empty() and @pressing.is_empty()
+}
 
 pub fn ContactLog.note(edit self, tick: Int, boat: Boat, touches: [Touch]) {
   claim @follows(old self, tick, boat, touches)
@@ -44,18 +59,44 @@ pub fn ContactLog.note(edit self, tick: Int, boat: Boat, touches: [Touch]) {
   for done, touch in touches {
     invariant @keeps(old self)
     invariant every index in old @all.size..@all.size { @all[index].is_from(touches, tick, boat) }
-    invariant every kind: Kind { @counts(kind, old self, tick, touches[..done]) }
+    invariant every kind: Kind { @counts(kind, old self, tick, boat, touches, done) }
+    invariant identical(@pressing, old @pressing)
 
     Touch { obstacle, surface, spot, .. } = touch
     part = touch.part()
-    last = @last_touched.get((obstacle, part, surface))
-    if not (last is some(then) and tick - then <= clear_ticks) {
+    kind = (obstacle, part, surface)
+
+    // A contact's first second is all shown in its freeze, so a blow within that isn't another.
+    if not is_recent(@last_touched.get(kind), tick)
+        or (not is_recent(@last_listed.get(kind), tick)
+          and is_blow(touch, boat, touches, @pressing)) {
       speed = max(touch.closing_speed(boat), 0.0)
       @all.push(Contact { tick, obstacle, part, surface, spot, speed })
+      @last_listed[kind] = tick
     }
 
-    @last_touched[(obstacle, part, surface)] = tick
+    @last_touched[kind] = tick
   }
+
+  @pressing = touches
+}
+
+fn is_recent(last: Int?, tick: Int) -> Bool { last is some(then) and tick - then <= clear_ticks }
+
+// Whether a place that was clear has just struck hard. Two corners that slide past each other can
+// seem to meet head on, but then there's a gentle touch at the same place.
+fn is_blow(touch: Touch, boat: Boat, touches: [Touch], earlier: [Touch]) -> Bool {
+  touch.closing_speed(boat) > gentle_speed
+    and not earlier.any(other => is_same_place(touch, other))
+    and not touches.any(
+      other => is_same_place(touch, other) and other.closing_speed(boat) <= gentle_speed
+    )
+}
+
+fn is_same_place(first: Touch, second: Touch) -> Bool {
+  first.obstacle == second.obstacle
+    and first.surface == second.surface
+    and (first.spot - second.spot).length() < place_size
 }
 
 // Whether this log is the one before, with just what these touches add to it.
@@ -68,7 +109,8 @@ pub spec fn ContactLog.follows(
 ) -> Bool {
   @keeps(before)
     and (every index in before.all.size..@all.size { @all[index].is_from(touches, tick, boat) })
-    and (every kind: Kind { @counts(kind, before, tick, touches) })
+    and (every kind: Kind { @counts(kind, before, tick, boat, touches, touches.size) })
+    and identical(@pressing, touches)
 }
 
 spec fn ContactLog.keeps(self, before: ContactLog) -> Bool {
@@ -83,19 +125,30 @@ spec fn Contact.is_from(self, touches: [Touch], tick: Int, boat: Boat) -> Bool {
   }
 }
 
-// A kind gains one contact if it's touching after more than a second clear, and otherwise none.
+// A kind gains one contact if it's touching after more than a second clear, or takes a blow more
+// than a second after its last contact, and otherwise none. `done` of the touches have been noted.
 spec fn ContactLog.counts(
   self,
   kind: Kind,
   before: ContactLog,
   tick: Int,
+  boat: Boat,
   touches: [Touch],
+  done: Int,
 ) -> Bool {
-  is_touching = touches.any(touch => (touch.obstacle, touch.part(), touch.surface) == kind)
-  last = before.last_touched.get(kind)
-  is_new = is_touching and if last is some(then) { tick - then > ticks_per_second }
+  require 0 <= done <= touches.size
+
+  is_touching = touches[..done].any(touch => (touch.obstacle, touch.part(), touch.surface) == kind)
+  is_struck = touches[..done].any(
+    touch => (touch.obstacle, touch.part(), touch.surface) == kind
+      and is_blow(touch, boat, touches, before.pressing)
+  )
+  (touched, listed) = (before.last_touched.get(kind), before.last_listed.get(kind))
+  is_new = (is_touching and if touched is some(then) { tick - then > ticks_per_second })
+    or (is_struck and if listed is some(then) { tick - then > ticks_per_second })
   @listed(kind) == before.listed(kind) + (if is_new { 1 } else { 0 })
-    and @last_touched.get(kind) == if is_touching { some(tick) } else { last }
+    and @last_touched.get(kind) == (if is_touching { some(tick) } else { touched })
+    and @last_listed.get(kind) == (if is_new { some(tick) } else { listed })
 }
 
 spec fn ContactLog.listed(self, kind: Kind) -> Int {

@@ -50,3 +50,30 @@ expect severity(:hull, 0.01) == :scrape
 expect severity(:hull, 0.51) == :crash
 expect severity(:fender, 1.2) == :bump
 expect severity(:hull, 0.5) == :scrape
+
+// At x = -4, she's coming in at 0.75 m/s.
+const swinging = Boat { ..closing, spin: 0.125 }
+
+// One corner of her stern leans on the quay from tick 0, and these touches join it at `from`.
+fn ticks_listed(from: Int, joining: [Touch]) -> List<Int> {
+  var log = ContactLog()
+  leaning = touch_at(-5.0, surface: :hull)
+  for tick in 0..200 {
+    log.note(tick, swinging, if tick < from { [leaning] } else { [leaning] + joining })
+  }
+
+  log.all.map(contact => contact.tick)
+}
+
+test "a blow elsewhere on a part that's touching is listed once, after the contact's first second" {
+  blow = touch_at(-4.0, surface: :hull)
+  expect ticks_listed(40, [blow]) == [0]
+  expect ticks_listed(41, [blow]) == [0, 41]
+}
+
+test "a gentle touch isn't a blow, and nor are two corners that slide past each other" {
+  blow = touch_at(-4.0, surface: :hull)
+  sliding = Touch { ..blow, overlap: Overlap { outward: Vector(1.0, 0.0), depth: 0.01 } }
+  expect ticks_listed(50, [sliding]) == [0]
+  expect ticks_listed(50, [blow, sliding]) == [0]
+}

@@ -170,6 +170,6 @@ test "a bow that's scraping along the quay is thrown against it" {
   expect tab.texts(css(".freezes .damage")).ends_with([
     "1:01 Scraped the quay bow, 0.1 kn",
     "1:02 Crashed into Puffin bow, 2.4 kn",
-    "1:03 Crashed into the quay bow, 1.5 kn",
+    "1:03 Crashed into the quay bow, 0.6 kn",
   ])
 }
