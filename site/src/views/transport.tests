@@ -1,5 +1,7 @@
 import test_tabs { css, open_tab, wait }
-import ../helpers { crash_and_debrief, drawn_boat, numbers_in, open_lesson, take_helm, text_of }
+import ../helpers {
+  crash_and_debrief, drawn_boat, numbers_in, open_lesson, open_run, take_helm, text_of,
+}
 
 with test_tabs
 
@@ -76,4 +78,13 @@ test "a pin stands at its moment's share of the run" {
 
   // At half ahead she's closest to the berth at tick 780.
   expect numbers_in(tab, ".pins span:first-child", "style") == [78.0]
+}
+
+test "the replay freezes at both of two lines that fall short together" {
+  tab = open_run("first_landing.0r0D80")
+  wait(2s)
+  expect text_of(tab, chosen) == "Bow line fell short"
+  tab.click("Play")
+  wait(2s)
+  expect text_of(tab, chosen) == "Stern line fell short"
 }
