@@ -88,3 +88,22 @@ test "the replay freezes at both of two lines that fall short together" {
   wait(2s)
   expect text_of(tab, chosen) == "Stern line fell short"
 }
+
+type Gap = Int where 0 <= it <= 2
+
+test "however closely they fall, Play stops at each thing that went wrong, in the list's order" (
+  gaps: (Gap, Gap, Gap, Gap),
+) {
+  // Each line is thrown from too far off, and the run ends at or just after the last one's fall.
+  tab = open_run("first_landing.0r{gaps.0}v{gaps.1}z{gaps.2}D{40 + gaps.3}")
+  for title in [
+    "Bow line fell short", "Bow spring fell short", "Stern spring fell short",
+    "Stern line fell short", "Stopped here",
+  ] {
+    wait(2s)
+    expect text_of(tab, chosen) == title
+    tab.click("Play")
+  }
+
+  expect text_of(tab, ".time") == "0:00"
+}
