@@ -44,6 +44,12 @@ pub fn choose(index: Int) {
 }
 
 pub fn toggle_play() {
+  // Several things can go wrong in one tick, and each gets its turn.
+  if @chosen is some(index) {
+    stop = next_stop(index + 1)
+    if stop > index and @report.freezes[stop].tick == @cursor { return choose(stop) }
+  }
+
   was_playing = @is_playing
   seek(if @cursor == @report.timeline.end { 0 } else { @cursor })
   @is_playing = not was_playing
@@ -51,11 +57,10 @@ pub fn toggle_play() {
 
 pub fn toggle_hurry() { @is_hurried = not @is_hurried }
 
-// The replay stops for whatever went wrong, and at the ending.
-fn next_stop(from_tick: Int) -> Int {
-  trouble =
-    @report.freezes.find_where(found => found.tick >= from_tick and found.event.tone() != :fine)
-  trouble else (@report.freezes.size - 1)
+// The replay stops for whatever went wrong, and at the ending. `passed` of the freezes are behind it.
+fn next_stop(passed: Int) -> Int {
+  trouble = @report.freezes[passed..].find_where(found => found.event.tone() != :fine)
+  if trouble is some(offset) { passed + offset } else { @report.freezes.size - 1 }
 }
 
 task play {
@@ -64,7 +69,7 @@ task play {
   var clock = Pace { last_frame: await Window.next_frame() }
   loop {
     now = await Window.next_frame()
-    stop = next_stop(@cursor + 1)
+    stop = next_stop(@report.freezes.count(found => found.tick <= @cursor))
     reached = @cursor + clock.ticks_due(now, if @is_hurried { 3 } else { 1 })
     if reached >= @report.freezes[stop].tick { choose(stop) } else { @cursor = reached }
   }

@@ -89,11 +89,18 @@ test "the replay freezes at both of two lines that fall short together" {
   expect text_of(tab, chosen) == "Stern line fell short"
 }
 
-type Gap = Int where 0 <= it <= 2
+test "a crash in the very last tick doesn't hide the ending" {
+  tab = open_run("ferry_glide.0q0e920m320k0d271k80f0n920")
+  tab.click(css(".freezes li:nth-last-child(2) button"))
+  expect text_of(tab, chosen) == "Crashed into Puffin"
+  tab.click("Play")
+  expect text_of(tab, chosen) == "Stopped here"
+}
 
-test "however closely they fall, Play stops at each thing that went wrong, in the list's order" (
-  gaps: (Gap, Gap, Gap, Gap),
-) {
+test "however closely they fall, Play stops at each thing that went wrong, in the list's order" {
+  set_time_limit(120s)
+  gaps = (each(0..3), each(0..3), each(0..3), each(0..3))
+
   // Each line is thrown from too far off, and the run ends at or just after the last one's fall.
   tab = open_run("first_landing.0r{gaps.0}v{gaps.1}z{gaps.2}D{40 + gaps.3}")
   for title in [
