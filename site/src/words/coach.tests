@@ -1,4 +1,5 @@
 import ../rules/lessons { Lesson }
+import ../rules/tape_text
 import ../rules/timeline { Timeline }
 import ../rules/world { Order }
 import ./demonstrations
@@ -44,4 +45,16 @@ test "the way to slow her follows her motion, whatever the throttle says" {
   order = Order.throttle(each(-3, 0, 3))
   expect hint(charging.after_order(order)) == "That's too fast. Go astern to slow her."
   expect hint(backing.after_order(order)) == "That's too fast astern. Go ahead to slow her."
+}
+
+fn hint_after(link: Str) -> Text {
+  tape = tape_text.parse(link) else panic("it was refused")
+  hint(tape.replay().world)
+}
+
+test "with a line ashore, a boat that's too fast isn't told to go faster still" {
+  // She's coming in at 2 knots, short of the box, and then backing at 1.6 knots, past it.
+  expect hint_after("first_landing.0p0e850d39v41") == "That's too fast. Go astern to slow her."
+  expect hint_after("blown_on.0p0e0l120k620d750c160d241j879r0b0D220s0E40")
+    == "That's too fast astern. Go ahead to slow her."
 }
