@@ -57,7 +57,8 @@ pub fn toggle_play() {
 
 pub fn toggle_hurry() { @is_hurried = not @is_hurried }
 
-// The replay stops for whatever went wrong, and at the ending. `passed` of the freezes are behind it.
+// The replay stops for whatever went wrong, and at the ending. `passed` of the freezes are behind
+// it.
 fn next_stop(passed: Int) -> Int {
   trouble = @report.freezes[passed..].find_where(found => found.event.tone() != :fine)
   if trouble is some(offset) { passed + offset } else { @report.freezes.size - 1 }
