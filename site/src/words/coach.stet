@@ -19,6 +19,14 @@ pub fn hint(world: World) -> Text {
   claim if result == go_astern { not (world.boat.velocity.dot(world.boat.heading) < 0.0) }
   claim if result == go_ahead { world.boat.velocity.dot(world.boat.heading) < 0.0 }
 
+  // Only a mishap or the fenders come before slowing her, whatever her lines are doing.
+  spec limit = (1.2 + 0.12 * (world.boat.position - berth.center).length()) * knot
+  claim if news(world) is none
+      and not world.is_moored()
+      and world.fenders.side == world.berth().side {
+    (result == go_astern or result == go_ahead) == (world.boat.speed() > limit)
+  }
+
   if news(world) is some(text) { return text }
   if world.is_moored() { return "That's it. Hands off, and let her settle." }
   side = world.berth().side
