@@ -31,6 +31,11 @@ pub fn hint(world: World) -> Text {
   if world.is_moored() { return "That's it. Hands off, and let her settle." }
   side = world.berth().side
   if world.fenders.side != side { return "Hang the fenders on her {side.name} side." }
+  distance = (world.boat.position - berth.center).length()
+  if world.boat.speed() > (1.2 + 0.12 * distance) * knot {
+    return if world.boat.speed_ahead() < 0.0 { go_ahead } else { go_astern }
+  }
+
   if Line.all.any(line => world.state(line) is :in_hand(_) | :fast(_)) {
     tying_up(world)
   } else {
@@ -53,11 +58,6 @@ fn news(world: World) -> Text? {
 }
 
 fn approaching(world: World) -> Text {
-  distance = (world.boat.position - berth.center).length()
-  if world.boat.speed() > (1.2 + 0.12 * distance) * knot {
-    return if world.boat.speed_ahead() < 0.0 { go_ahead } else { go_astern }
-  }
-
   if world.berth().required.any(line => world.lead(line).is_in_range()) {
     return "A green number is a bollard within a throw. Stop her at the berth, and pass a line."
   }
