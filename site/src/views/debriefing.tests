@@ -173,3 +173,23 @@ test "a bow that's scraping along the quay is thrown against it" {
     "1:03 Crashed into the quay bow, 0.6 kn",
   ])
 }
+
+fn advice_on(title: Str, run: Str) -> Text {
+  tab = open_run(run)
+  choose_moment(tab, title)
+  text_of(tab, ".skipper")
+}
+
+test "somebody who threw on green isn't told to wait for green" {
+  run = "first_landing.0p0f860D80"
+  tab = open_run(run)
+  tab.type("Time in the replay", "860")
+  expect tab.texts(css(".bollard-tag.in-range text")).has("4")
+  expect advice_on("Stern line fell short", run)
+    == "It was green for the throw, but she drew out of range while it flew. Slow her first."
+}
+
+test "fenders that were hung after a scrape were stowed for it" {
+  expect advice_on("Scraped the quay", "first_landing.0e780d380c280d0r0D198p20")
+    == "Bare hull, at 0.2 kn. The fenders were stowed, so hang them before you come in."
+}
