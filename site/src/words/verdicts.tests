@@ -2,6 +2,7 @@ import ../rules/boat { Side }
 import ../rules/debrief { Debrief }
 import ../rules/helm { Notch }
 import ../rules/lessons { Lesson }
+import ../rules/recording { Recording }
 import ../rules/units { knot, tick_seconds, ticks_per_second }
 import ../rules/vector { Vector }
 import ./demonstrations
@@ -55,4 +56,45 @@ test "after any mistimed throttle, the advice on a miss follows the way that she
 
 test "backing down the stream isn't running on past" {
   check_advice_on_misses(:ferry_glide, 35, -1)
+}
+
+// What's said of each of the run's moments that has this title.
+fn advice_in(run: Recording, wanted: Str) -> List<Text> {
+  report = Debrief(run.tape)
+  report.freezes
+    .filter(freeze => title(freeze.event) == wanted)
+    .map(freeze => advice(freeze.event, report.timeline.at(freeze.tick)))
+}
+
+fn Recording.sail_for(edit self, ticks: Int) {
+  for _ in 0..ticks { @tick() }
+}
+
+test "whenever a line is thrown in passing, only one that wasn't green is told to wait" (
+  line: lines.Line,
+  delay: u8,
+) {
+  var run = Recording(:first_landing)
+  run.give(:throttle(2))
+  run.sail_for(700 + 2 * Int(delay))
+  was_green = run.world.lead(line).is_in_range()
+  run.give(:line(line, :pass))
+  run.sail_for(2 * ticks_per_second)
+  for said in advice_in(run, "{line.label} fell short") {
+    expect said.contains("Wait for green") == not was_green
+  }
+}
+
+// With no fenders, the skipper's first landing scrapes in this tick.
+const scraping_tick = 1635
+
+test "whenever the fenders are hung, a scrape is put down to how they were as it began" {
+  var tape = demonstrations.tape(:first_landing)
+  tape.entries.retain(entry => entry.order is not :fenders(_))
+  early = each(-10..=2)
+  var run = tape.up_to(scraping_tick - early).replay()
+  run.give(:fenders(:port))
+  run.sail_for(ticks_per_second)
+  said = advice_in(run, "Scraped the quay")[0]
+  expect said.contains(if early > 0 { "still going out" } else { "were stowed" })
 }
