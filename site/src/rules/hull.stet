@@ -43,6 +43,8 @@ pub fn Fenders.after_tick(self) -> Fenders {
   Fenders { ..self, ticks_out: min(@ticks_out + 1, hanging_ticks) }
 }
 
+pub fn Fenders.are_out(self) -> Bool { @ticks_out == hanging_ticks }
+
 // Fenders reach their full size gradually. So it's too late to hang them as she hits, and hanging
 // them against the quay eases her off it.
 pub fn Fenders.radius(self) -> F64 { fender_radius * F64(@ticks_out) / hanging_ticks }

@@ -42,7 +42,7 @@ table heading_for(sailor: review.Sailor) -> Str {
 }
 
 fn caption() -> Text {
-  if review.freeze is some(freeze) { return verdicts.advice(freeze.event, review.shown) }
+  if review.freeze is some(freeze) { return verdicts.advice(freeze.event, review.report.timeline) }
   if review.sailor == :skipper {
     return demonstrations.commentary(session.lesson, review.cursor)
   }

@@ -49,9 +49,9 @@ view Handling() {
   </p>
   <p>
     <strong>"A line "</strong>
-    "can be passed when its bollard's number is green. In hand, the crew haul in the slack, but "
-    "can only hold 15 kg. Made fast, it keeps its length and you can motor against it. "
-    "Ease puts it back in hand."
+    "can be passed when its bollard's number is green, and falls short if that isn't so a second "
+    "later, when it lands. In hand, the crew haul in the slack, but can only hold 15 kg. Made "
+    "fast, it keeps its length and you can motor against it. Ease puts it back in hand."
   </p>
   <p>
     <strong>"Fenders "</strong>

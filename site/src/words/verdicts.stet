@@ -2,7 +2,9 @@
 import ../rules/approaches { Miss }
 import ../rules/contacts { Contact }
 import ../rules/debrief { Event, Stars }
+import ../rules/hull { Fenders }
 import ../rules/lines
+import ../rules/timeline { Timeline }
 import ../rules/world { LineMishap, World }
 import ./names
 
@@ -33,34 +35,38 @@ pub fn detail(event: Event) -> Text {
   }
 }
 
-// `frozen` is the world at the event's freeze.
-pub fn advice(event: Event, frozen: World) -> Text {
+// This goes by how things were as the trouble began, which can be a second before its freeze.
+pub fn advice(event: Event, timeline: Timeline) -> Text {
   match event {
-    :contact(contact) => on_contact(contact, frozen)
+    :contact(contact) => on_contact(contact, timeline.at(contact.tick - 1).fenders)
     :miss(miss) => on_miss(miss)
-    :mishap(trouble) => on_mishap(trouble, frozen)
+    :mishap(trouble) => on_mishap(trouble, timeline)
     :ending(some(:complete)) => "In the box, in neutral and made fast. That's a boat alongside."
     :ending(some(:left_harbor)) => "The berth is back there. Next time, slow down and turn sooner."
-    :ending(_) => "Still to do: {still_to_do(frozen).join(", ")}."
+    :ending(_) => "Still to do: {still_to_do(timeline.at(timeline.end)).join(", ")}."
   }
 }
 
-fn on_contact(contact: Contact, frozen: World) -> Text {
+fn on_contact(contact: Contact, fenders: Fenders) -> Text {
   speed = names.knots(contact.speed)
   match (contact.surface, contact.severity()) {
     (:fender, :kiss) => "A touch at {speed}. That's what fenders are for."
     (:fender, :bump) => "The fender took it, at {speed}. Aim for half a knot or less."
     (:fender, _) => "No fender is made for {speed}. Take the way off her much sooner."
-    (:hull, _) => "Bare hull, at {speed}. {why_unprotected(contact, frozen)}"
+    (:hull, _) => "Bare hull, at {speed}. {why_unprotected(contact, fenders)}"
   }
 }
 
-fn why_unprotected(contact: Contact, frozen: World) -> Str {
+fn why_unprotected(contact: Contact, fenders: Fenders) -> Str {
   spot = contact.spot
-  side = frozen.fenders.side else return "The fenders were stowed, so hang them before you come in."
+  side = fenders.side else return "The fenders were stowed, so hang them before you come in."
   if spot.y * side.sign < -0.8 { return "The fenders were on her other side." }
   if spot.x.abs() > 3.0 {
     return "Fenders don't cover her ends, so straighten up before she touches."
+  }
+
+  if not fenders.are_out() {
+    return "The fenders were still going out, so hang them sooner."
   }
 
   "The fenders couldn't keep that off. Leave more room, and go slower."
@@ -80,10 +86,15 @@ fn on_miss(miss: Miss) -> Text {
   }
 }
 
-fn on_mishap(trouble: LineMishap, frozen: World) -> Text {
+fn on_mishap(trouble: LineMishap, timeline: Timeline) -> Text {
   match trouble.mishap {
     :fell_short => {
-      distance = frozen.lead(trouble.line).distance().to_fixed(1)
+      thrown = timeline.at(trouble.tick - lines.flight_ticks).lead(trouble.line)
+      if thrown.is_in_range() {
+        return "It was green for the throw, but she drew out of range while it flew. Slow her first."
+      }
+
+      distance = thrown.distance().to_fixed(1)
       "The bollard was {distance} m away, and a throw carries {lines.throwing_range} m. Wait for green."
     }
     :parted => "A rope isn't a brake. Slow her first, and take up the strain gently."

@@ -9,7 +9,7 @@ import ./demonstrations
 
 fn excuse(side: Side?, spot: Vector) -> Text {
   scrape = Contact { tick: 0, obstacle: "the quay", part: :bow, surface: :hull, spot, speed: 0.1 }
-  advice(:contact(scrape), World(:first_landing).after_order(:fenders(side)))
+  on_contact(scrape, Fenders { side, ticks_out: 80 })
 }
 
 test "the advice on a scrape says why the fenders didn't help" {
@@ -21,7 +21,7 @@ test "the advice on a scrape says why the fenders didn't help" {
 }
 
 test "an attempt that's given up lists what was left" {
-  expect advice(:ending(none), World(:ferry_glide))
+  expect advice(:ending(none), Timeline(Recording(:ferry_glide)))
     == "Still to do: get her into the box starboard side to, make 3 lines fast, lie still for five seconds."
 }
 
@@ -34,7 +34,7 @@ fn check_advice_on_misses(lesson: Lesson, seconds: Size, notch: Notch) {
   report = Debrief(run.tape)
   for freeze in report.freezes.filter(it => it.event is :miss(_)) {
     frozen = report.timeline.at(freeze.tick)
-    said = advice(freeze.event, frozen)
+    said = advice(freeze.event, report.timeline)
     shown = names.knots(frozen.boat.speed())
 
     // This is measured from where she was a tick before.
@@ -63,7 +63,7 @@ fn advice_in(run: Recording, wanted: Str) -> List<Text> {
   report = Debrief(run.tape)
   report.freezes
     .filter(freeze => title(freeze.event) == wanted)
-    .map(freeze => advice(freeze.event, report.timeline.at(freeze.tick)))
+    .map(freeze => advice(freeze.event, report.timeline))
 }
 
 fn Recording.sail_for(edit self, ticks: Int) {
