@@ -193,3 +193,13 @@ test "fenders that were hung after a scrape were stowed for it" {
   expect advice_on("Scraped the quay", "first_landing.0e780d380c280d0r0D198p20")
     == "Bare hull, at 0.2 kn. The fenders were stowed, so hang them before you come in."
 }
+
+test "a bump that only just counts doesn't read as a kiss" {
+  expect advice_on("Bumped the quay", "first_landing.0p0e799d380c311d0r0D220s0E301")
+    == "The fender took it, at just over 0.5 kn. Aim for half a knot or less."
+}
+
+test "a throw that's only just too long doesn't read as in range" {
+  expect advice_on("Stern line fell short", "first_landing.0p0f877D80")
+    == "The bollard was just over 7.0 m away, and a throw carries 7 m. Wait for green."
+}
