@@ -98,3 +98,37 @@ test "whenever the fenders are hung, a scrape is put down to how they were as it
   said = advice_in(run, "Scraped the quay")[0]
   expect said.contains(if early > 0 { "still going out" } else { "were stowed" })
 }
+
+// Whether the first figure that's quoted reads as more than the limit.
+fn reads_as_over(said: Str, limit: F64) -> Bool {
+  figure = said.words().list().filter_map(word => word.to_float())[0]
+  if said.contains("just over") { figure == limit } else { figure > limit }
+}
+
+test "a bump's speed always reads as more than half a knot" {
+  for hundredths in 51..=119 {
+    speed = F64(hundredths) / 100.0 * knot
+    bump = Contact {
+      tick: 1,
+      obstacle: "the quay",
+      part: :bow,
+      surface: :fender,
+      spot: Vector {},
+      speed,
+    }
+
+    expect reads_as_over(on_contact(bump, Fenders {}), 0.5)
+  }
+}
+
+test "a throw from out of range always reads as more than seven meters" {
+  var run = Recording(:first_landing)
+  run.give(:fenders(:port))
+  run.give(:throttle(2))
+
+  // Her stern passes out of range at the first of these ticks.
+  run.sail_for(each(877..890))
+  run.give(:line(:stern, :pass))
+  run.sail_for(ticks_per_second)
+  expect reads_as_over(advice_in(run, "Stern line fell short")[0], 7.0)
+}
