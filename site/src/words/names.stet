@@ -26,6 +26,12 @@ pub fn wheel(notch: Notch) -> Text {
 
 pub fn knots(speed: F64) -> Text { "{(speed / knot).to_fixed(1)} kn" }
 
+// A figure that's over its limit mustn't be rounded to look as if it's within it.
+pub fn over(figure: F64, limit: F64) -> Text {
+  rounded = figure.to_fixed(1)
+  if rounded == limit.to_fixed(1) { "just over {rounded}" } else { rounded }
+}
+
 // People have a better feel for a weight than for newtons.
 pub fn kilograms(newtons: F64) -> Int { (newtons / 9.81).round().to_int_clamped() }
 

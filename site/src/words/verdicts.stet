@@ -5,6 +5,7 @@ import ../rules/debrief { Event, Stars }
 import ../rules/hull { Fenders }
 import ../rules/lines
 import ../rules/timeline { Timeline }
+import ../rules/units { knot }
 import ../rules/world { LineMishap, World }
 import ./names
 
@@ -51,7 +52,10 @@ fn on_contact(contact: Contact, fenders: Fenders) -> Text {
   speed = names.knots(contact.speed)
   match (contact.surface, contact.severity()) {
     (:fender, :kiss) => "A touch at {speed}. That's what fenders are for."
-    (:fender, :bump) => "The fender took it, at {speed}. Aim for half a knot or less."
+    (:fender, :bump) => {
+      knots = names.over(contact.speed / knot, limit: contacts.gentle_speed / knot)
+      "The fender took it, at {knots} kn. Aim for half a knot or less."
+    }
     (:fender, _) => "No fender is made for {speed}. Take the way off her much sooner."
     (:hull, _) => "Bare hull, at {speed}. {why_unprotected(contact, fenders)}"
   }
@@ -94,7 +98,7 @@ fn on_mishap(trouble: LineMishap, timeline: Timeline) -> Text {
         return "It was green for the throw, but she drew out of range while it flew. Slow her first."
       }
 
-      distance = thrown.distance().to_fixed(1)
+      distance = names.over(thrown.distance(), limit: lines.throwing_range)
       "The bollard was {distance} m away, and a throw carries {lines.throwing_range} m. Wait for green."
     }
     :parted => "A rope isn't a brake. Slow her first, and take up the strain gently."
