@@ -203,3 +203,14 @@ test "a throw that's only just too long doesn't read as in range" {
   expect advice_on("Stern line fell short", "first_landing.0p0f877D80")
     == "The bollard was just over 7.0 m away, and a throw carries 7 m. Wait for green."
 }
+
+test "somebody who watches the skipper can go back to their own debrief" {
+  tab = crash_and_debrief()
+  moments = text_of(tab, ".freezes button")
+  tab.click("Watch the skipper")
+  wait(3s)
+  tab.click("Back to your debrief")
+  expect text_of(tab, ".freezes button") == moments
+  tab.click("Retake last 10 s")
+  expect text_of(tab, ".time, .gate [aria-pressed=true]") == "0:09 | Half ahead"
+}
