@@ -214,3 +214,22 @@ test "somebody who watches the skipper can go back to their own debrief" {
   tab.click("Retake last 10 s")
   expect text_of(tab, ".time, .gate [aria-pressed=true]") == "0:09 | Half ahead"
 }
+
+// Only taking the helm, or choosing a lesson, may put an end to a run.
+test "after looking at any two things in the debrief, one's own run is still there" {
+  set_time_limit(120s)
+  tab = take_helm("First landing")
+  tab.press("1")
+  wait(2s)
+  tab.click("Stop and debrief")
+  moments = text_of(tab, ".freezes button")
+  for _ in 0..2 {
+    looks = tab.texts(css("main button:not(.plain)"))
+      .filter(label => label is not ("Try again" | "Take the helm" | "Retake last 10 s"))
+    tab.click(each(looks))
+    wait(0.5s)
+  }
+
+  if tab.is_visible("Back to your debrief") { tab.click("Back to your debrief") }
+  expect text_of(tab, ".freezes button") == moments and tab.is_visible("Copy link")
+}
