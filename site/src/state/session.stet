@@ -20,6 +20,7 @@ pub var is_hurried = false
 pub var shows_forces = false
 
 pub live lesson = @attempt.tape.lesson
+pub live has_sailed = @attempt.world.tick > 0
 pub live speed = if @is_hurried { 3 } else { 1 }
 
 pub fn choose(chosen: Lesson) {
@@ -49,11 +50,15 @@ pub fn finish() {
   @phase = :debrief
 }
 
-pub fn watch_skipper() { watch(demonstrations.tape(@lesson), :skipper) }
+// The attempt is kept, so that `finish` can open its debrief again.
+pub fn watch_skipper() {
+  review.open(demonstrations.tape(@lesson), :skipper)
+  @phase = :debrief
+}
 
-pub fn watch(tape: Tape, sailor: review.Sailor) {
+pub fn watch_friend(tape: Tape) {
   choose(tape.lesson)
-  review.open(tape, sailor)
+  review.open(tape, :friend)
   @phase = :debrief
 }
 

@@ -24,7 +24,7 @@ task open_link {
 
   if @linked.is_empty() { return }
   if tape_text.parse(@linked) is some(tape) {
-    session.watch(tape, :friend)
+    session.watch_friend(tape)
   } else {
     toasts.show("That link doesn't hold a run that can be replayed.", kind: :error)
   }

@@ -233,3 +233,9 @@ test "after looking at any two things in the debrief, one's own run is still the
   if tab.is_visible("Back to your debrief") { tab.click("Back to your debrief") }
   expect text_of(tab, ".freezes button") == moments and tab.is_visible("Copy link")
 }
+
+test "there's no going back from the skipper's run if nothing was sailed, or to a friend's run" {
+  tab = open_run(each("", "first_landing.0e80"))
+  tab.click("Watch the skipper")
+  expect text_of(tab, ".actions button") == "Take the helm"
+}

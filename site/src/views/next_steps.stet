@@ -27,7 +27,13 @@ pub view NextSteps() {
         "Retake last {session.retake_seconds} s"
       </button>
     }
-    if review.sailor != :skipper { <WatchButton/> }
+    if review.sailor != :skipper {
+      <WatchButton/>
+    } else if session.has_sailed {
+      <button on.click={session.finish()}>
+        <Icon name={icons.arrow_left}/>"Back to your debrief"
+      </button>
+    }
     if @is_yours {
       <button on.click={sharing.copy_link()}><Icon name={icons.link}/>"Copy link"</button>
     }
