@@ -114,3 +114,16 @@ test "however closely they fall, Play stops at each thing that went wrong, in th
 
   expect text_of(tab, ".time") == "0:00"
 }
+
+// A later pin is drawn over an earlier one.
+test "no pin is hidden by that of a milder moment" {
+  tab = open_run(
+    each(
+      "homecoming.0q0e0l1000k0d349c0v374w0i0e780r0z0D400s0A0E120k0d275",
+      "first_landing.0p0e1000d280b920",
+      "first_landing.0p0e767d376c268d0r0a0D251s0E1200",
+    )
+  )
+  expect tab.count(css(".pins span")) == tab.count(css(".freezes li"))
+  expect tab.count(css(".pins :is(.slip, .damage) ~ .fine, .pins .damage ~ .slip")) == 0
+}
