@@ -6,6 +6,9 @@ import ../words/names
 pub view Transport() {
   live end = review.report.timeline.end
 
+  // The worst are drawn last, so that they show where pins overlap.
+  live pinned = review.report.freezes.sorted_by(freeze => Int(freeze.event.tone()))
+
   <div class="transport">
     <button class="small" on.click={review.toggle_play()}>
       if review.is_playing {
@@ -16,7 +19,7 @@ pub view Transport() {
     </button>
     <div class="scrubber">
       <div class="pins">
-        for index, freeze in review.report.freezes key index {
+        for index, freeze in @pinned key index {
           <span
             class={freeze.event.tone().name}
             style.left="{100.0 * F64(freeze.tick) / F64(max(@end, 1))}%"
