@@ -37,3 +37,20 @@ test "a logbook that can't be read counts as empty" {
   tab.reload()
   expect stars_for(tab, 1) == "0 of 3 stars"
 }
+
+test "stars go to the lesson that was sailed, and going back to the debrief adds none" {
+  tab = take_helm("The awkward side")
+
+  // These are the skipper's orders, after a throw that falls short.
+  for (keys, then) in [
+    ("2 f f up right", 6s), ("m", 8.5s), ("n", 18s), ("left left left up", 4s),
+    ("m down down", 6.5s), ("n 1 4", 10.5s), ("1 4", 10s),
+  ] {
+    for key in keys.words() { tab.press(key) }
+    wait(then)
+  }
+
+  tab.click("Watch the skipper")
+  tab.click("Back to your debrief")
+  expect stars_for(tab, 1) == "0 of 3 stars" and stars_for(tab, 2) == "2 of 3 stars"
+}
