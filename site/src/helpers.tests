@@ -1,4 +1,8 @@
 import test_tabs { BoundingBox, BrowserTab, css, open_tab, wait }
+import ./rules/tape_text
+import ./rules/world { Order }
+import ./words/briefings
+import ./words/names
 
 // Four frames a second is ten ticks to a frame, which keeps long tests quick.
 pub fn open_lesson(title: Str) -> BrowserTab {
@@ -19,6 +23,38 @@ pub fn open_run(run: Str) -> BrowserTab {
   tab = open_tab("/#{run}")
   tab.set_frame_rate(4)
   tab
+}
+
+// Takes the helm, and gives a link's orders by the controls, each in its own tick.
+pub fn sail_at_helm(run: Str, seconds: Size) -> BrowserTab {
+  whole = tape_text.parse(run) else panic("the link was refused")
+  tape = whole.up_to(seconds * 40)
+  tab = take_helm(briefings.of(tape.lesson).title)
+  for entry in tape.entries {
+    wait_ticks(tab, entry.wait)
+    give(tab, entry.order)
+  }
+
+  wait_ticks(tab, tape.last_wait)
+  tab
+}
+
+fn wait_ticks(tab: BrowserTab, ticks: Size) {
+  tab.set_frame_rate(40)
+  wait(25ms * (ticks % 10))
+  tab.set_frame_rate(4)
+  wait(250ms * (ticks / 10))
+}
+
+fn give(tab: BrowserTab, order: Order) {
+  match order {
+    :throttle(notch) => tab.click(css(".gate button", text: names.throttle(notch)))
+    :wheel(notch) => tab.type("Wheel", "{notch}")
+    :fenders(none) => tab.click("Stowed")
+    :fenders(some(side)) => tab.click(if side == :port { "Port" } else { "Starboard" })
+    :line(line, :let_go) => tab.click("Let go: {line.label}")
+    :line(line, _) => tab.press("{Int(line) + 1}")
+  }
 }
 
 pub fn choose_moment(tab: BrowserTab, title: Str) { tab.click(css(".freezes strong", text: title)) }

@@ -174,6 +174,29 @@ test "a bow that's scraping along the quay is thrown against it" {
   ])
 }
 
+test "a scrape that turns into a ramming is a crash" {
+  tab = open_run("first_landing.26p0e765d180j237c215d0r0D102g174u4s0E297")
+  expect tab.is_visible("Moments · 3 contacts")
+  expect tab.texts(css(".freezes button")).last_where(it => it.ends_with("kn"))
+    == "0:48 Crashed into Gannet bow, 3.3 kn"
+}
+
+test "a resting fender that's then driven in is a bump, and is frozen there" {
+  tab = open_run("first_landing.0p0e761d202c388d0r0D228a234s0E107")
+  expect tab.is_visible("Moments · 3 contacts")
+  expect tab.texts(css(".freezes button")).filter(it => it.contains("stern,"))
+    == ["0:37 Kissed the quay stern, 0.3 kn", "0:45 Bumped the quay stern, 0.8 kn"]
+  choose_moment(tab, "Bumped the quay")
+  expect tab.texts(css(".tag text")).has("Stern fender 880 kg")
+  expect text_of(tab, ".skipper") == "The fender took it, at 0.8 kn. Aim for half a knot or less."
+}
+
+test "a corner of her stern that slides past one of a neighbor's is only a scrape" {
+  tab = open_run("blown_off.0p0e0j267y499c24k0d373t242C162w0n0e376o70G134s0E277r0D80e76w0")
+  expect tab.texts(css(".freezes button")).last_where(it => it.ends_with("kn"))
+    == "1:03 Scraped Gannet stern, 0.4 kn"
+}
+
 fn advice_on(title: Str, run: Str) -> Text {
   tab = open_run(run)
   choose_moment(tab, title)
