@@ -39,6 +39,9 @@ pub fn Contact.severity(self) -> Severity {
 // Touches of one kind run together into one contact. The text is the obstacle's name.
 type Kind = (Text, Part, Surface)
 
+fn kind_of(touch: Touch) -> Kind { (touch.obstacle, touch.part(), touch.surface) }
+fn Contact.kind(self) -> Kind { (@obstacle, @part, @surface) }
+
 pub type ContactLog {
   pub readonly all: List<Contact> = [],
   last_touched: Map<Kind, Int> = Map(),
@@ -55,6 +58,13 @@ pub spec fn ContactLog.is_blank(self) -> Bool {
 
 pub fn ContactLog.note(edit self, tick: Int, boat: Boat, touches: [Touch]) {
   claim @follows(old self, tick, boat, touches)
+
+  // No contact is graded more kindly than its worst instant.
+  claim every touch in touches {
+    if @all.last_where(it => it.kind() == kind_of(touch)) is some(contact) {
+      is_sliding_past(touch, boat, touches) or not (touch.closing_speed(boat) > contact.speed)
+    }
+  }
 
   for done, touch in touches {
     invariant @keeps(old self)
@@ -83,12 +93,18 @@ pub fn ContactLog.note(edit self, tick: Int, boat: Boat, touches: [Touch]) {
 
 fn is_recent(last: Int?, tick: Int) -> Bool { last is some(then) and tick - then <= clear_ticks }
 
-// Whether a place that was clear has just struck hard. Two corners that slide past each other can
-// seem to meet head on, but then there's a gentle touch at the same place.
+// Whether a place that was clear has just struck hard.
 fn is_blow(touch: Touch, boat: Boat, touches: [Touch], earlier: [Touch]) -> Bool {
   touch.closing_speed(boat) > gentle_speed
     and not earlier.any(other => is_same_place(touch, other))
-    and not touches.any(
+    and not is_sliding_past(touch, boat, touches)
+}
+
+// Two corners that slide past each other can seem to meet head on, but then there's a gentle touch
+// at the same place.
+fn is_sliding_past(touch: Touch, boat: Boat, touches: [Touch]) -> Bool {
+  touch.closing_speed(boat) > gentle_speed
+    and touches.any(
       other => is_same_place(touch, other) and other.closing_speed(boat) <= gentle_speed
     )
 }

@@ -1,7 +1,10 @@
 import ../words/demonstrations
 import ./boat { Side }
 import ./force { Source }
+import ./helm { Notch }
+import ./lessons { Lesson }
 import ./recording { Entry }
+import ./units { knot }
 import ./world { Order }
 
 // Each order comes after a wait, in seconds.
@@ -95,4 +98,54 @@ test "a short throw is frozen in the last tick of its flight" {
   debrief = first_landing([(0, :line(:bow, :pass))], 2)
   expect debrief.freezes.map(freeze => freeze.tick) == [39, 80]
   expect debrief.timeline.at(39).state(:bow) == :flying(1)
+}
+
+// How fast the contact's part is closing on its obstacle, leaving out corners that slide past.
+fn plain_speed(contact: Contact, then: World) -> F64 {
+  touches =
+    then.touches().filter(it => it.obstacle == contact.obstacle and it.surface == contact.surface)
+  gentle = touches.filter(it => it.closing_speed(then.boat) <= 0.5 * knot)
+  var fastest = 0.0
+  for touch in touches.filter(it => it.part() == contact.part) {
+    if gentle.has(touch) or gentle.all(it => (it.spot - touch.spot).length() >= 0.3) {
+      fastest = max(fastest, touch.closing_speed(then.boat))
+    }
+  }
+
+  fastest
+}
+
+// The skipper brings her alongside, and then somebody else has the helm.
+fn rough_run(lesson: Lesson, has_fenders: Bool, bursts: [(Notch, Notch)]) -> Debrief {
+  var tape = demonstrations.tape(lesson)
+  tape.entries.retain(entry => has_fenders or entry.order is not :fenders(_))
+  var run = tape.up_to(tape.replay().world.tick - 6 * ticks_per_second).replay()
+  for (throttle, wheel) in bursts {
+    run.give(:throttle(throttle))
+    run.give(:wheel(wheel))
+    for _ in 0..5 * ticks_per_second { run.tick() }
+  }
+
+  Debrief(run.tape)
+}
+
+test "however she's handled, a contact has its greatest speed, and is frozen in the second after it" (
+  lesson: Lesson,
+  has_fenders: Bool,
+  bursts: [(Notch, Notch); 3],
+) {
+  set_time_limit(120s)
+  debrief = rough_run(lesson, has_fenders, bursts)
+  for freeze in debrief.freezes {
+    :contact(contact) = freeze.event else continue
+    next = debrief.replay.world.contacts.all.first_where(
+      it => it.tick > contact.tick
+        and (it.obstacle, it.part, it.surface) == (contact.obstacle, contact.part, contact.surface)
+    )
+    last = next.map(it => it.tick - 1) else debrief.timeline.end
+    speeds = debrief.timeline.between(contact.tick, last).map(then => plain_speed(contact, then))
+    expect speeds.max() == contact.speed
+    worst = contact.tick + (speeds.find(contact.speed) else panic("it never had that speed"))
+    expect worst <= freeze.tick <= worst + ticks_per_second
+  }
 }
