@@ -1,4 +1,5 @@
-// The list of contacts. A touch lasts for many ticks, and is listed once, as it begins.
+// The list of contacts. A touch lasts for many ticks, and is listed once, as it begins. From
+// then on, it keeps the worst instant that it has had.
 import ./boat { Boat }
 import ./hull { Part }
 import ./touch { Surface, Touch }
@@ -15,14 +16,17 @@ pub const gentle_speed = 0.5 * knot
 // tick, and less than the gap between two of her own.
 const place_size = 0.3
 
+// These go from the mildest to the worst.
 pub type Severity = kiss | bump | scrape | crash
 
-// `spot` is where she touched, as seen from aboard.
 pub data Contact {
+  // When it began.
   tick: Int,
   obstacle: Text,
   part: Part,
   surface: Surface,
+  // When it was closing fastest, where that was as seen from aboard, and how fast.
+  worst_tick: Int,
   spot: Vector,
   speed: F64,
 }
@@ -34,6 +38,12 @@ pub fn Contact.severity(self) -> Severity {
     :hull if @speed <= gentle_speed => :scrape
     else => :crash
   }
+}
+
+pub proof fn faster_is_never_kinder(before: Contact, after: Contact) {
+  require after.surface == before.surface and after.speed > before.speed
+
+  claim Int(after.severity()) >= Int(before.severity())
 }
 
 // Touches of one kind run together into one contact. The text is the obstacle's name.
@@ -59,16 +69,26 @@ pub spec fn ContactLog.is_blank(self) -> Bool {
 pub fn ContactLog.note(edit self, tick: Int, boat: Boat, touches: [Touch]) {
   claim @follows(old self, tick, boat, touches)
 
-  // No contact is graded more kindly than its worst instant.
-  claim every touch in touches {
-    if @all.last_where(it => it.kind() == kind_of(touch)) is some(contact) {
-      is_sliding_past(touch, boat, touches) or not (touch.closing_speed(boat) > contact.speed)
-    }
+  // All of a tick's touches belong to a contact that begins in it, so the listing comes first.
+  @list(tick, boat, touches)
+  @grade(tick, boat, touches)
+  @pressing = touches
+}
+
+fn ContactLog.list(edit self, tick: Int, boat: Boat, touches: [Touch]) {
+  claim old @all.size <= @all.size and identical(@all[..old @all.size], old @all)
+  claim every index in old @all.size..@all.size {
+    @all[index].tick == tick and @all[index].is_from(touches, tick, boat)
   }
 
+  claim every kind: Kind { @counts(kind, old self, tick, boat, touches, touches.size) }
+
   for done, touch in touches {
-    invariant @keeps(old self)
-    invariant every index in old @all.size..@all.size { @all[index].is_from(touches, tick, boat) }
+    invariant old @all.size <= @all.size and identical(@all[..old @all.size], old @all)
+    invariant every index in old @all.size..@all.size {
+      @all[index].tick == tick and @all[index].is_from(touches, tick, boat)
+    }
+
     invariant every kind: Kind { @counts(kind, old self, tick, boat, touches, done) }
     invariant identical(@pressing, old @pressing)
 
@@ -76,19 +96,34 @@ pub fn ContactLog.note(edit self, tick: Int, boat: Boat, touches: [Touch]) {
     part = touch.part()
     kind = (obstacle, part, surface)
 
-    // A contact's first second is all shown in its freeze, so a blow within that isn't another.
+    // A blow within a contact's first second is part of that contact.
     if not is_recent(@last_touched.get(kind), tick)
         or (not is_recent(@last_listed.get(kind), tick)
           and is_blow(touch, boat, touches, @pressing)) {
-      speed = max(touch.closing_speed(boat), 0.0)
-      @all.push(Contact { tick, obstacle, part, surface, spot, speed })
+      speed = speed_of(touch, boat, touches)
+      @all.push(Contact { tick, obstacle, part, surface, worst_tick: tick, spot, speed })
       @last_listed[kind] = tick
     }
 
     @last_touched[kind] = tick
   }
+}
 
-  @pressing = touches
+fn ContactLog.grade(edit self, tick: Int, boat: Boat, touches: [Touch]) {
+  for touch in touches {
+    index = @latest(kind_of(touch)) else panic("a touch belongs to no contact")
+    speed = speed_of(touch, boat, touches)
+    if speed > @all[index].speed {
+      @all[index] = Contact { ..@all[index], worst_tick: tick, spot: touch.spot, speed }
+    }
+  }
+}
+
+// The position of the contact that a touch of this kind now belongs to.
+fn ContactLog.latest(self, kind: Kind) -> Int? { @all.find_last_where(it => it.kind() == kind) }
+
+fn speed_of(touch: Touch, boat: Boat, touches: [Touch]) -> F64 {
+  if is_sliding_past(touch, boat, touches) { 0.0 } else { max(touch.closing_speed(boat), 0.0) }
 }
 
 fn is_recent(last: Int?, tick: Int) -> Bool { last is some(then) and tick - then <= clear_ticks }
@@ -115,7 +150,7 @@ fn is_same_place(first: Touch, second: Touch) -> Bool {
     and (first.spot - second.spot).length() < place_size
 }
 
-// Whether this log is the one before, with just what these touches add to it.
+// Whether this log is the one before, with just what these touches add to it or make worse.
 pub spec fn ContactLog.follows(
   self,
   before: ContactLog,
@@ -123,21 +158,47 @@ pub spec fn ContactLog.follows(
   boat: Boat,
   touches: [Touch],
 ) -> Bool {
-  @keeps(before)
-    and (every index in before.all.size..@all.size { @all[index].is_from(touches, tick, boat) })
+  @keeps(before, tick, boat, touches)
+    and (every index in before.all.size..@all.size {
+      @all[index].tick == tick and @all[index].is_from(touches, tick, boat)
+    })
     and (every kind: Kind { @counts(kind, before, tick, boat, touches, touches.size) })
+    and (every touch in touches { @allows_for(touch, boat, touches) })
     and identical(@pressing, touches)
 }
 
-spec fn ContactLog.keeps(self, before: ContactLog) -> Bool {
-  before.all.size <= @all.size and identical(@all[..before.all.size], before.all)
+// No contact is graded more kindly than its worst instant.
+spec fn ContactLog.allows_for(self, touch: Touch, boat: Boat, touches: [Touch]) -> Bool {
+  @latest(kind_of(touch)) is some(index)
+    and (is_sliding_past(touch, boat, touches)
+      or not (touch.closing_speed(boat) > @all[index].speed))
 }
 
+// A contact only changes while it's the latest of its kind, and by a touch that's faster.
+spec fn ContactLog.keeps(
+  self,
+  before: ContactLog,
+  tick: Int,
+  boat: Boat,
+  touches: [Touch],
+) -> Bool {
+  before.all.size <= @all.size and every index, was in before.all {
+    now = @all[index]
+    identical(now, was)
+      or (now.tick == was.tick
+        and now.kind() == was.kind()
+        and @latest(was.kind()) == index
+        and now.speed > was.speed
+        and now.is_from(touches, tick, boat))
+  }
+}
+
+// Whether its worst instant is one of these touches.
 spec fn Contact.is_from(self, touches: [Touch], tick: Int, boat: Boat) -> Bool {
-  @tick == tick and any touch in touches {
-    (@obstacle, @part, @surface) == (touch.obstacle, touch.part(), touch.surface)
+  @worst_tick == tick and any touch in touches {
+    @kind() == kind_of(touch)
       and identical(@spot, touch.spot)
-      and identical(@speed, max(touch.closing_speed(boat), 0.0))
+      and identical(@speed, speed_of(touch, boat, touches))
   }
 }
 

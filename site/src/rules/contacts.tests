@@ -38,6 +38,7 @@ fn severity(surface: Surface, knots: F64) -> Severity {
     obstacle: "",
     part: :bow,
     surface,
+    worst_tick: 0,
     spot: Vector {},
     speed: knots * knot,
   }.severity()
@@ -76,4 +77,38 @@ test "a gentle touch isn't a blow, and nor are two corners that slide past each 
   sliding = Touch { ..blow, overlap: Overlap { outward: Vector(1.0, 0.0), depth: 0.01 } }
   expect ticks_listed(50, [sliding]) == [0]
   expect ticks_listed(50, [blow, sliding]) == [0]
+}
+
+fn coming_in(speed: F64) -> Boat { Boat { velocity: Vector(0.0, -speed) } }
+
+// Each contact's beginning, and then the tick, the place and the speed of its worst instant.
+fn worst_of(log: ContactLog) -> List<(Int, Int, F64, F64)> {
+  log.all.map(it => (it.tick, it.worst_tick, it.spot.x, it.speed))
+}
+
+test "a contact keeps the earliest of its fastest instants, until it ends" {
+  var log = ContactLog()
+  for (tick, x, speed) in [
+    (1, 2.0, -0.1), (2, 2.1, 0.1), (42, 2.2, 0.5), (43, 2.3, 0.5), (44, 2.4, 0.2), (85, 2.5, 0.9),
+  ] {
+    log.note(tick, coming_in(speed), [touch_at(x)])
+  }
+
+  expect worst_of(log) == [(1, 42, 2.2, 0.5), (85, 85, 2.5, 0.9)]
+}
+
+test "every touch in the tick of a blow counts toward the new contact, and none toward the old" {
+  (leaning, blow) = (touch_at(-5.0, surface: :hull), touch_at(-4.0, surface: :hull))
+  var log = ContactLog()
+  for tick in 0..50 { log.note(tick, coming_in(0.125), [leaning]) }
+  log.note(50, swinging, each([leaning, blow], [blow, leaning]))
+  expect worst_of(log) == [(0, 0, -5.0, 0.125), (50, 50, -5.0, 0.875)]
+}
+
+test "two corners that slide past each other have the gentle one's speed, even as they first touch" {
+  head_on = touch_at(-4.0, surface: :hull)
+  sliding = Touch { ..head_on, overlap: Overlap { outward: Vector(1.0, 0.0), depth: 0.01 } }
+  var log = ContactLog()
+  log.note(1, Boat { velocity: Vector(-0.125, -2.0) }, each([head_on, sliding], [sliding, head_on]))
+  expect worst_of(log) == [(1, 1, -4.0, 0.125)]
 }

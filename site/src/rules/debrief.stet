@@ -54,8 +54,8 @@ spec fn is_time_to_freeze(tick: Int, event: Event, tape: Tape) -> Bool {
 }
 
 spec fn is_hardest(tick: Int, contact: Contact, tape: Tape) -> Bool {
-  last = min(contact.tick + ticks_per_second, tape.length())
-  contact.tick <= tick <= last and every other in contact.tick..=last {
+  last = min(contact.worst_tick + ticks_per_second, tape.length())
+  contact.worst_tick <= tick <= last and every other in contact.worst_tick..=last {
     load = load_on(contact, tape.world_at(other))
     not (load > 0.0 and load > load_on(contact, tape.world_at(tick)))
   }
@@ -105,16 +105,17 @@ fn freezing_tick(event: Event, timeline: Timeline) -> Int {
   }
 }
 
-// A contact begins with next to no force, so it's frozen at the hardest point of its first second.
+// The force takes a moment to build, so a contact is frozen at the hardest point of the second that
+// begins at its worst instant.
 fn hardest_tick(contact: Contact, timeline: Timeline) -> Int {
   claim is_hardest(result, contact, timeline.tape)
 
-  var hardest = contact.tick, most = 0.0
-  last = min(contact.tick + ticks_per_second, timeline.end)
-  for done, then in timeline.between(contact.tick, last) {
-    invariant contact.tick <= hardest <= last and most >= 0.0
+  var hardest = contact.worst_tick, most = 0.0
+  last = min(contact.worst_tick + ticks_per_second, timeline.end)
+  for done, then in timeline.between(contact.worst_tick, last) {
+    invariant contact.worst_tick <= hardest <= last and most >= 0.0
     invariant most == 0.0 or most == load_on(contact, timeline.tape.world_at(hardest))
-    invariant every tick in contact.tick..contact.tick + done {
+    invariant every tick in contact.worst_tick..contact.worst_tick + done {
       not (load_on(contact, timeline.tape.world_at(tick)) > most)
     }
 

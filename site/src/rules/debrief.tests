@@ -56,7 +56,7 @@ test "a clean landing gets three stars, a slip costs one, and damage costs two" 
 }
 
 // The claims measure a contact by `load_on`, so this measures it by the forces that are drawn.
-test "no tick of a contact's first second has more force on that part than the frozen one" {
+test "no tick of the second from a contact's worst has more force on that part than the frozen one" {
   debrief = first_landing([(0, :fenders(each(none, some(Side.port)))), (0, :throttle(2))], 30)
   for freeze in debrief.freezes {
     :contact(contact) = freeze.event else continue
@@ -66,11 +66,11 @@ test "no tick of a contact's first second has more force on that part than the f
       :impact(contact.part)
     }
 
-    loads = debrief.timeline.between(contact.tick, contact.tick + 40).map(then => {
+    loads = debrief.timeline.between(contact.worst_tick, contact.worst_tick + 40).map(then => {
       then.forces().filter(force => force.source == source).sum(force => force.push.length())
     })
 
-    expect loads.max() == loads[freeze.tick - contact.tick]
+    expect loads.max() == loads[freeze.tick - contact.worst_tick]
   }
 }
 

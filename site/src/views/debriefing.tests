@@ -168,9 +168,9 @@ test "one corner of her stern crashes while the other is leaning on the quay" {
 test "a bow that's scraping along the quay is thrown against it" {
   tab = open_run("ferry_glide.0q0e920m320k0d271k80f0n1007")
   expect tab.texts(css(".freezes .damage")).ends_with([
-    "1:01 Scraped the quay bow, 0.1 kn",
-    "1:02 Crashed into Puffin bow, 2.4 kn",
-    "1:03 Crashed into the quay bow, 0.6 kn",
+    "1:01 Scraped the quay bow, 0.3 kn",
+    "1:02 Crashed into Puffin bow, 2.5 kn",
+    "1:03 Crashed into the quay bow, 1.5 kn",
   ])
 }
 
@@ -187,7 +187,7 @@ test "a resting fender that's then driven in is a bump, and is frozen there" {
   expect tab.texts(css(".freezes button")).filter(it => it.contains("stern,"))
     == ["0:37 Kissed the quay stern, 0.3 kn", "0:45 Bumped the quay stern, 0.8 kn"]
   choose_moment(tab, "Bumped the quay")
-  expect tab.texts(css(".tag text")).has("Stern fender 880 kg")
+  expect tab.texts(css(".tag text")).has("Stern fender 879 kg")
   expect text_of(tab, ".skipper") == "The fender took it, at 0.8 kn. Aim for half a knot or less."
 }
 

@@ -36,10 +36,11 @@ pub fn detail(event: Event) -> Text {
   }
 }
 
-// This goes by how things were as the trouble began, which can be a second before its freeze.
+// This goes by how things were for a throw, or at a contact's worst instant. Either can be a second
+// before its freeze.
 pub fn advice(event: Event, timeline: Timeline) -> Text {
   match event {
-    :contact(contact) => on_contact(contact, timeline.at(contact.tick - 1).fenders)
+    :contact(contact) => on_contact(contact, timeline.at(contact.worst_tick - 1).fenders)
     :miss(miss) => on_miss(miss)
     :mishap(trouble) => on_mishap(trouble, timeline)
     :ending(some(:complete)) => "In the box, in neutral and made fast. That's a boat alongside."

@@ -3,12 +3,22 @@ import ../rules/debrief { Debrief }
 import ../rules/helm { Notch }
 import ../rules/lessons { Lesson }
 import ../rules/recording { Recording }
+import ../rules/tape_text
 import ../rules/units { knot, tick_seconds, ticks_per_second }
 import ../rules/vector { Vector }
 import ./demonstrations
 
 fn excuse(side: Side?, spot: Vector) -> Text {
-  scrape = Contact { tick: 0, obstacle: "the quay", part: :bow, surface: :hull, spot, speed: 0.1 }
+  scrape = Contact {
+    tick: 0,
+    obstacle: "the quay",
+    part: :bow,
+    surface: :hull,
+    worst_tick: 0,
+    spot,
+    speed: 0.1,
+  }
+
   on_contact(scrape, Fenders { side, ticks_out: 80 })
 }
 
@@ -99,6 +109,19 @@ test "whenever the fenders are hung, a scrape is put down to how they were as it
   expect said.contains(if early > 0 { "still going out" } else { "were stowed" })
 }
 
+test "a contact that gets worse is put down to how the fenders were at its worst" {
+  tape = tape_text.parse("first_landing.26p0e765d180j237c215d0r0D102g174u4s0E297")
+    else panic("it was refused")
+  ramming = tape.replay().world.contacts.all[2]
+
+  // They're taken in once she's scraping along Gannet, and before she rams her.
+  var run = tape.up_to(ramming.tick).replay()
+  run.give(:fenders(none))
+  run.sail_for(ramming.worst_tick - ramming.tick)
+  expect advice_in(run, "Crashed into Gannet")
+    == ["Bare hull, at 3.3 kn. The fenders were stowed, so hang them before you come in."]
+}
+
 // Whether the first figure that's quoted reads as more than the limit.
 fn reads_as_over(said: Str, limit: F64) -> Bool {
   figure = said.words().list().filter_map(word => word.to_float())[0]
@@ -113,6 +136,7 @@ test "a bump's speed always reads as more than half a knot" {
       obstacle: "the quay",
       part: :bow,
       surface: :fender,
+      worst_tick: 1,
       spot: Vector {},
       speed,
     }
