@@ -29,6 +29,8 @@ pub data Contact {
   worst_tick: Int,
   spot: Vector,
   speed: F64,
+  // When it reached the grade that it has.
+  graded_tick: Int,
 }
 
 pub fn Contact.severity(self) -> Severity {
@@ -101,7 +103,17 @@ fn ContactLog.list(edit self, tick: Int, boat: Boat, touches: [Touch]) {
         or (not is_recent(@last_listed.get(kind), tick)
           and is_blow(touch, boat, touches, @pressing)) {
       speed = speed_of(touch, boat, touches)
-      @all.push(Contact { tick, obstacle, part, surface, worst_tick: tick, spot, speed })
+      @all.push(Contact {
+        tick,
+        obstacle,
+        part,
+        surface,
+        worst_tick: tick,
+        spot,
+        speed,
+        graded_tick: tick,
+      })
+
       @last_listed[kind] = tick
     }
 
@@ -112,10 +124,15 @@ fn ContactLog.list(edit self, tick: Int, boat: Boat, touches: [Touch]) {
 fn ContactLog.grade(edit self, tick: Int, boat: Boat, touches: [Touch]) {
   for touch in touches {
     index = @latest(kind_of(touch)) else panic("a touch belongs to no contact")
-    speed = speed_of(touch, boat, touches)
-    if speed > @all[index].speed {
-      @all[index] = Contact { ..@all[index], worst_tick: tick, spot: touch.spot, speed }
-    }
+    @all[index].worsen(tick, touch.spot, speed_of(touch, boat, touches))
+  }
+}
+
+fn Contact.worsen(edit self, tick: Int, spot: Vector, speed: F64) {
+  if speed > @speed {
+    grade = @severity()
+    (@worst_tick, @spot, @speed) = (tick, spot, speed)
+    if @severity() != grade { @graded_tick = tick }
   }
 }
 

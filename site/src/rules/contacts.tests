@@ -41,6 +41,7 @@ fn severity(surface: Surface, knots: F64) -> Severity {
     worst_tick: 0,
     spot: Vector {},
     speed: knots * knot,
+    graded_tick: 0,
   }.severity()
 }
 

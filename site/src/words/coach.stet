@@ -44,8 +44,11 @@ pub fn hint(world: World) -> Text {
 }
 
 fn news(world: World) -> Text? {
-  knock = world.contacts.all.last_where(contact => contact.severity() != :kiss)
-  if knock is some(contact) and world.tick - contact.tick < news_ticks {
+  // A contact is news as it begins, and again whenever its grade worsens.
+  knock = world.contacts.all
+    .filter(contact => contact.severity() != :kiss)
+    .max_by(contact => (contact.graded_tick, Int(contact.severity())))
+  if knock is some(contact) and world.tick - contact.graded_tick < news_ticks {
     return "{names.contact(contact)}. We'll look at that in the debrief."
   }
 

@@ -1,3 +1,5 @@
+import ../rules/contacts
+import ../rules/helm { Notch }
 import ../rules/lessons { Lesson }
 import ../rules/tape_text
 import ../rules/timeline { Timeline }
@@ -57,4 +59,43 @@ test "with a line ashore, a boat that's too fast isn't told to go faster still" 
   expect hint_after("first_landing.0p0e850d39v41") == "That's too fast. Go astern to slow her."
   expect hint_after("blown_on.0p0e0l120k620d750c160d241j879r0b0D220s0E40")
     == "That's too fast astern. Go ahead to slow her."
+}
+
+// Lets her sail on, and checks the hint at every tick against what has happened to the grades.
+fn check_remarks(take world: World, steps: [(Notch, Notch)]) {
+  var remarks = List<Text>(), until = 0
+  for (throttle, wheel) in steps {
+    world = world.after_order(:throttle(throttle)).after_order(:wheel(wheel))
+    for _ in 0..5 * ticks_per_second {
+      grades = world.contacts.all.map(contact => contact.severity())
+      world = world.after_tick()
+      var worsened = List<contacts.Contact>()
+      for index, contact in world.contacts.all {
+        if contact.severity() != (grades.get(index) else :kiss) { worsened.push(contact) }
+      }
+
+      if worsened.map(it => Int(it.severity())).max() is some(worst) {
+        remarks = worsened.filter(it => Int(it.severity()) == worst).map(names.contact)
+        until = world.tick + 3 * ticks_per_second
+      }
+
+      (said, rest) = hint(world).cut_text(". We'll look at that")
+      expect if world.tick < until { remarks.has(said) } else { rest is none }
+    }
+  }
+}
+
+test "however she's handled, the skipper remarks for three seconds on each grade that worsens" (
+  has_fenders: Bool,
+  bursts: [(Notch, Notch); 4],
+) {
+  var tape = demonstrations.tape(:first_landing).up_to(39 * ticks_per_second)
+  tape.entries.retain(entry => has_fenders or entry.order is not :fenders(_))
+  check_remarks(tape.replay().world, bursts)
+}
+
+test "a scrape is remarked on as it begins, and again as it becomes a crash" {
+  run = "first_landing.26p0e765d180j237c215d0r0D102g174u4s0E"
+  expect hint_after("{run}223") == "Scraped Gannet. We'll look at that in the debrief."
+  expect hint_after("{run}224") == "Crashed into Gannet. We'll look at that in the debrief."
 }

@@ -17,6 +17,7 @@ fn excuse(side: Side?, spot: Vector) -> Text {
     worst_tick: 0,
     spot,
     speed: 0.1,
+    graded_tick: 0,
   }
 
   on_contact(scrape, Fenders { side, ticks_out: 80 })
@@ -139,6 +140,7 @@ test "a bump's speed always reads as more than half a knot" {
       worst_tick: 1,
       spot: Vector {},
       speed,
+      graded_tick: 1,
     }
 
     expect reads_as_over(on_contact(bump, Fenders {}), 0.5)
