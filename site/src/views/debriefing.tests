@@ -31,6 +31,28 @@ test "with the lines fast but the engine in gear, the task stays open" {
   expect text_of(tab, ".skipper") == "Still to do: go to neutral, lie still for five seconds."
 }
 
+const slack_landing = "blown_on.0p0e0l120k420d900c160d280r0D41s0E1279"
+
+// The headline, its stars, and the last moment.
+fn verdict_on(run: Str) -> Text {
+  text_of(open_run(run), "h2, .score .won, .freezes li:last-child button")
+}
+
+test "lines that hang in the water don't moor her" {
+  expect verdict_on(slack_landing) == " | Not moored yet | 1:20 Stopped here"
+  expect advice_on("Stopped here", slack_landing)
+    == "Still to do: shorten 2 lines, lie still for five seconds."
+}
+
+test "lines that are eased, hauled in and made fast again do moor her" {
+  expect verdict_on("{slack_landing}t0F200s0E400") == "★★★ | Sweetly done | 1:30 All fast"
+}
+
+test "lines with 0.6 m and 0.8 m of slack moor her" {
+  expect verdict_on("blown_on.0p0e0l120k420d900c160d1080r0D41s0E400")
+    == "★★★ | Sweetly done | 1:15 All fast"
+}
+
 test "the debrief opens frozen at the missed approach" {
   tab = crash_and_debrief()
   expect text_of(tab, ".freezes strong")

@@ -22,3 +22,20 @@ test "the skipper remarks on a kiss that turns into a bump" {
   expect text_of(tab, ".time, .skipper")
     == "0:46 | Bumped the quay. We'll look at that in the debrief."
 }
+
+test "lines that are too slack aren't counted, and the skipper has them eased and hauled in" {
+  tab = sail_at_helm("blown_on.0p0e0l120k420d900c160d280r0D41s0E1279", 79)
+  expect text_of(tab, ".time, .checklist li:nth-child(2)") == "1:19 | Lines 0/2"
+  expect text_of(tab, ".line-bow small, .line-stern small")
+    == "Fast, too slack (3.3 m) | Fast, too slack (3.1 m)"
+  expect text_of(tab, ".skipper") == "Ease the bow line. It's too slack to hold her."
+
+  wait(1s)
+  for line in ["Bow line", "Stern line"] { tab.click("Ease: {line}") }
+  wait(1s)
+  expect text_of(tab, ".time, .skipper") == "1:21 | Let the crew haul in the bow line."
+  wait(4s)
+  expect text_of(tab, ".skipper") == "Make the bow line fast."
+  for line in ["Bow line", "Stern line"] { tab.click("Make fast: {line}") }
+  expect text_of(tab, ".checklist li:nth-child(2)") == "Lines 2/2"
+}

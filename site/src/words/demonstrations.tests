@@ -1,3 +1,4 @@
+import ../rules/debrief { Debrief }
 import ../rules/timeline { Timeline }
 
 test "the skipper completes every lesson, with nothing harder than a kiss on the fenders" {
@@ -6,6 +7,12 @@ test "the skipper completes every lesson, with nothing harder than a kiss on the
   expect end.outcome() == :complete and end.mishaps.is_empty()
   expect end.contacts.all.all(contact => contact.severity() == :kiss)
   expect commentary(lesson, end.tick) == scripts[Int(lesson)].last()?.words
+}
+
+test "each of the skipper's runs ends on time, with three stars" {
+  reports = Lesson.all.map(lesson => Debrief(tape(lesson)))
+  expect reports.map(report => report.timeline.end) == [1900, 2377, 3140, 2740, 2842, 3080]
+  expect reports.all(report => report.stars() == 3)
 }
 
 test "the skipper never talks of going astern to stop her while she's moving backward" {
