@@ -51,13 +51,13 @@ pub fn World.is_moored(self) -> Bool {
     @helm.throttle == 0 and @berth().holds(@boat) and berth.is_still(@boat)
   }
 
-  claim if result {
-    every line in @berth().required { @state(line) is :fast(_) }
-  }
+  claim if result { @is_tied_up() }
 
   // Nothing more is asked of her.
-  spec is_secured = every line in @berth().required { @state(line) is :fast(_) }
-  claim if @helm.throttle == 0 and is_secured and @berth().holds(@boat) and berth.is_still(@boat) {
+  claim if @helm.throttle == 0
+      and @is_tied_up()
+      and @berth().holds(@boat)
+      and berth.is_still(@boat) {
     result
   }
 
@@ -67,6 +67,13 @@ pub fn World.is_moored(self) -> Bool {
     and berth.is_still(@boat)
 }
 
+// Every required line is fast, and at most a meter longer than the way to its bollard.
+spec fn World.is_tied_up(self) -> Bool {
+  every line in @berth().required {
+    @state(line) is :fast(length) and length - @lead(line).span().length() <= 1.0
+  }
+}
+
 // This is none while the attempt is still going on.
 pub fn World.outcome(self) -> Outcome? {
   // The brief's second rule. `after_tick` says what `moored_ticks` counts.
@@ -74,9 +81,7 @@ pub fn World.outcome(self) -> Outcome? {
     @moored_ticks >= 5 * ticks_per_second and @berth().holds(@boat) and @helm.throttle == 0
   }
 
-  claim if result == :complete {
-    every line in @berth().required { @state(line) is :fast(_) }
-  }
+  claim if result == :complete { @is_tied_up() }
 
   claim if @is_moored() and @moored_ticks >= 5 * ticks_per_second { result == :complete }
 

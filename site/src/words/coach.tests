@@ -1,6 +1,7 @@
 import ../rules/contacts
 import ../rules/helm { Notch }
 import ../rules/lessons { Lesson }
+import ../rules/lines { Work }
 import ../rules/tape_text
 import ../rules/timeline { Timeline }
 import ../rules/world { Order }
@@ -98,4 +99,45 @@ test "a scrape is remarked on as it begins, and again as it becomes a crash" {
   run = "first_landing.26p0e765d180j237c215d0r0D102g174u4s0E"
   expect hint_after("{run}223") == "Scraped Gannet. We'll look at that in the debrief."
   expect hint_after("{run}224") == "Crashed into Gannet. We'll look at that in the debrief."
+}
+
+// This is 0 for a line that isn't ashore.
+fn slack_in(world: World, line: Line) -> F64 {
+  if world.state(line) is :in_hand(length) | :fast(length) {
+    length - world.lead(line).distance()
+  } else {
+    0.0
+  }
+}
+
+fn check_advice_on_lines(world: World) {
+  said = hint(world).lower_ascii()
+  for line in Line.all {
+    (name, is_slack) = (line.label.lower_ascii(), slack_in(world, line) > 1.0)
+    if said.contains("make the {name} fast") { expect not is_slack }
+    if said.contains("haul in the {name}") { expect is_slack and world.state(line) is :in_hand(_) }
+  }
+
+  if news(world) is not none or not world.berth().holds(world.boat) { return }
+  to_ease = world.berth().required
+    .first_where(line => world.state(line) is :fast(_) and slack_in(world, line) > 1.0)
+  expect said.starts_with("ease") == (to_ease is not none)
+  if to_ease is some(line) { expect said.contains(line.label.lower_ascii()) }
+}
+
+// All four lines were made fast as they landed, and the wind is putting her into the box.
+const blown_in = (tape_text.parse("blown_on.0p0e0l120k420d900c160d280r0v0z0D41s0w0A0E1279")
+  else panic("it was refused"))
+
+test "whatever is done with the lines, the skipper has a slack one eased, and never made fast" (
+  delay: u8,
+  steps: List<(Line, Work, u8)>,
+) {
+  var world = blown_in.up_to(2200 + 3 * Size(delay)).replay().world
+  check_advice_on_lines(world)
+  for (line, work, ticks) in steps {
+    world = world.after_order(:line(line, work))
+    for _ in 0..ticks % 64 { world = world.after_tick() }
+    check_advice_on_lines(world)
+  }
 }
