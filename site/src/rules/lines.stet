@@ -9,6 +9,9 @@ pub const flight_ticks = ticks_per_second
 pub const coiling_ticks = 4 * ticks_per_second
 pub const breaking_load = 12_000.0
 
+// With more meters of slack than this, a line doesn't secure her.
+pub const slack_limit = 1.0
+
 // One person can hold this many newtons, and takes in slack at this many meters a second.
 const hand_grip = 150.0
 const hauling_speed = 0.9
@@ -60,6 +63,14 @@ pub fn State.rope(self, lead: Lead) -> Rope? {
   }
 }
 
+pub fn State.is_secured(self, lead: Lead) -> Bool {
+  self is :fast(length) and length - lead.distance() <= slack_limit
+}
+
+pub fn State.is_too_slack(self, lead: Lead) -> Bool {
+  self is :in_hand(length) | :fast(length) and length - lead.distance() > slack_limit
+}
+
 // What a line's one button does.
 pub fn State.next_work(self) -> Work? {
   match self {
@@ -84,7 +95,7 @@ pub fn State.after_work(self, work: Work) -> State {
 }
 
 pub fn State.after_tick(self, lead: Lead) -> (State, Mishap?) {
-  // Time alone never secures a line, and only too much strain undoes one that's fast.
+  // Time alone never makes a line fast, and only too much strain undoes one that's fast.
   claim if result.0 is :fast(_) { identical(result.0, self) }
   claim (result.1 == :parted) == (self is :fast(_) and @tension(lead) > 12_000.0)
   claim if self is :fast(_) and result.1 != :parted { identical(result.0, self) }

@@ -49,6 +49,13 @@ test "a line can be eased back into hand, or let go" {
   expect State.fast(5.0).after_work(:let_go).rope(lead_of(9.0)) is none
 }
 
+test "a line is secured when it's fast with up to a meter of slack" {
+  lead = lead_of(5.0)
+  expect State.fast(each(4.9, 6.0)).is_secured(lead) and not State.fast(6.001).is_secured(lead)
+  expect not State.in_hand(5.0).is_secured(lead)
+  expect State.in_hand(6.001).is_too_slack(lead) and not State.in_hand(6.0).is_too_slack(lead)
+}
+
 test "a cleat moves with her swing as well as with her way" {
   boat = Boat { velocity: Vector(1.0, 0.0), spin: 0.125 }
   expect Lead(boat, Vector(4.0, 2.0), Vector {}).cleat_velocity == Vector(0.75, 0.5)

@@ -46,6 +46,14 @@ pub fn World.lead(self, line: Line) -> Lead {
   Lead(@boat, line.cleat_on(@berth().side), @berth().bollard(line))
 }
 
+pub fn World.is_secured(self, line: Line) -> Bool { @state(line).is_secured(@lead(line)) }
+pub fn World.is_too_slack(self, line: Line) -> Bool { @state(line).is_too_slack(@lead(line)) }
+
+// These are required and fast, and still don't secure her.
+pub fn World.lines_to_shorten(self) -> List<Line> {
+  @berth().required.filter(line => @state(line) is :fast(_) and @is_too_slack(line))
+}
+
 pub fn World.is_moored(self) -> Bool {
   claim if result {
     @helm.throttle == 0 and @berth().holds(@boat) and berth.is_still(@boat)
@@ -62,7 +70,7 @@ pub fn World.is_moored(self) -> Bool {
   }
 
   @helm.throttle == 0
-    and @berth().required.all(line => @state(line) is :fast(_))
+    and @berth().required.all(line => @is_secured(line))
     and @berth().holds(@boat)
     and berth.is_still(@boat)
 }
@@ -103,7 +111,7 @@ pub fn World.after_order(take self, order: Order) -> World {
   claim result.moored_ticks == if result.is_moored() { old @moored_ticks } else { 0 }
   claim result.helm.throttle == if order is :throttle(notch) { notch } else { old @helm.throttle }
 
-  // A line is only secured by the order to make that very line fast.
+  // A line only becomes fast by the order to make that very line fast.
   claim every line in Line.all {
     if result.state(line) is :fast(_) {
       (old self).state(line) is :fast(_) or order == :line(line, :make_fast)

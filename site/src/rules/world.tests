@@ -11,7 +11,7 @@ fn tied_up() -> World {
   World {
     lesson: :first_landing,
     boat: Boat { position: berth.center },
-    states: [:fast(5.0), :aboard, :aboard, :fast(5.0)],
+    states: [:fast(5.0), :aboard, :aboard, :fast(4.2)],
   }
 }
 
@@ -25,7 +25,7 @@ test "a required line that's only in hand, or let go, leaves the task open" {
   expect tied_up().after_order(order).after_ticks(400).outcome() is none
 }
 
-test "each lesson needs just its own lines fast" {
+test "each lesson needs just its own lines fast, and not too slack" {
   (lesson, needed) = each(
     (Lesson.first_landing, [true, false, false, true]),
     (Lesson.wrong_side, [true, false, false, true]),
@@ -36,10 +36,17 @@ test "each lesson needs just its own lines fast" {
   )
   boat = Boat { position: berth.center, heading: Vector(lesson.setup().berth.facing(), 0.0) }
   for index, is_needed in needed {
-    var world = World { lesson, boat, states: [lines.State.fast(6.0); 4] }
+    var world = World { lesson, boat }
+    for line in Line.all {
+      world.states[Int(line)] = :fast(world.lead(line).distance() + 0.99)
+    }
+
     expect world.is_moored()
-    world.states[index] = :in_hand(6.0)
-    expect world.is_moored() != is_needed
+    distance = world.lead(Line.all[index]).distance()
+    for state in [lines.State.in_hand(distance), :fast(distance + 1.01)] {
+      world.states[index] = state
+      expect world.is_moored() != is_needed
+    }
   }
 }
 

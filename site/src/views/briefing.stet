@@ -2,6 +2,7 @@ import icons { Icon }
 import ../chart/camera
 import ../chart/chart { Chart }
 import ../rules/debrief { Debrief }
+import ../rules/lines
 import ../state/session
 import ../words/briefings
 import ../words/demonstrations
@@ -32,7 +33,8 @@ pub view BriefingScreen() {
       for step in @briefing.steps { <li>{step}</li> }
     </ol>
     <p class="goal">
-      "You're done when she lies still in the box for five seconds, in neutral, with these made fast: "
+      "You're done when she lies still in the box for five seconds, in neutral, with these made "
+      "fast and no more than {lines.slack_limit} m slack: "
       <strong>{@required}</strong>
       "."
     </p>

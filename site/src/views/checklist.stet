@@ -5,11 +5,11 @@ import ../rules/world { World }
 // What's left to do before the task is complete.
 pub view Checklist(world: World) {
   live required = world.berth().required
-  live fast = @required.count(line => world.state(line) is :fast(_))
+  live secured = @required.count(line => world.is_secured(line))
 
   <ul class="checklist" aria-label="To finish">
     <Check label="In the box" is_met={world.berth().holds(world.boat)}/>
-    <Check label="Lines {@fast}/{@required.size}" is_met={@fast == @required.size}/>
+    <Check label="Lines {@secured}/{@required.size}" is_met={@secured == @required.size}/>
     <Check label="Neutral" is_met={world.helm.throttle == 0}/>
     <Check label="Still" is_met={berth.is_still(world.boat)}/>
     <li>

@@ -21,4 +21,5 @@ em { color: var(--brass); font-size: 0.72rem; font-style: normal }
 .key { width: 1.5rem; border-radius: 50%; background: #46586a; font-weight: 700; line-height: 1.5rem; text-align: center }
 .ready .key { background: #0c8a4a }
 .ready small { color: var(--good) }
+.slack { color: var(--bad) }
 .fast .key { background: var(--brass); color: var(--background) }

@@ -33,13 +33,20 @@ pub view LineControls(world: World) {
           state={world.state(line)}
           lead={world.lead(line)}
           is_required={world.berth().required.has(line)}
+          needs_shortening={world.lines_to_shorten().has(line)}
         />
       }
     </ul>
   </section>
 }
 
-view LineRow(line: Line, state: lines.State, lead: Lead, is_required: Bool) {
+view LineRow(
+  line: Line,
+  state: lines.State,
+  lead: Lead,
+  is_required: Bool,
+  needs_shortening: Bool,
+) {
   live verb = verb_for(state.next_work() else :pass)
   live is_ready = state is :in_hand(_) or (state == :aboard and lead.is_in_range())
 
@@ -48,7 +55,9 @@ view LineRow(line: Line, state: lines.State, lead: Lead, is_required: Bool) {
     <div>
       <strong>{line.label}</strong>
       if is_required { <em>" required"</em> }
-      <small>{names.line_state(state, lead)}</small>
+      <small class.slack={needs_shortening}>
+        {names.line_state(state, lead, needs_shortening: needs_shortening)}
+      </small>
     </div>
     <button
       class="small"

@@ -1,5 +1,5 @@
 import test_tabs { css, wait }
-import ../helpers { numbers_in, take_helm, text_of }
+import ../helpers { numbers_in, sail_at_helm, take_helm, text_of }
 
 with test_tabs
 
@@ -65,4 +65,10 @@ test "the required lines are marked, and at the start only neutral is ticked off
   expect text_of(tab, "li strong, li em")
     == "Bow line | required | Bow spring | required | Stern spring | Stern line | required"
   expect text_of(tab, ".checklist .met") == "Neutral"
+}
+
+test "a line that isn't required may be as slack as it likes" {
+  tab = sail_at_helm("blown_on.0p0e0l120k420d900c160d280v41w759r0D41s0E400", 74)
+  expect text_of(tab, ".line-bow_spring small") == "Fast, 2.9 m slack"
+  expect text_of(tab, ".checklist .met") == "In the box | Lines 2/2 | Neutral | Still"
 }

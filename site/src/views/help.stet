@@ -51,7 +51,8 @@ view Handling() {
     <strong>"A line "</strong>
     "can be passed when its bollard's number is green, and falls short if that isn't so a second "
     "later, when it lands. In hand, the crew haul in the slack, but can only hold 15 kg. Made "
-    "fast, it keeps its length and you can motor against it. Ease puts it back in hand."
+    "fast, it keeps its length and you can motor against it. Ease puts it back in hand. "
+    "A required line only counts when it's fast with at most 1 m of slack."
   </p>
   <p>
     <strong>"Fenders "</strong>

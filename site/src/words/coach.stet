@@ -87,16 +87,23 @@ fn warping_in(world: World) -> Text {
     return "Steer away from the quay, and motor slow ahead against the spring."
   }
 
+  if world.is_too_slack(:bow_spring) { return haul_in(:bow_spring) }
   "The crew haul her in while a line is in hand. If they can't, make the bow spring fast."
 }
 
 fn tying_up(world: World) -> Text {
   if not world.berth().holds(world.boat) { return warping_in(world) }
+  if world.lines_to_shorten().first() is some(line) {
+    return "Ease the {line.label.lower_ascii()}. It's too slack to hold her."
+  }
+
   required = world.berth().required
-  if required.first_where(line => world.state(line) is :in_hand(_)) is some(line) {
+  in_hand = required.filter(line => world.state(line) is :in_hand(_))
+  if in_hand.first_where(line => not world.is_too_slack(line)) is some(line) {
     return "Make the {line.label.lower_ascii()} fast."
   }
 
+  if in_hand.first() is some(line) { return haul_in(line) }
   if required.first_where(line => world.state(line) is not :fast(_)) is some(line) {
     return "Get the {line.label.lower_ascii()} ashore."
   }
@@ -107,3 +114,5 @@ fn tying_up(world: World) -> Text {
     "Wait for her to lie still."
   }
 }
+
+fn haul_in(line: Line) -> Text { "Let the crew haul in the {line.label.lower_ascii()}." }

@@ -141,3 +141,9 @@ test "whatever is done with the lines, the skipper has a slack one eased, and ne
     check_advice_on_lines(world)
   }
 }
+
+test "outside the box, a bow spring that's too slack is hauled in before it's made fast" {
+  var world = blown_in.up_to(2500).replay().world.after_order(:line(:bow_spring, :ease))
+  expect hint(world) == "Let the crew haul in the bow spring."
+  expect hint(sail(world, [([], 2)])).ends_with("make the bow spring fast.")
+}

@@ -35,10 +35,14 @@ pub fn over(figure: F64, limit: F64) -> Text {
 // People have a better feel for a weight than for newtons.
 pub fn kilograms(newtons: F64) -> Int { (newtons / 9.81).round().to_int_clamped() }
 
-pub fn line_state(state: lines.State, lead: Lead) -> Text {
+pub fn line_state(state: lines.State, lead: Lead, needs_shortening: Bool = false) -> Text {
   if state.rope(lead) is some(rope) {
     held = if state is :fast(_) { "Fast" } else { "In hand" }
     if rope.is_taut() { return "{held}, pulling {kilograms(rope.tension())} kg" }
+    if needs_shortening {
+      return "{held}, too slack ({over(rope.slack(), limit: lines.slack_limit)} m)"
+    }
+
     return "{held}, {rope.slack().to_fixed(1)} m slack"
   }
 

@@ -114,6 +114,8 @@ fn still_to_do(frozen: World) -> List<Text> {
 
   loose = frozen.berth().required.count(line => frozen.state(line) is not :fast(_))
   if loose > 0 { jobs.push("make {loose.with_noun("line", "lines")} fast") }
+  slack = frozen.lines_to_shorten().size
+  if slack > 0 { jobs.push("shorten {slack.with_noun("line", "lines")}") }
   if frozen.helm.throttle != 0 { jobs.push("go to neutral") }
   jobs.push("lie still for five seconds")
   jobs

@@ -36,6 +36,14 @@ test "an attempt that's given up lists what was left" {
     == "Still to do: get her into the box starboard side to, make 3 lines fast, lie still for five seconds."
 }
 
+test "lines to shorten come after lines to make fast" {
+  // Only the bow line is passed, and she's left in gear.
+  tape =
+    tape_text.parse("blown_on.0p0e0l120k420d900c160d280r41s1279e0") else panic("it was refused")
+  expect advice(:ending(none), Timeline(tape.replay()))
+    == "Still to do: make 1 line fast, shorten 1 line, go to neutral, lie still for five seconds."
+}
+
 // Sails as the skipper does for so many seconds, and then leaves the throttle at `notch`.
 fn check_advice_on_misses(lesson: Lesson, seconds: Size, notch: Notch) {
   var run = demonstrations.tape(lesson).up_to(seconds * ticks_per_second).replay()
