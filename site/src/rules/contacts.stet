@@ -61,6 +61,10 @@ pub type ContactLog {
   // The touches of the tick before.
   pressing: List<Touch> = [],
 }
+  // Whatever has touched has been listed.
+  claim every kind: Kind {
+    if @last_touched.has(kind) { @listed(kind) > 0 }
+  }
 
 pub fn ContactLog.new() -> ContactLog { ContactLog {} }
 
@@ -79,16 +83,14 @@ pub fn ContactLog.note(edit self, tick: Int, boat: Boat, touches: [Touch]) {
 
 fn ContactLog.list(edit self, tick: Int, boat: Boat, touches: [Touch]) {
   claim old @all.size <= @all.size and identical(@all[..old @all.size], old @all)
-  claim every index in old @all.size..@all.size {
-    @all[index].tick == tick and @all[index].is_from(touches, tick, boat)
-  }
+  claim every index in old @all.size..@all.size { @all[index].begins_with(touches, tick, boat) }
 
   claim every kind: Kind { @counts(kind, old self, tick, boat, touches, touches.size) }
 
   for done, touch in touches {
     invariant old @all.size <= @all.size and identical(@all[..old @all.size], old @all)
     invariant every index in old @all.size..@all.size {
-      @all[index].tick == tick and @all[index].is_from(touches, tick, boat)
+      @all[index].begins_with(touches, tick, boat)
     }
 
     invariant every kind: Kind { @counts(kind, old self, tick, boat, touches, done) }
@@ -122,7 +124,21 @@ fn ContactLog.list(edit self, tick: Int, boat: Boat, touches: [Touch]) {
 }
 
 fn ContactLog.grade(edit self, tick: Int, boat: Boat, touches: [Touch]) {
-  for touch in touches {
+  proved require every touch in touches { @listed(kind_of(touch)) > 0 }
+
+  claim never panics
+  claim @all.size == old @all.size and @keeps(old self, tick, boat, touches)
+  claim every kind: Kind { @listed(kind) == old @listed(kind) }
+  claim every touch in touches { @allows_for(touch, boat, touches) }
+
+  for done, touch in touches {
+    invariant @all.size == old @all.size
+    invariant every index, was in old @all { @all[index].kind() == was.kind() }
+    invariant every kind: Kind { @latest(kind) == old @latest(kind) }
+    invariant every kind: Kind { @listed(kind) == old @listed(kind) }
+    invariant @keeps(old self, tick, boat, touches)
+    invariant every other in touches[..done] { @allows_for(other, boat, touches) }
+
     index = @latest(kind_of(touch)) else panic("a touch belongs to no contact")
     @all[index].worsen(tick, touch.spot, speed_of(touch, boat, touches))
   }
@@ -176,9 +192,7 @@ pub spec fn ContactLog.follows(
   touches: [Touch],
 ) -> Bool {
   @keeps(before, tick, boat, touches)
-    and (every index in before.all.size..@all.size {
-      @all[index].tick == tick and @all[index].is_from(touches, tick, boat)
-    })
+    and (every index in before.all.size..@all.size { @all[index].begins_with(touches, tick, boat) })
     and (every kind: Kind { @counts(kind, before, tick, boat, touches, touches.size) })
     and (every touch in touches { @allows_for(touch, boat, touches) })
     and identical(@pressing, touches)
@@ -206,8 +220,14 @@ spec fn ContactLog.keeps(
         and now.kind() == was.kind()
         and @latest(was.kind()) == index
         and now.speed > was.speed
-        and now.is_from(touches, tick, boat))
+        and now.is_from(touches, tick, boat)
+        and now.graded_tick
+          == if now.severity() == was.severity() { was.graded_tick } else { tick })
   }
+}
+
+spec fn Contact.begins_with(self, touches: [Touch], tick: Int, boat: Boat) -> Bool {
+  @tick == tick and @graded_tick == tick and @is_from(touches, tick, boat)
 }
 
 // Whether its worst instant is one of these touches.
