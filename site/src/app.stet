@@ -1,5 +1,6 @@
 import widgets/toasts
 import widgets/tooltips
+import ./rules/debrief { Debrief }
 import ./state/keys
 import ./state/logbook
 import ./state/review
@@ -11,6 +12,9 @@ import ./views/sailing { SailingScreen }
 
 // Stars are only saved from the debrief of one's own attempt, and never from a watched one.
 claim before logbook.enter(_, _) { review.open(sailed_by: :you) returned _ }
+
+// What's saved is just what the debrief awarded.
+claim before logbook.enter(_, stars) { Debrief.stars returned stars }
 
 live screen = (session.lesson, session.phase == :briefing, session.phase == :debrief)
 

@@ -1,5 +1,5 @@
 import test_tabs { BrowserTab, css, wait }
-import ../helpers { make_first_landing, open_lesson, take_helm, text_of }
+import ../helpers { make_first_landing, open_lesson, sail_at_helm, take_helm, text_of }
 
 with test_tabs
 
@@ -20,6 +20,24 @@ test "a lesson keeps its best stars, through a worse landing and a reload" {
 
   tab.reload()
   expect stars_for(tab, 1) == "3 of 3 stars" and stars_for(tab, 2) == "0 of 3 stars"
+}
+
+test "giving up earns nothing" {
+  tab = take_helm("First landing")
+  wait(5s)
+  tab.click("Stop and debrief")
+  expect stars_for(tab, 1) == "0 of 3 stars"
+  tab.reload()
+  expect stars_for(tab, 1) == "0 of 3 stars"
+}
+
+test "the stars that are saved are the ones that were earned" {
+  // With no fenders she's scraped, and a throw at the start falls short.
+  (run, stars) = each(("0e", 1), ("0r0p0e", 2), ("0p0e", 3))
+  tab = sail_at_helm("first_landing.{run}780d380c280d0r0D260s0E600", 55)
+  expect text_of(tab, ".score .won") == "★".repeat(stars)
+  tab.reload()
+  expect stars_for(tab, 1) == "{stars} of 3 stars"
 }
 
 test "watching the skipper earns nothing" {
