@@ -85,6 +85,13 @@ pub fn State.next_work(self) -> Work? {
 pub fn State.after_work(self, work: Work) -> State {
   claim if result is :fast(_) { self is :fast(_) | :in_hand(_) }
 
+  // A line that's let go comes off its bollard, and no order hurries the coiling.
+  claim if work == :let_go and self is :in_hand(_) | :fast(_) {
+    result == :coiling(4 * ticks_per_second)
+  }
+
+  claim if self is :coiling(_) { result == self }
+
   match (self, work) {
     (:aboard, :pass) => :flying(flight_ticks)
     (:in_hand(length), :make_fast) => :fast(length)
@@ -101,6 +108,10 @@ pub fn State.after_tick(self, lead: Lead) -> (State, Mishap?) {
   claim if self is :fast(_) and result.1 != :parted { identical(result.0, self) }
   claim if result.0 is :in_hand(_) {
     self is :in_hand(_) or (self is :flying(_) and lead.distance() <= 7.0)
+  }
+
+  claim if self is :coiling(left) {
+    result.0 == if left > 1 { State.coiling(left - 1) } else { State.aboard }
   }
 
   match self {

@@ -49,6 +49,14 @@ test "a line can be eased back into hand, or let go" {
   expect State.fast(5.0).after_work(:let_go).rope(lead_of(9.0)) is none
 }
 
+test "a line that's let go stops pulling, and takes four seconds to coil" {
+  held = each(State.in_hand(5.0), State.fast(5.0))
+  loose = held.after_work(:let_go)
+  expect held.tension(lead_of(5.1)) > 0.0 and loose.tension(lead_of(5.1)) == 0.0
+  expect tend(loose, 5.1, 159) == (:coiling(1), [])
+  expect tend(loose, 5.1, 160) == (:aboard, [])
+}
+
 test "a line is secured when it's fast with up to a meter of slack" {
   lead = lead_of(5.0)
   expect State.fast(each(4.9, 6.0)).is_secured(lead) and not State.fast(6.001).is_secured(lead)

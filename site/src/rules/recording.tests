@@ -1,4 +1,6 @@
 import ../words/demonstrations
+import ./tape_text
+import ./timeline { Timeline }
 import ./world { Outcome }
 
 fn Recording.run(edit self, ticks: Int) {
@@ -78,5 +80,21 @@ test "a replay stops at each kind of ending, whatever is added to the tape" {
     longer.entries.push(Entry { wait: longer.last_wait, order: :throttle(3) })
     longer.last_wait = 400
     expect longer.replay() == ended
+  }
+}
+
+test "a line that's let go from the hand pulls nothing more, and can't be passed until it's coiled" {
+  tape = tape_text.parse("first_landing.0p0e780d380c280d0r80u80r120") else panic("it was refused")
+  run = Timeline(tape.replay())
+  let_go = 38 * ticks_per_second
+  expect run.at(let_go - 1).state(:bow) is :in_hand(_)
+  expect run.at(let_go - 1).forces().any(force => force.source == :line(:bow))
+  for then in run.between(let_go, 43 * ticks_per_second) {
+    expect not then.forces().any(force => force.source == :line(:bow))
+    expect if then.tick < 42 * ticks_per_second {
+      then.state(:bow) is :coiling(_)
+    } else {
+      then.state(:bow) == :aboard
+    }
   }
 }

@@ -118,6 +118,15 @@ pub fn World.after_order(take self, order: Order) -> World {
     }
   }
 
+  // An order is worked on its own line, and on no other.
+  claim every line in Line.all {
+    was = (old self).state(line)
+    identical(
+      result.state(line),
+      if order is :line(worked, work) and worked == line { was.after_work(work) } else { was },
+    )
+  }
+
   match order {
     :throttle(notch) => @helm.throttle = notch
     :wheel(notch) => @helm.wheel = notch

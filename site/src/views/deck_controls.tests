@@ -72,3 +72,10 @@ test "a line that isn't required may be as slack as it likes" {
   expect text_of(tab, ".line-bow_spring small") == "Fast, 2.9 m slack"
   expect text_of(tab, ".checklist .met") == "In the box | Lines 2/2 | Neutral | Still"
 }
+
+test "a line in hand can be let go, and is coiled for four seconds" {
+  tab = sail_at_helm("first_landing.0p0e780d380c280d0r80u80r120", 41)
+  expect text_of(tab, ".line-bow small") == "Being coiled" and tab.count(css(".rope")) == 0
+  wait(2s)
+  expect text_of(tab, ".time, .line-bow small") == "0:43 | Within a throw"
+}
