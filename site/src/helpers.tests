@@ -1,4 +1,4 @@
-import test_tabs { BoundingBox, BrowserTab, css, open_tab, wait }
+import test_tabs { BoundingBox, BrowserTab, css, open_blank_tab, open_tab, wait }
 import ./rules/tape_text
 import ./rules/world { Order }
 import ./words/briefings
@@ -15,6 +15,14 @@ pub fn open_lesson(title: Str) -> BrowserTab {
 pub fn take_helm(title: Str) -> BrowserTab {
   tab = open_lesson(title)
   tab.click("Take the helm")
+  tab
+}
+
+pub fn open_phone() -> BrowserTab {
+  tab = open_blank_tab()
+  tab.add_touch_screen()
+  tab.resize(390, 800)
+  tab.set_frame_rate(4)
   tab
 }
 

@@ -47,6 +47,22 @@ test "on a phone, the labels of a crash can each be read whole" with test_tabs {
   check_labels_are_readable(tab)
 }
 
+// Upright, at 390 by 700, a label's plate is this many pixels high.
+const upright_height = 14.1
+
+test "on a phone on its side, the labels of a parted line are as large as they are upright"
+    with test_tabs {
+  set_time_limit(120s)
+  tab = open_run("first_landing.0p0e761d202c388d0r0D228a234s0E107")
+  for (width, height) in [(390, 700), (800, 390)] {
+    tab.resize(width, height)
+    choose_moment(tab, "Bow line parted")
+    tags = tab.bounding_boxes(css(".tag rect"))
+    expect tags.size == 7 and tags.all(tag => tag.height >= upright_height)
+    check_labels_are_readable(tab)
+  }
+}
+
 // A label can go anywhere on the chart, so nothing may lie over any of it.
 fn check_chart_is_clear(tab: BrowserTab) {
   for (width, height) in [

@@ -1,17 +1,9 @@
-import test_tabs { BrowserTab, css, open_blank_tab }
-import ../helpers { choose_moment, is_within, text_of }
+import test_tabs { BrowserTab, css }
+import ../helpers { choose_moment, is_within, open_phone, text_of }
 
 with test_tabs
 
 const current = "nav [aria-current] > span"
-
-fn open_phone() -> BrowserTab {
-  tab = open_blank_tab()
-  tab.add_touch_screen()
-  tab.resize(390, 800)
-  tab.set_frame_rate(4)
-  tab
-}
 
 fn check_in_sight(tab: BrowserTab, title: Str) {
   expect text_of(tab, current) == title

@@ -1,5 +1,5 @@
-import test_tabs { wait }
-import ../helpers { sail_at_helm, take_helm, text_of }
+import test_tabs { BoundingBox, BrowserTab, css, wait }
+import ../helpers { is_within, open_phone, sail_at_helm, take_helm, text_of }
 
 with test_tabs
 
@@ -38,4 +38,37 @@ test "lines that are too slack aren't counted, and the skipper has them eased an
   expect text_of(tab, ".skipper") == "Make the bow line fast."
   for line in ["Bow line", "Stern line"] { tab.click("Make fast: {line}") }
   expect text_of(tab, ".checklist li:nth-child(2)") == "Lines 2/2"
+}
+
+const controls = ".gate button, .steering :is(input, button), .fenders button, .panel li button"
+
+fn check_helm_is_in_sight(tab: BrowserTab, width: Int, height: Int) {
+  screen = BoundingBox { x: 0.0, y: 0.0, width: F64(width), height: F64(height) }
+  expect tab.bounding_box(css(".app")).y == 0.0
+
+  // Seven notches, the wheel and its button, three for the fenders, and two for each line.
+  expect tab.count(css(controls)) == 20
+  parts = tab.bounding_boxes(css(".chart, .skipper, .checklist, .tools button, {controls}"))
+  expect parts.filter(part => not is_within(part, screen)) == []
+  expect parts.filter(part => parts.count(other => other.overlaps(part)) > 1) == []
+  expect is_within(tab.bounding_box(css(".escort")), tab.bounding_box(css(".chart")))
+}
+
+test "on a phone, the throttle, the wheel, the fenders and the lines are worked without scrolling" {
+  set_time_limit(120s)
+  (width, height) = each((390, 700), (800, 390))
+  tab = open_phone()
+  tab.resize(width, height)
+  tab.visit("/")
+  tab.click(css("nav span", text: "Home from France"))
+  tab.click("Take the helm")
+  for step in ["Starboard", "Slow ahead", "Wheel", "Pass: Stern line", "Neutral"] {
+    check_helm_is_in_sight(tab, width, height)
+    if step == "Wheel" { tab.type(step, "-2") } else { tab.tap(step) }
+    wait(0.5s)
+  }
+
+  check_helm_is_in_sight(tab, width, height)
+  expect text_of(tab, ".panel [aria-pressed=true], output, .line-stern small")
+    == "Neutral | 20° to port | Starboard | Being coiled"
 }
