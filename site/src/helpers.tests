@@ -1,4 +1,5 @@
 import test_tabs { BoundingBox, BrowserTab, css, open_blank_tab, open_tab, wait }
+import ./rules/recording
 import ./rules/tape_text
 import ./rules/world { Order }
 import ./words/briefings
@@ -33,18 +34,23 @@ pub fn open_run(run: Str) -> BrowserTab {
   tab
 }
 
-// Takes the helm, and gives a link's orders by the controls, each in its own tick.
+fn tape_of(run: Str) -> recording.Tape { tape_text.parse(run) else panic("the link was refused") }
+
 pub fn sail_at_helm(run: Str, seconds: Size) -> BrowserTab {
-  whole = tape_text.parse(run) else panic("the link was refused")
-  tape = whole.up_to(seconds * 40)
-  tab = take_helm(briefings.of(tape.lesson).title)
+  tab = take_helm(briefings.of(tape_of(run).lesson).title)
+  follow_link(tab, run, seconds)
+  tab
+}
+
+// Gives a link's orders by the controls, each in its own tick.
+pub fn follow_link(tab: BrowserTab, run: Str, seconds: Size) {
+  tape = tape_of(run).up_to(seconds * 40)
   for entry in tape.entries {
     wait_ticks(tab, entry.wait)
     give(tab, entry.order)
   }
 
   wait_ticks(tab, tape.last_wait)
-  tab
 }
 
 fn wait_ticks(tab: BrowserTab, ticks: Size) {

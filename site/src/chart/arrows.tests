@@ -72,6 +72,9 @@ fn check_chart_is_clear(tab: BrowserTab) {
     chart = tab.bounding_box(css(".chart"))
     expect tab.bounding_boxes(css(furniture)).filter(other => other.overlaps(chart)) == []
     check_labels_are_readable(tab)
+    if (width, height) is (390, 800) | (800, 390) {
+      expect tab.bounding_boxes(css(".tag rect")).all(tag => tag.height >= upright_height)
+    }
 
     // Room mustn't be made by squeezing the chart away, or by cutting off the rest.
     expect chart.height >= 0.3 * F64(height) and chart.width >= 0.5 * F64(min(width, height))

@@ -1,5 +1,5 @@
 import test_tabs { BoundingBox, BrowserTab, css, wait }
-import ../helpers { is_within, open_phone, sail_at_helm, take_helm, text_of }
+import ../helpers { follow_link, is_within, open_phone, sail_at_helm, take_helm, text_of }
 
 with test_tabs
 
@@ -40,6 +40,15 @@ test "lines that are too slack aren't counted, and the skipper has them eased an
   expect text_of(tab, ".checklist li:nth-child(2)") == "Lines 2/2"
 }
 
+fn take_helm_on_phone(title: Str, width: Int, height: Int) -> BrowserTab {
+  tab = open_phone()
+  tab.resize(width, height)
+  tab.visit("/")
+  tab.click(css("nav span", text: title))
+  tab.click("Take the helm")
+  tab
+}
+
 const controls = ".gate button, .steering :is(input, button), .fenders button, .panel li button"
 
 fn check_helm_is_in_sight(tab: BrowserTab, width: Int, height: Int) {
@@ -57,11 +66,7 @@ fn check_helm_is_in_sight(tab: BrowserTab, width: Int, height: Int) {
 test "on a phone, the throttle, the wheel, the fenders and the lines are worked without scrolling" {
   set_time_limit(120s)
   (width, height) = each((390, 700), (800, 390))
-  tab = open_phone()
-  tab.resize(width, height)
-  tab.visit("/")
-  tab.click(css("nav span", text: "Home from France"))
-  tab.click("Take the helm")
+  tab = take_helm_on_phone("Home from France", width, height)
   for step in ["Starboard", "Slow ahead", "Wheel", "Pass: Stern line", "Neutral"] {
     check_helm_is_in_sight(tab, width, height)
     if step == "Wheel" { tab.type(step, "-2") } else { tab.tap(step) }
@@ -71,4 +76,30 @@ test "on a phone, the throttle, the wheel, the fenders and the lines are worked 
   check_helm_is_in_sight(tab, width, height)
   expect text_of(tab, ".panel [aria-pressed=true], output, .line-stern small")
     == "Neutral | 20° to port | Starboard | Being coiled"
+}
+
+fn check_each_phone(tab: BrowserTab) {
+  for (width, height) in [
+    (390, 700), (360, 740), (430, 840), (800, 390), (667, 375), (740, 360), (932, 430),
+  ] {
+    tab.resize(width, height)
+    check_helm_is_in_sight(tab, width, height)
+
+    // Room mustn't be made by shrinking what a thumb has to hit, or by cutting off the words.
+    expect tab.bounding_boxes(css(controls)).filter(it => min(it.width, it.height) < 28.0) == []
+    expect not tab.overflows_horizontally(css("html"))
+      and not tab.overflows_horizontally(css(".panel"))
+  }
+}
+
+test "the helm stays in sight on any common phone, with the longest hint and rows, and in a pause" {
+  set_time_limit(120s)
+  tab = take_helm_on_phone("Blown on", 390, 700)
+  follow_link(tab, "blown_on.0p0e0l120k420d900c160d280r0v0z0D41s400", 50)
+  wait(0.75s)
+  expect text_of(tab, ".line-bow small") == "Fast, too slack (just over 1.0 m)"
+  expect text_of(tab, ".skipper").starts_with("The crew haul her in")
+  check_each_phone(tab)
+  tab.click("Pause")
+  check_each_phone(tab)
 }
