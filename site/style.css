@@ -91,7 +91,7 @@ main { display: grid; grid-template: minmax(0, 1fr) / minmax(0, 1fr) 23.5rem }
 }
 
 /* On a phone the chart stays in sight, and the panel scrolls under it. */
-@media (width < 48rem) {
+@media (width < 40rem), (width < 48rem) and (height >= 30rem) {
   .app, main { display: block; height: auto }
   .stage { position: sticky; top: 0; z-index: 5 }
   .sea { grid-template-rows: auto 32dvh auto }
@@ -103,8 +103,22 @@ main { display: grid; grid-template: minmax(0, 1fr) / minmax(0, 1fr) 23.5rem }
   .debriefing .stage { top: 3.3rem }
 }
 
-/* A phone on its side has no height to spare, so the rest goes beside the chart. */
-@media (width < 70rem) and (height < 30rem) and (orientation: landscape) {
+/* On a phone, the whole helm has to be in sight along with the chart and the hint. */
+@media (width < 48rem), (height < 30rem) {
+  .at-helm .panel { gap: 0.3rem; padding: 0.3rem 0.5rem }
+  .at-helm .pair { grid-template-columns: minmax(0, 1fr); gap: 0.3rem }
+  .at-helm .strip { row-gap: 0.1rem; padding-block: 0.2rem }
+  .at-helm .strip .skipper { font-size: 0.9rem }
+}
+
+/* A phone on its side has no height to spare, so the panel is narrow and stays beside the chart. */
+@media (width >= 40rem) and (height < 30rem) {
+  main { grid-template-columns: minmax(0, 1fr) 20rem }
+  .panel { gap: 0.6rem; padding: 0.7rem }
+}
+
+/* If there's room, or the panel is underneath, the instruments go beside the chart too. */
+@media (height < 30rem) and (orientation: landscape) and ((width < 40rem) or (48rem <= width < 70rem)) {
   .sea { grid-template: "chart instruments" auto "chart caption" 1fr "chart tools" auto / 1fr min-content; min-height: 32dvh }
 }
 

@@ -41,6 +41,7 @@ view Page() {
   <div
     id="top"
     class="app dark"
+    class.at-helm={session.phase is :sailing | :paused}
     class.debriefing={session.phase == :debrief}
     on.keydown={keys.press(event)}
   >

@@ -11,17 +11,20 @@ import ./svg
 const least_kilograms = 3
 
 pub view Arrows(world: World, frame: Frame) {
-  var is_phone = false
+  var window_size = Window.size()
   live shown = readings.of(world).filter(reading => reading.kilograms >= least_kilograms)
 
   // A label keeps one size on the screen, however much of the harbor is showing.
-  live label_height = frame.width / if @is_phone { 23.0 } else { 38.0 }
+  live label_height = frame.width / labels_across(@window_size.0, @window_size.1)
   live wanted = @shown.map(reading => label_for(reading, @label_height))
-  live tags = labels.spread(@wanted, frame, hull.outline_of(world.boat))
 
-  task watch_width {
+  // They stay a little inside the chart's edge, where a caption or a button may begin.
+  live inside = Frame { ..frame, width: frame.width * 0.99 }
+  live tags = labels.spread(@wanted, @inside, hull.outline_of(world.boat))
+
+  task watch_size {
     loop {
-      @is_phone = Window.size().0 < 600
+      @window_size = Window.size()
       await Window.wait_for(["resize"])
     }
   }
@@ -29,6 +32,12 @@ pub view Arrows(world: World, frame: Frame) {
   for i, reading in @shown { <Leader reading={reading} label={@tags[i]}/> }
   for reading in @shown { <Arrow reading={reading}/> }
   for i, reading in @shown { <Tag reading={reading} label={@tags[i]}/> }
+}
+
+// The chart's width, in label heights. It's small on a phone, and smallest on one that's on its
+// side.
+fn labels_across(width: Int, height: Int) -> F64 {
+  if height < 480 { 20.0 } else if width < 600 { 23.0 } else { 38.0 }
 }
 
 // A crash is a thousand times a breeze, so an arrow grows as the square root of its force.

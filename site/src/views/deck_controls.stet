@@ -24,7 +24,7 @@ view FenderButton(label: Str, side: Side?, hung: Side?) {
 }
 
 pub view LineControls(world: World) {
-  <section>
+  <section class="lines">
     <h3 class="eyebrow">"Lines"</h3>
     <ul>
       for line in Line.all {

@@ -23,3 +23,16 @@ nav small { display: flex; align-items: center; gap: 0.4rem; color: var(--muted-
 @media (width < 48rem) {
   h1 { height: var(--title-height) }
 }
+
+/* Where height is short, the title gives up its row. A screen reader still has it. */
+@media (width < 48rem) {
+  :global(.at-helm) header { flex-wrap: nowrap; gap: 0.3rem; padding-block: 0.1rem }
+  :global(.at-helm) h1 { position: absolute; width: 1px; height: 1px; overflow: hidden; clip-path: inset(50%) }
+  :global(.at-helm) nav { order: 0; flex: 1 }
+}
+
+@media (width >= 40rem) and (height < 30rem) {
+  header { flex-wrap: nowrap; gap: 0.3rem; padding-block: 0.1rem }
+  h1 { position: absolute; width: 1px; height: 1px; overflow: hidden; clip-path: inset(50%) }
+  nav { order: 0; flex: 1 }
+}

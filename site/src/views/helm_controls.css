@@ -31,7 +31,32 @@ output { font-weight: 700 }
 .wheel { fill: none; stroke: #b9824a; stroke-linecap: round; transition: rotate 0.35s }
 .king { stroke: var(--brass) }
 
-@media (width < 48rem) {
-  .gate button { min-height: 1.7rem }
-  .steering svg { width: 5rem }
+/* On a phone the gate lies on its side, with ahead to the right, and the wheel is one row. */
+@media (width < 48rem), (height < 30rem) {
+  .throttle h3, .steering :is(svg, kbd), .gate button::before { display: none }
+  .gate { display: flex; flex-direction: row-reverse; padding: 0; background: var(--muted) }
+
+  .gate button {
+    flex: 1;
+    justify-content: center;
+    min-height: 2.6rem;
+    padding: 0;
+    border-radius: var(--radius);
+    font-size: 0.75rem;
+    line-height: 1.15;
+    text-align: center;
+  }
+
+  .gate [aria-pressed="true"] { background: var(--knob); color: var(--background) }
+
+  .steering {
+    grid-template: "title slider center" "angle slider center" / 5.9rem 1fr auto;
+    place-items: center start;
+    column-gap: 0.3rem;
+  }
+
+  .steering h3 { margin: 0 }
+  .steering input { grid-area: slider; min-width: 0; height: 2rem; margin: 0 }
+  .steering button { grid-area: center; padding-inline: 0.4rem; font-size: 0.75rem }
+  output { font-size: 0.75rem; white-space: nowrap }
 }

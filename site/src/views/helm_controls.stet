@@ -6,7 +6,7 @@ import ../words/names
 const notches: List<Notch> = [3, 2, 1, 0, -1, -2, -3]
 
 pub view Throttle(helm: Helm) {
-  <section>
+  <section class="throttle">
     <h3 class="eyebrow">"Throttle" <kbd>"↑"</kbd> <kbd>"↓"</kbd></h3>
     <div class="gate" role="group" aria-label="Throttle">
       for notch in notches {
