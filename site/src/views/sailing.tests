@@ -27,7 +27,7 @@ test "lines that are too slack aren't counted, and the skipper has them eased an
   tab = sail_at_helm("blown_on.0p0e0l120k420d900c160d280r0D41s0E1279", 79)
   expect text_of(tab, ".time, .checklist li:nth-child(2)") == "1:19 | Lines 0/2"
   expect text_of(tab, ".line-bow small, .line-stern small")
-    == "Fast, too slack (3.3 m) | Fast, too slack (3.0 m)"
+    == "Fast, too slack (3.4 m) | Fast, too slack (3.1 m)"
   expect text_of(tab, ".skipper") == "Ease the bow line. It's too slack to hold her."
 
   wait(1s)
@@ -97,7 +97,7 @@ test "the helm stays in sight on any common phone, with the longest hint and row
   tab = take_helm_on_phone("Blown on", 390, 700)
   follow_link(tab, "blown_on.0p0e0l120k420d900c160d280r0v0z0D41s400", 50)
   wait(0.75s)
-  expect text_of(tab, ".line-bow small") == "Fast, too slack (just over 1.0 m)"
+  expect text_of(tab, ".line-bow small") == "Fast, too slack (1.1 m)"
   expect text_of(tab, ".skipper").starts_with("The crew haul her in")
   check_each_phone(tab)
   tab.click("Pause")

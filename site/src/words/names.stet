@@ -39,8 +39,10 @@ pub fn line_state(state: lines.State, lead: Lead, needs_shortening: Bool = false
   if state.rope(lead) is some(rope) {
     held = if state is :fast(_) { "Fast" } else { "In hand" }
     if rope.is_taut() { return "{held}, pulling {kilograms(rope.tension())} kg" }
+
+    // This is rounded up, so that it never reads as within the limit.
     if needs_shortening {
-      return "{held}, too slack ({over(rope.slack(), limit: lines.slack_limit)} m)"
+      return "{held}, too slack ({((rope.slack() * 10.0).ceil() / 10.0).to_fixed(1)} m)"
     }
 
     return "{held}, {rope.slack().to_fixed(1)} m slack"
