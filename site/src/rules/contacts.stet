@@ -84,7 +84,6 @@ pub fn ContactLog.note(edit self, tick: Int, boat: Boat, touches: [Touch]) {
 fn ContactLog.list(edit self, tick: Int, boat: Boat, touches: [Touch]) {
   claim old @all.size <= @all.size and identical(@all[..old @all.size], old @all)
   claim every index in old @all.size..@all.size { @all[index].begins_with(touches, tick, boat) }
-
   claim every kind: Kind { @counts(kind, old self, tick, boat, touches, touches.size) }
 
   for done, touch in touches {
@@ -96,23 +95,20 @@ fn ContactLog.list(edit self, tick: Int, boat: Boat, touches: [Touch]) {
     invariant every kind: Kind { @counts(kind, old self, tick, boat, touches, done) }
     invariant identical(@pressing, old @pressing)
 
-    Touch { obstacle, surface, spot, .. } = touch
-    part = touch.part()
-    kind = (obstacle, part, surface)
+    kind = kind_of(touch)
 
     // A blow within a contact's first second is part of that contact.
     if not is_recent(@last_touched.get(kind), tick)
         or (not is_recent(@last_listed.get(kind), tick)
           and is_blow(touch, boat, touches, @pressing)) {
-      speed = speed_of(touch, boat, touches)
       @all.push(Contact {
         tick,
-        obstacle,
-        part,
-        surface,
+        obstacle: touch.obstacle,
+        part: touch.part(),
+        surface: touch.surface,
         worst_tick: tick,
-        spot,
-        speed,
+        spot: touch.spot,
+        speed: speed_of(touch, boat, touches),
         graded_tick: tick,
       })
 
