@@ -90,6 +90,7 @@ fn find_freezes(end: World, timeline: Timeline, track: [Fix]) -> List<Freeze> {
     + [Event.ending(end.outcome())]
   freezes = events.map(event => Freeze { tick: freezing_tick(event, timeline), event })
   prove identical(freezes.map(freeze => freeze.event), events)
+  prove every freeze in freezes { is_time_to_freeze(freeze.tick, freeze.event, timeline.tape) }
   freezes.sorted_by(freeze => freeze.tick)
 }
 
