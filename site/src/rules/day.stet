@@ -1,0 +1,71 @@
+// The conditions that somebody sets for themselves. A calm, slack water and an open quay are each
+// none, so that they have no direction or gusts, and there's just one way to write each day.
+import ./boat { Side }
+import ./lines { Line }
+
+pub const most_wind_knots = 20
+pub const most_current_tenths = 15
+pub const narrowest_gap = 16
+pub const widest_gap = 30
+
+// `easting` and `northing` say which way a point leans, if it does.
+pub table Point | label: Str | bearing: Int | easting: Int | northing: Int {
+  north         | "N"        | 0            | 0            | 1
+  northeast     | "NE"       | 45           | 1            | 1
+  east          | "E"        | 90           | 1            | 0
+  southeast     | "SE"       | 135          | 1            | -1
+  south         | "S"        | 180          | 0            | -1
+  southwest     | "SW"       | 225          | -1           | -1
+  west          | "W"        | 270          | -1           | 0
+  northwest     | "NW"       | 315          | -1           | 1
+}
+
+// A current runs along the quay.
+pub table Stream | point: Point {
+  east           | :east
+  west           | :west
+}
+
+pub type Knots = Int where 1 <= it <= most_wind_knots
+pub type Tenths = Int where 1 <= it <= most_current_tenths
+pub type Gap = Int where narrowest_gap <= it <= widest_gap
+
+pub data Wind { knots: Knots, from: Point, is_gusting: Bool = false }
+pub data Current { tenths: Tenths, to: Stream }
+
+pub data Day { side: Side = :port, wind: Wind? = none, current: Current? = none, gap: Gap? = none }
+
+// The quay is to the north, so this is where her bow points when that side is against it.
+table bow_toward(side: Side) -> Stream {
+  :port      => :east
+  :starboard => :west
+}
+
+// 1 if any part of the wind comes from ahead as she'll lie in the berth, and -1 if from astern.
+fn Day.headwind(self) -> Int {
+  (@wind?.from.easting else 0) * bow_toward(@side).point.easting
+}
+
+pub fn Day.is_blown_off(self) -> Bool { @wind is some(wind) and wind.from.northing > 0 }
+pub fn Day.is_blown_on(self) -> Bool { @wind is some(wind) and wind.from.northing < 0 }
+
+pub fn Day.has_current_astern(self) -> Bool {
+  claim result == (@current?.to == if @side == :port { :east } else { :west })
+
+  @current?.to == bow_toward(@side)
+}
+
+pub fn Day.required(self) -> List<Line> {
+  spec from_east = @wind?.from is some(:northeast | :east | :southeast) or @current?.to == :west
+  spec from_west = @wind?.from is some(:northwest | :west | :southwest) or @current?.to == :east
+  spec off_quay = @wind?.from is some(:northwest | :north | :northeast)
+  claim result.has(:bow) and result.has(:stern)
+  claim result.has(:stern_spring) == if @side == :port { from_east } else { from_west }
+  claim result.has(:bow_spring) == (off_quay or if @side == :port { from_west } else { from_east })
+
+  has_current_ahead = @current is not none and not @has_current_astern()
+  var lines: List<Line> = [:bow]
+  if @headwind() < 0 or @has_current_astern() or @is_blown_off() { lines.push(:bow_spring) }
+  if @headwind() > 0 or has_current_ahead { lines.push(:stern_spring) }
+  lines + [:stern]
+}
