@@ -1,6 +1,7 @@
 // Finds the times that she came near the berth, and then lost it again.
 import ./berth
 import ./boat { Boat }
+import ./force { Source }
 import ./helm { Notch }
 import ./units { knot }
 import ./vector { Vector }
@@ -109,23 +110,49 @@ fn explain(retreat: [Fix], weather: Weather) -> Miss {
   claim (result.cause == :overshot) == (way > 0.8 * knot)
   claim (result.cause == :backed_past) == (way < -0.8 * knot and retreat[0].throttle < 0)
 
+  // The weather only gets the blame if she drifted with it, and of the two, the stronger does.
+  spec moved = retreat[retreat.size - 1].boat.position - retreat[0].boat.position
+  spec is_current_stronger =
+    retreat[0].force_of(:current, weather) > retreat[0].force_of(:wind, weather)
+  claim if result.cause == :blown_away {
+    goes_with(moved, weather.wind)
+      and not (goes_with(moved, weather.current) and is_current_stronger)
+  }
+
+  claim if result.cause == :swept_away {
+    goes_with(moved, weather.current)
+      and (not goes_with(moved, weather.wind) or is_current_stronger)
+  }
+
   closest = retreat[0]
   drift = retreat[retreat.size - 1].boat.position - closest.boat.position
   was_adrift = retreat.count(fix => fix.throttle != 0) * 2 < retreat.size
+  was_blown = was_adrift and goes_with(drift, weather.wind)
+  was_swept = was_adrift and goes_with(drift, weather.current)
   speed = closest.boat.speed()
   cause: Cause = if closest.boat.speed_ahead() > passing_speed {
     :overshot
   } else if closest.boat.speed_ahead() < -passing_speed and closest.throttle < 0 {
     :backed_past
-  } else if was_adrift and goes_with(drift, weather.wind) {
+  } else if was_blown and was_swept {
+    if closest.force_of(:current, weather) > closest.force_of(:wind, weather) {
+      :swept_away
+    } else {
+      :blown_away
+    }
+  } else if was_blown {
     :blown_away
-  } else if was_adrift and goes_with(drift, weather.current) {
+  } else if was_swept {
     :swept_away
   } else {
     :stood_off
   }
 
   Miss { tick: closest.tick, distance: closest.distance(), speed, cause }
+}
+
+fn Fix.force_of(self, source: Source, weather: Weather) -> F64 {
+  weather.forces(@boat, @tick).filter(it => it.source == source).sum(it => it.push.length())
 }
 
 fn goes_with(drift: Vector, flow: Vector) -> Bool { drift.unit().dot(flow.unit()) > 0.7 }

@@ -36,6 +36,30 @@ test "the cause is her speed, or else whatever she drifted with" {
   expect explain(track, Weather { wind: along }).cause == :overshot
 }
 
+// She lies still and points east at this tick, and then drifts that way with both. A wind of 10 m/s
+// pushes her with 450 newtons, and so does a current of 0.881 m/s.
+fn cause_with_both(wind: F64, gustiness: F64, current: F64, tick: Int) -> Cause {
+  var track = track_at([1, 3, 6])
+  track[0].tick = tick
+  weather = Weather { wind: Vector(wind, 0.0), gustiness, current: Vector(current, 0.0) }
+  explain(track, weather).cause
+}
+
+test cause_with_both {
+  10.0, 0.0, 0.87, 0    => :blown_away
+  10.0, 0.0, 0.89, 0    => :swept_away
+  // These are in a gust, and in a lull.
+  10.0, 0.25, 0.89, 80  => :blown_away
+  10.0, 0.25, 0.87, 560 => :swept_away
+}
+
+test "when the two forces are equal, it's the wind" {
+  track = track_at([1, 3, 6])
+  weather = Weather { wind: Vector(11.055415967851333, 0.0), current: Vector(1.0, 0.0) }
+  expect track[0].force_of(:wind, weather) == track[0].force_of(:current, weather)
+  expect explain(track, weather).cause == :blown_away
+}
+
 // She points east, and then drifts that way with the current.
 fn cause_at(knots_ahead: F64, knots_sideways: F64, throttle: Notch) -> Cause {
   var track = track_at([1, 3, 6])
