@@ -31,7 +31,7 @@ task show_lesson {
   restart on @screen, review.report.replay.tape
 
   loop {
-    Window.scroll_into_view("lesson-{session.lesson.name}")
+    Window.scroll_into_view("lesson-{session.lesson?.name else "day"}")
     width = Window.size().0
     while Window.size().0 == width { await Window.wait_for(["resize"]) }
   }
@@ -48,7 +48,7 @@ view Page() {
     <Header/>
     <main>
       match session.phase {
-        :briefing => <BriefingScreen/>
+        :briefing => if session.lesson is some(lesson) { <BriefingScreen lesson={lesson}/> }
         :sailing | :paused => <SailingScreen/>
         :debrief => <DebriefScreen/>
       }

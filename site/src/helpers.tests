@@ -37,7 +37,8 @@ pub fn open_run(run: Str) -> BrowserTab {
 fn tape_of(run: Str) -> recording.Tape { tape_text.parse(run) else panic("the link was refused") }
 
 pub fn sail_at_helm(run: Str, seconds: Size) -> BrowserTab {
-  tab = take_helm(briefings.of(tape_of(run).lesson).title)
+  :lesson(lesson) = tape_of(run).exercise else panic("the run isn't a lesson's")
+  tab = take_helm(briefings.of(lesson).title)
   follow_link(tab, run, seconds)
   tab
 }

@@ -13,7 +13,7 @@ import ./vessels
 
 // `children` are drawn on top of everything else.
 pub view Chart(world: World, frame: Frame, track: [Fix] = [], children: view()) {
-  live weather = world.lesson.setup().weather
+  live weather = world.setup.weather
 
   <svg
     class="chart"
@@ -25,7 +25,7 @@ pub view Chart(world: World, frame: Frame, track: [Fix] = [], children: view()) 
     <scenery.Water weather={@weather} tick={world.tick}/>
     <BerthBox world={world}/>
     <scenery.Quay/>
-    for neighbor in world.lesson.setup().neighbors { <vessels.Moored neighbor={neighbor}/> }
+    for neighbor in world.setup.neighbors { <vessels.Moored neighbor={neighbor}/> }
     <scenery.Breeze weather={@weather} tick={world.tick}/>
     <Track track={track}/>
     <vessels.Escort world={world}/>

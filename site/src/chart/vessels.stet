@@ -37,7 +37,7 @@ pub view Escort(world: World) {
     <rect x="-3.9" y="-0.55" width="1.3" height="1.1" rx="0.1" fill="#b98a52"/>
     <Wheelhouse color="#f2622e"/>
     <Flag world={world}/>
-    if world.lesson == :homecoming { <SleepingSwimmer/> }
+    if world.exercise == :lesson(:homecoming) { <SleepingSwimmer/> }
   </g>
 }
 
@@ -84,7 +84,7 @@ view SleepingSwimmer() {
 
 // An escort boat flies flag Alpha. It streams with the wind that's felt aboard.
 view Flag(world: World) {
-  live wind = world.lesson.setup().weather.wind_at(world.tick) - world.boat.velocity
+  live wind = world.setup.weather.wind_at(world.tick) - world.boat.velocity
   live felt = @wind.turned_back(world.boat.heading) - Vector(0.6, 0.0)
 
   <g transform={svg.place(Vector(-0.6, 0.0), facing: @felt)}>

@@ -63,7 +63,7 @@ spec fn is_hardest(tick: Int, contact: Contact, tape: Tape) -> Bool {
 
 spec fn all_events(end: World, track: [Fix]) -> [Event] {
   end.contacts.all.map(contact => Event.contact(contact))
-    + approaches.misses(track, end.lesson.setup().weather).map(miss => Event.miss(miss))
+    + approaches.misses(track, end.setup.weather).map(miss => Event.miss(miss))
     + end.mishaps.map(mishap => Event.mishap(mishap))
     + [Event.ending(end.outcome())]
 }
@@ -85,7 +85,7 @@ fn find_freezes(end: World, timeline: Timeline, track: [Fix]) -> List<Freeze> {
   claim every freeze in result { is_time_to_freeze(freeze.tick, freeze.event, timeline.tape) }
 
   events = end.contacts.all.map(contact => Event.contact(contact))
-    + approaches.misses(track, end.lesson.setup().weather).map(miss => Event.miss(miss))
+    + approaches.misses(track, end.setup.weather).map(miss => Event.miss(miss))
     + end.mishaps.map(mishap => Event.mishap(mishap))
     + [Event.ending(end.outcome())]
   freezes = events.map(event => Freeze { tick: freezing_tick(event, timeline), event })
@@ -161,7 +161,7 @@ spec fn is_undamaged(end: World) -> Bool {
 spec fn is_faultless(end: World, track: [Fix]) -> Bool {
   end.contacts.all.all(contact => contact.severity() == :kiss)
     and end.mishaps.is_empty()
-    and approaches.misses(track, end.lesson.setup().weather).is_empty()
+    and approaches.misses(track, end.setup.weather).is_empty()
 }
 
 proof fn tones_follow_the_run(end: World, track: [Fix]) {
@@ -170,7 +170,7 @@ proof fn tones_follow_the_run(end: World, track: [Fix]) {
     == (is_faultless(end, track) and end.outcome() == :complete)
 
   events = all_events(end, track)
-  misses = approaches.misses(track, end.lesson.setup().weather)
+  misses = approaches.misses(track, end.setup.weather)
   prove every i, contact in end.contacts.all { identical(events[i], Event.contact(contact)) }
   prove every i, miss in misses {
     identical(events[end.contacts.all.size + i], Event.miss(miss))

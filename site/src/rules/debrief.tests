@@ -10,7 +10,11 @@ import ./world { Order }
 // Each order comes after a wait, in seconds.
 fn first_landing(orders: [(Size, Order)], last_wait: Size) -> Debrief {
   entries = orders.map(((seconds, order)) => Entry { wait: seconds * ticks_per_second, order })
-  Debrief(Tape { lesson: :first_landing, entries, last_wait: last_wait * ticks_per_second })
+  Debrief(Tape {
+    exercise: :lesson(:first_landing),
+    entries,
+    last_wait: last_wait * ticks_per_second,
+  })
 }
 
 test "an attempt that's given up at once has just its ending" {

@@ -16,13 +16,13 @@ pub data Setup {
   neighbors: List<Neighbor>,
 }
 
+pub fn Setup.obstacles(self) -> List<Obstacle> {
+  [harbor.quay] + @neighbors.map(neighbor => neighbor.obstacle())
+}
+
 const setups: List<Setup> = Lesson.all.map(lay_out)
 
-const obstacles: List<List<Obstacle>> =
-  setups.map(setup => [harbor.quay] + setup.neighbors.map(neighbor => neighbor.obstacle()))
-
 pub fn Lesson.setup(self) -> read Setup { setups[Int(self)] }
-pub fn Lesson.obstacles(self) -> [Obstacle] { obstacles[Int(self)] }
 pub fn Lesson.next(self) -> Lesson? { Lesson.all.get(Int(self) + 1) }
 
 fn lay_out(lesson: Lesson) -> Setup {
@@ -72,7 +72,7 @@ fn lay_out(lesson: Lesson) -> Setup {
 }
 
 // The direction of a compass bearing.
-fn toward(degrees: F64) -> Vector { Vector.toward((degrees - 90.0).to_radians()) }
+pub fn toward(degrees: F64) -> Vector { Vector.toward((degrees - 90.0).to_radians()) }
 
 fn under_way(position: Vector, course: F64 = 90.0, knots: F64 = 0.0) -> Boat {
   Boat { position, heading: toward(course), velocity: toward(course) * knots * knot }

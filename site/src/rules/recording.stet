@@ -1,5 +1,5 @@
 // The brief's third rule: replaying the recorded controls gives the identical list of contacts.
-import ./lessons { Lesson }
+import ./exercise { Exercise }
 import ./units { ticks_per_second }
 import ./world { Order, World, time_limit }
 
@@ -7,16 +7,16 @@ import ./world { Order, World, time_limit }
 pub data Entry { wait: Size, order: Order }
 
 // All that's kept of an attempt. `last_wait` is how long it went on after its last order.
-pub data Tape { lesson: Lesson, entries: List<Entry> = [], last_wait: Size = 0 }
+pub data Tape { exercise: Exercise, entries: List<Entry> = [], last_wait: Size = 0 }
 
 // An attempt as it's being sailed. The page can only change the world through this.
 pub type Recording { pub readonly tape: Tape, pub readonly world: World }
-  claim identical(@world, waited(ordered(@tape.lesson, @tape.entries), @tape.last_wait))
+  claim identical(@world, waited(ordered(@tape.exercise, @tape.entries), @tape.last_wait))
   // No order and no tick comes after an ending.
   claim every done, entry in @tape.entries {
-    goes_on(ordered(@tape.lesson, @tape.entries[..done]), entry.wait + 1)
+    goes_on(ordered(@tape.exercise, @tape.entries[..done]), entry.wait + 1)
   }
-  claim goes_on(ordered(@tape.lesson, @tape.entries), @tape.last_wait)
+  claim goes_on(ordered(@tape.exercise, @tape.entries), @tape.last_wait)
   claim @world.tick == @tape.length() and @world.tick <= time_limit
   // The world's count of ticks moored is true of what was really sailed.
   claim 0 <= @world.moored_ticks <= @world.tick
@@ -56,10 +56,10 @@ pub proof fn complete_only_after_five_seconds_moored(recording: Recording) {
   }
 }
 
-pub fn Recording.new(lesson: Lesson) -> Recording {
-  claim identical(result.tape, Tape { lesson })
+pub fn Recording.new(exercise: Exercise) -> Recording {
+  claim identical(result.tape, Tape { exercise })
 
-  Recording { tape: Tape { lesson }, world: World(lesson) }
+  Recording { tape: Tape { exercise }, world: World(exercise) }
 }
 
 // Once the attempt has ended, neither orders nor time change it.
@@ -92,9 +92,9 @@ pub fn Tape.replay(self) -> Recording {
   claim @starts_with(result.tape)
   claim result.is_over() or identical(result.tape, self)
 
-  var run = Recording(@lesson)
+  var run = Recording(@exercise)
   for done, entry in @entries {
-    invariant run.tape.lesson == @lesson and run.tape.last_wait == 0
+    invariant run.tape.exercise == @exercise and run.tape.last_wait == 0
     invariant identical(run.tape.entries, @entries[..done])
 
     run.wait(entry.wait)
@@ -110,7 +110,7 @@ pub fn Tape.replay(self) -> Recording {
 pub spec fn Tape.wait_after(self, done: Int) -> Int { @entries.get(done)?.wait else @last_wait }
 
 pub spec fn Tape.starts_with(self, part: Tape) -> Bool {
-  part.lesson == @lesson
+  part.exercise == @exercise
     and part.entries.size <= @entries.size
     and identical(part.entries, @entries[..part.entries.size])
     and part.last_wait <= @wait_after(part.entries.size)
@@ -121,7 +121,7 @@ pub fn Tape.up_to(self, tick: Size) -> Tape {
   claim @starts_with(result) and result.length() == min(tick, @length())
   claim result.entries.size == @entries.size or result.last_wait < @wait_after(result.entries.size)
 
-  var kept = Tape { lesson: @lesson }, left = tick
+  var kept = Tape { exercise: @exercise }, left = tick
   for entry in @entries {
     if entry.wait > left { return Tape { ..kept, last_wait: left } }
     kept.entries.push(entry)
@@ -154,9 +154,9 @@ spec fn waited(start: World, ticks: Int) -> World {
 }
 
 // The world just after the last of these orders.
-spec fn ordered(lesson: Lesson, entries: [Entry]) -> World {
-  last = entries.last() else return World(lesson)
-  waited(ordered(lesson, entries[..entries.size - 1]), last.wait).after_order(last.order)
+spec fn ordered(exercise: Exercise, entries: [Entry]) -> World {
+  last = entries.last() else return World(exercise)
+  waited(ordered(exercise, entries[..entries.size - 1]), last.wait).after_order(last.order)
 }
 
 // The tick in which the last of these orders was given.
@@ -168,18 +168,18 @@ pub spec fn Tape.length(self) -> Int { elapsed(@entries) + @last_wait }
 pub spec fn Tape.world_after(self, done: Int, ticks: Int) -> World {
   require 0 <= done <= @entries.size
 
-  waited(ordered(@lesson, @entries[..done]), ticks)
+  waited(ordered(@exercise, @entries[..done]), ticks)
 }
 
 // The world at this tick, after any orders that were given in it.
-pub spec fn Tape.world_at(self, tick: Int) -> World { sailed(@lesson, @entries, tick) }
+pub spec fn Tape.world_at(self, tick: Int) -> World { sailed(@exercise, @entries, tick) }
 
-spec fn sailed(lesson: Lesson, entries: [Entry], tick: Int) -> World {
+spec fn sailed(exercise: Exercise, entries: [Entry], tick: Int) -> World {
   if entries.is_empty() or elapsed(entries) <= tick {
-    return waited(ordered(lesson, entries), tick - elapsed(entries))
+    return waited(ordered(exercise, entries), tick - elapsed(entries))
   }
 
-  sailed(lesson, entries[..entries.size - 1], tick)
+  sailed(exercise, entries[..entries.size - 1], tick)
 }
 
 // Orders that are still to come make no difference to an instant.
@@ -194,6 +194,6 @@ pub proof fn between_orders(tape: Tape, done: Int, ticks: Int) {
 
   tick = elapsed(tape.entries[..done]) + ticks
   prove every later in done..=tape.entries.size {
-    identical(sailed(tape.lesson, tape.entries[..later], tick), tape.world_after(done, ticks))
+    identical(sailed(tape.exercise, tape.entries[..later], tick), tape.world_after(done, ticks))
   }
 }

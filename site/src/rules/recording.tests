@@ -8,7 +8,7 @@ fn Recording.run(edit self, ticks: Int) {
 }
 
 test "the tape has each order, and the time before it" {
-  var recording = Recording(:first_landing)
+  var recording = Recording(:lesson(:first_landing))
   recording.run(3)
   recording.give(:throttle(1))
   recording.give(:wheel(-2))
@@ -20,7 +20,7 @@ test "the tape has each order, and the time before it" {
 
 test "a replay of any handling has the same contacts" (steps: List<(Order, u8)>) {
   // She's driven into the quay first, so that there are always contacts to compare.
-  var recording = Recording(:first_landing)
+  var recording = Recording(:lesson(:first_landing))
   recording.give(:throttle(3))
   recording.run(700)
   for (order, ticks) in steps {
@@ -33,7 +33,7 @@ test "a replay of any handling has the same contacts" (steps: List<(Order, u8)>)
 }
 
 test "nothing is recorded after the end" {
-  var recording = Recording(:ferry_glide)
+  var recording = Recording(:lesson(:ferry_glide))
   recording.give(:throttle(3))
   recording.run(2000)
   ended = copy recording
@@ -46,7 +46,7 @@ test "a tape that's cut short is the tape as it was then" (
   before: List<(Order, u8)>,
   after: List<(Order, u8)>,
 ) {
-  var recording = Recording(:first_landing)
+  var recording = Recording(:lesson(:first_landing))
   for (order, ticks) in before {
     recording.run(ticks % 8)
     recording.give(order)
@@ -63,7 +63,8 @@ test "a tape that's cut short is the tape as it was then" (
 
 fn ended_by(outcome: Outcome) -> Recording {
   if outcome == :complete { return demonstrations.tape(:first_landing).replay() }
-  var recording = Recording(if outcome == :left_harbor { :ferry_glide } else { :first_landing })
+  var recording =
+    Recording(:lesson(if outcome == :left_harbor { :ferry_glide } else { :first_landing }))
   while not recording.is_over() { recording.tick() }
   recording
 }

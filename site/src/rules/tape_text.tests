@@ -1,9 +1,9 @@
 test "a tape reads back as it was written" (
-  lesson: Lesson,
+  exercise: Exercise,
   steps: List<(u8, Order)>,
   last_wait: u8,
 ) {
-  tape = Tape { lesson, entries: steps.map(((wait, order)) => Entry { wait, order }), last_wait }
+  tape = Tape { exercise, entries: steps.map(((wait, order)) => Entry { wait, order }), last_wait }
   fits = steps.sum(step => Int(step.0)) + last_wait <= time_limit
   expect parse(write(tape)) == if fits { some(tape) } else { none }
 }

@@ -17,7 +17,7 @@ pub fn Timeline.new(run: Recording) -> Timeline {
   claim identical(result.tape, run.tape) and result.end == run.world.tick
 
   end = run.world.tick
-  var playhead = Playhead { world: World(run.tape.lesson) }, snapshots = List<Playhead>()
+  var playhead = Playhead { world: World(run.tape.exercise) }, snapshots = List<Playhead>()
   for taken in 0..end / ticks_per_snapshot + 1 {
     playhead.run_to(taken * ticks_per_snapshot, run.tape)
     snapshots.push(playhead)

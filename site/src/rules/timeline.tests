@@ -1,14 +1,14 @@
-import ./lessons { Lesson }
+import ./exercise { Exercise }
 import ./recording { Recording }
 import ./world { Order }
 
 type Wait = Int where 0 <= it <= 45
 
 test "every instant is just as it was when it was sailed" (
-  lesson: Lesson,
+  exercise: Exercise,
   steps: List<(Order, Wait)>,
 ) {
-  var attempt = Recording(lesson), seen = List<World>()
+  var attempt = Recording(exercise), seen = List<World>()
   for (order, ticks) in steps {
     attempt.give(order)
     for _ in 0..ticks {

@@ -3,14 +3,15 @@
 import ./berth { hold_ticks }
 import ./boat { Boat, Side }
 import ./contacts { ContactLog }
+import ./exercise { Exercise }
 import ./force { Force }
 import ./harbor
 import ./helm { Helm, Notch }
 import ./hull { Fenders }
-import ./lessons { Lesson }
+import ./lessons { Setup }
 import ./lines { Lead, Line, Mishap, Work }
 import ./rope
-import ./touch { Touch }
+import ./touch { Obstacle, Touch }
 import ./units { ticks_per_second }
 
 pub const time_limit = 10 * 60 * ticks_per_second
@@ -20,7 +21,10 @@ pub type Outcome = complete | left_harbor | out_of_time
 pub data LineMishap { tick: Int, line: Line, mishap: Mishap }
 
 pub type World {
-  pub readonly lesson: Lesson,
+  pub readonly exercise: Exercise,
+  // These follow from the exercise, and are kept so that a tick doesn't have to work them out.
+  pub readonly setup: Frozen<Setup>,
+  obstacles: Frozen<List<Obstacle>>,
   pub readonly boat: Boat,
   pub readonly tick: Int = 0,
   pub readonly helm: Helm = Helm {},
@@ -31,15 +35,23 @@ pub type World {
   pub readonly moored_ticks: Int = 0,
   states: [lines.State; 4] = [lines.State.aboard; 4],
 }
+  claim identical(@setup.value, @exercise.setup())
+  claim identical(@obstacles.value, @setup.value.obstacles())
 
-pub fn World.new(lesson: Lesson) -> World {
-  claim result.lesson == lesson and result.tick == 0 and result.moored_ticks == 0
+pub fn World.new(exercise: Exercise) -> World {
+  claim result.exercise == exercise and result.tick == 0 and result.moored_ticks == 0
   claim result.contacts.is_blank()
 
-  World { lesson, boat: lesson.setup().start }
+  setup = exercise.setup()
+  World {
+    exercise,
+    setup: Frozen.of(setup),
+    obstacles: Frozen.of(setup.obstacles()),
+    boat: setup.start,
+  }
 }
 
-pub fn World.berth(self) -> read berth.Berth { @lesson.setup().berth }
+pub fn World.berth(self) -> read berth.Berth { @setup.berth }
 pub fn World.state(self, line: Line) -> lines.State { @states[Int(line)] }
 
 pub fn World.lead(self, line: Line) -> Lead {
@@ -165,10 +177,10 @@ fn World.tend_lines(edit self) {
 
 pub fn World.touches(self) -> List<Touch> {
   claim every touch in result {
-    any obstacle in @lesson.obstacles() { obstacle.explains(touch, @boat, @fenders) }
+    any obstacle in @obstacles.value { obstacle.explains(touch, @boat, @fenders) }
   }
 
-  @lesson.obstacles().flat_map(obstacle => obstacle.touches(@boat, @fenders))
+  @obstacles.value.flat_map(obstacle => obstacle.touches(@boat, @fenders))
 }
 
 // All that's acting on her now, and so all that will move her in the next tick.
@@ -182,7 +194,7 @@ pub fn World.forces(self) -> List<Force> {
     if force.source is :line(line) { @is_pull_of(line, force) }
   }
 
-  weather = @lesson.setup().weather
+  weather = @setup.weather
   afloat = @helm.forces(@boat, weather.current) + weather.forces(@boat, @tick)
   pulls = @line_forces()
   presses = @touches().map(touch => touch.force(@boat))

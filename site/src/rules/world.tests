@@ -1,4 +1,5 @@
 import ../words/readings
+import ./lessons { Lesson }
 import ./vector { Vector }
 
 fn World.after_ticks(take self, count: Int) -> World {
@@ -7,9 +8,9 @@ fn World.after_ticks(take self, count: Int) -> World {
 }
 
 // She lies still in the first lesson's berth, with both of its lines fast and a little slack.
-fn tied_up() -> World {
+fn tied_up(exercise: Exercise = :lesson(:first_landing)) -> World {
   World {
-    lesson: :first_landing,
+    ..World(exercise),
     boat: Boat { position: berth.center },
     states: [:fast(5.0), :aboard, :aboard, :fast(4.2)],
   }
@@ -36,7 +37,7 @@ test "each lesson needs just its own lines fast, and not too slack" {
   )
   boat = Boat { position: berth.center, heading: Vector(lesson.setup().berth.facing(), 0.0) }
   for index, is_needed in needed {
-    var world = World { lesson, boat }
+    var world = World { ..World(:lesson(lesson)), boat }
     for line in Line.all {
       world.states[Int(line)] = :fast(world.lead(line).distance() + 0.99)
     }
@@ -70,7 +71,7 @@ test "she isn't moored if she's outside the box, the wrong way round, moving or 
 
 test "motoring against the bow spring, steering away from the quay, swings the stern in against the wind" {
   boat = Boat { position: Vector(0.0, 3.2), heading: Vector.toward(-0.35) }
-  var world = World { lesson: :blown_off, boat }
+  var world = World { ..World(:lesson(:blown_off)), boat }
   for order in [Order.fenders(:port), :throttle(1), :wheel(3)] { world = world.after_order(order) }
   world.states[Int(Line.bow_spring)] = :fast(world.lead(:bow_spring).distance())
 
@@ -80,13 +81,14 @@ test "motoring against the bow spring, steering away from the quay, swings the s
 }
 
 test "running out to sea ends the attempt, and so do ten minutes" {
-  expect World(:ferry_glide).after_order(:throttle(3)).after_ticks(1400).outcome() == :left_harbor
-  expect World { ..World(:blown_on), tick: 24_000 }.outcome() == :out_of_time
+  expect World(:lesson(:ferry_glide)).after_order(:throttle(3)).after_ticks(1400).outcome()
+    == :left_harbor
+  expect World { ..World(:lesson(:blown_on)), tick: 24_000 }.outcome() == :out_of_time
 }
 
 test "ramming the quay at full speed is a crash, and she doesn't go through it" {
   boat = Boat { position: Vector(0.0, 30.0), heading: Vector.toward(each(-1.57, -1.2, -2.4)) }
-  var world = World { lesson: :first_landing, boat }.after_order(:throttle(3))
+  var world = World { ..World(:lesson(:first_landing)), boat }.after_order(:throttle(3))
   for _ in 0..30 * ticks_per_second {
     world = world.after_tick()
     expect hull.outline_of(world.boat).corners.all(corner => corner.y > -0.5)
@@ -95,8 +97,8 @@ test "ramming the quay at full speed is a crash, and she doesn't go through it" 
   expect world.contacts.all[0].severity() == :crash
 }
 
-test "no handling makes the simulation blow up" (lesson: Lesson, steps: List<(Order, u8)>) {
-  var world = World { ..tied_up(), lesson }
+test "no handling makes the simulation blow up" (exercise: Exercise, steps: List<(Order, u8)>) {
+  var world = tied_up(exercise: exercise)
   for (order, ticks) in steps {
     world = world.after_order(order).after_ticks(ticks)
     expect world.boat.speed() < 4.0 and world.boat.spin.abs() < 1.5
@@ -107,7 +109,7 @@ test "no handling makes the simulation blow up" (lesson: Lesson, steps: List<(Or
 }
 
 test "in any handling, every line's force points at its bollard" (steps: List<(Order, u8)>) {
-  var world = World { ..tied_up(), lesson: :blown_off }
+  var world = tied_up(exercise: :lesson(:blown_off))
   for (order, ticks) in steps {
     world = world.after_order(order).after_ticks(ticks)
     for force in world.forces() {
@@ -137,7 +139,7 @@ test "each line pulls from its cleat on the quay's side, harder as that cleat dr
     (lines.State.fast(span.length() - 0.1), 2100.0),
     (lines.State.in_hand(span.length() - 0.1), 150.0),
   ] {
-    var world = World { lesson, boat }
+    var world = World { ..World(:lesson(lesson)), boat }
     world.states[Int(line)] = state
     [force] = world.forces().filter(it => it.source is :line(_)) else panic("one line is taut")
     expect force.source == :line(line) and (force.at - cleat).length() < 1e-9
@@ -155,7 +157,10 @@ fn leaning_on(corner: Size, x: F64) -> World {
   outward = ((spot - before).unit() + (spot - after).unit()).unit()
   heading = Vector(0.0, -1.0).turned_back(outward)
   position = Vector(x, -0.001) - spot.turned(heading)
-  World { lesson: :first_landing, boat: Boat { position, heading, velocity: Vector(0.1, -0.03) } }
+  World {
+    ..World(:lesson(:first_landing)),
+    boat: Boat { position, heading, velocity: Vector(0.1, -0.03) },
+  }
 }
 
 fn check_each_corner(x: F64) {
@@ -185,7 +190,11 @@ test "each neighbor that's drawn can be hit, is named in the contact, and pushes
   lesson = each(Lesson.all)
   for neighbor in lesson.setup().neighbors {
     position = neighbor.boat.position + Vector(0.0, 6.69)
-    world = World { lesson, boat: Boat { position, heading: Vector(0.0, -1.0) } }.after_tick()
+    world = World {
+      ..World(:lesson(lesson)),
+      boat: Boat { position, heading: Vector(0.0, -1.0) },
+    }.after_tick()
+
     expect world.contacts.all.map(it => "{it.obstacle} {it.part.name}") == ["{neighbor.name} bow"]
     expect world.forces().any(force => force.source == :impact(:bow) and force.push.y > 1000.0)
   }

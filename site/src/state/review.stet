@@ -5,7 +5,7 @@ import ./pace { Pace }
 
 pub type Sailor = you | skipper | friend
 
-pub var report = Debrief(Tape { lesson: :first_landing })
+pub var report = Debrief(Tape { exercise: :lesson(:first_landing) })
 pub var sailor = Sailor.you
 pub var cursor = 0
 pub var is_playing = false

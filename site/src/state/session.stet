@@ -1,4 +1,5 @@
 // The attempt that's being sailed.
+import ../rules/exercise { Exercise }
 import ../rules/helm { Notch }
 import ../rules/lessons { Lesson }
 import ../rules/lines { Line }
@@ -15,15 +16,16 @@ pub const retake_seconds = 10
 pub type Phase = briefing | sailing | paused | debrief
 
 pub var phase = Phase.briefing
-pub var attempt = Recording(:first_landing)
+pub var attempt = Recording(:lesson(:first_landing))
 pub var is_hurried = false
 pub var shows_forces = false
 
-pub live lesson = @attempt.tape.lesson
+pub live exercise = @attempt.tape.exercise
+pub live lesson: Lesson? = if @exercise is :lesson(which) { which } else { none }
 pub live has_sailed = @attempt.world.tick > 0
 pub live speed = if @is_hurried { 3 } else { 1 }
 
-pub fn choose(chosen: Lesson) {
+pub fn choose(chosen: Exercise) {
   review.close()
   @attempt = Recording(chosen)
   @phase = :briefing
@@ -31,7 +33,7 @@ pub fn choose(chosen: Lesson) {
 
 pub fn start() {
   review.close()
-  @attempt = Recording(@lesson)
+  @attempt = Recording(@exercise)
   @is_hurried = false
   @phase = :sailing
 }
@@ -46,18 +48,18 @@ pub fn retake() {
 
 pub fn finish() {
   review.open(@attempt.tape, :you)
-  logbook.enter(@lesson, review.report.stars())
+  if @lesson is some(lesson) { logbook.enter(lesson, review.report.stars()) }
   @phase = :debrief
 }
 
 // The attempt is kept, so that `finish` can open its debrief again.
-pub fn watch_skipper() {
-  review.open(demonstrations.tape(@lesson), :skipper)
+pub fn watch_skipper(which: Lesson) {
+  review.open(demonstrations.tape(which), :skipper)
   @phase = :debrief
 }
 
 pub fn watch_friend(tape: Tape) {
-  choose(tape.lesson)
+  choose(tape.exercise)
   review.open(tape, :friend)
   @phase = :debrief
 }

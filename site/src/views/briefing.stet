@@ -2,6 +2,7 @@ import icons { Icon }
 import ../chart/camera
 import ../chart/chart { Chart }
 import ../rules/debrief { Debrief }
+import ../rules/lessons { Lesson }
 import ../rules/lines
 import ../state/session
 import ../words/briefings
@@ -10,10 +11,10 @@ import ./boat_diagram { BoatDiagram }
 import ./instruments { Instruments }
 import ./next_steps { WatchButton }
 
-pub view BriefingScreen() {
+pub view BriefingScreen(lesson: Lesson) {
   live world = session.attempt.world
-  live briefing = briefings.of(session.lesson)
-  live suggested = Debrief(demonstrations.tape(session.lesson)).track
+  live briefing = briefings.of(lesson)
+  live suggested = Debrief(demonstrations.tape(lesson)).track
   live required = @world.berth().required.map(line => line.label.lower_ascii()).join(", ")
 
   <div class="stage">
@@ -25,7 +26,7 @@ pub view BriefingScreen() {
   </div>
   <aside class="panel">
     <hgroup>
-      <p class="eyebrow">"Lesson {Int(session.lesson) + 1} · {@world.berth().side.name} side to"</p>
+      <p class="eyebrow">"Lesson {Int(lesson) + 1} · {@world.berth().side.name} side to"</p>
       <h2>{@briefing.title}</h2>
     </hgroup>
     <p class="story">{@briefing.story}</p>
@@ -42,7 +43,7 @@ pub view BriefingScreen() {
       <button class="primary" on.click={session.start()}>
         <Icon name={icons.ship_wheel}/>"Take the helm"
       </button>
-      <WatchButton/>
+      <WatchButton lesson={lesson}/>
     </div>
     <BoatDiagram berth={@world.berth()}/>
   </aside>

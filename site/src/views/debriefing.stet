@@ -43,8 +43,8 @@ table heading_for(sailor: review.Sailor) -> Str {
 
 fn caption() -> Text {
   if review.freeze is some(freeze) { return verdicts.advice(freeze.event, review.report.timeline) }
-  if review.sailor == :skipper {
-    return demonstrations.commentary(session.lesson, review.cursor)
+  if review.sailor == :skipper and session.lesson is some(lesson) {
+    return demonstrations.commentary(lesson, review.cursor)
   }
 
   "This is sailed again from the recorded controls. It freezes wherever something went wrong."

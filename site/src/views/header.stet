@@ -21,7 +21,7 @@ view LessonButton(lesson: Lesson) {
     id="lesson-{lesson.name}"
     class="ghost"
     aria-current={if lesson == session.lesson { "step" }}
-    on.click={session.choose(lesson)}
+    on.click={session.choose(:lesson(lesson))}
   >
     <small>"Lesson {Int(lesson) + 1}" <StarRow stars={logbook.best(lesson)}/></small>
     <span>{briefings.of(lesson).title}</span>

@@ -2,7 +2,7 @@ import ../rules/world { World }
 import ../words/names
 
 pub view Instruments(world: World) {
-  live weather = world.lesson.setup().weather
+  live weather = world.setup.weather
 
   <dl class="instruments glass">
     <div><dt>"Time"</dt><dd class="time">{names.clock(world.tick)}</dd></div>

@@ -1,4 +1,5 @@
 import icons { Icon }
+import ../rules/lessons { Lesson }
 import ../state/review
 import ../state/session
 import ../state/sharing
@@ -6,11 +7,11 @@ import ../state/sharing
 // Where to go from the debrief.
 pub view NextSteps() {
   live is_yours = review.sailor == :you
-  live next = if @is_yours and review.report.stars() > 0 { session.lesson.next() } else { none }
+  live next = if @is_yours and review.report.stars() > 0 { session.lesson?.next() } else { none }
 
   <div class="actions">
     if @next is some(next) {
-      <button class="primary" on.click={session.choose(next)}>
+      <button class="primary" on.click={session.choose(:lesson(next))}>
         "Next lesson"<Icon name={icons.arrow_right}/>
       </button>
     }
@@ -28,7 +29,7 @@ pub view NextSteps() {
       </button>
     }
     if review.sailor != :skipper {
-      <WatchButton/>
+      if session.lesson is some(lesson) { <WatchButton lesson={lesson}/> }
     } else if session.has_sailed {
       <button on.click={session.finish()}>
         <Icon name={icons.arrow_left}/>"Back to your debrief"
@@ -40,6 +41,8 @@ pub view NextSteps() {
   </div>
 }
 
-pub view WatchButton() {
-  <button on.click={session.watch_skipper()}><Icon name={icons.eye}/>"Watch the skipper"</button>
+pub view WatchButton(lesson: Lesson) {
+  <button on.click={session.watch_skipper(lesson)}>
+    <Icon name={icons.eye}/>"Watch the skipper"
+  </button>
 }

@@ -23,7 +23,7 @@ test "the skipper never calls the skipper's own approach too fast" {
 }
 
 test "charging at the berth is too fast" {
-  charging = sail(World(:first_landing), [([:fenders(:port), :throttle(2)], 14)])
+  charging = sail(World(:lesson(:first_landing)), [([:fenders(:port), :throttle(2)], 14)])
   expect hint(charging).starts_with("That's too fast")
 }
 
@@ -43,7 +43,7 @@ test "somebody whose spring is too short is told to ease it, and that works" {
 }
 
 test "the way to slow her follows her motion, whatever the throttle says" {
-  charging = sail(World(:first_landing), [([:fenders(:port), :throttle(1)], 22)])
+  charging = sail(World(:lesson(:first_landing)), [([:fenders(:port), :throttle(1)], 22)])
   backing = sail(charging, [([], 3), ([:throttle(0)], 7), ([:throttle(-2)], 12)])
   order = Order.throttle(each(-3, 0, 3))
   expect hint(charging.after_order(order)) == "That's too fast. Go astern to slow her."

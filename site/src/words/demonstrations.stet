@@ -9,7 +9,7 @@ import ../rules/world { Order }
 data Step { tick: Int, words: Text, orders: List<Order> }
 
 pub fn tape(lesson: Lesson) -> Tape {
-  var run = Recording(lesson)
+  var run = Recording(:lesson(lesson))
   for step in scripts[Int(lesson)] {
     while run.world.tick < step.tick and not run.is_over() { run.tick() }
     for order in step.orders { run.give(order) }

@@ -32,7 +32,7 @@ test "the advice on a scrape says why the fenders didn't help" {
 }
 
 test "an attempt that's given up lists what was left" {
-  expect advice(:ending(none), Timeline(Recording(:ferry_glide)))
+  expect advice(:ending(none), Timeline(Recording(:lesson(:ferry_glide))))
     == "Still to do: get her into the box starboard side to, make 3 lines fast, lie still for five seconds."
 }
 
@@ -93,7 +93,7 @@ test "whenever a line is thrown in passing, only one that wasn't green is told t
   line: lines.Line,
   delay: u8,
 ) {
-  var run = Recording(:first_landing)
+  var run = Recording(:lesson(:first_landing))
   run.give(:throttle(2))
   run.sail_for(700 + 2 * Int(delay))
   was_green = run.world.lead(line).is_in_range()
@@ -156,7 +156,7 @@ test "a bump's speed always reads as more than half a knot" {
 }
 
 test "a throw from out of range always reads as more than seven meters" {
-  var run = Recording(:first_landing)
+  var run = Recording(:lesson(:first_landing))
   run.give(:fenders(:port))
   run.give(:throttle(2))
 
