@@ -3,6 +3,7 @@ import ../rules/approaches { Miss }
 import ../rules/contacts { Contact }
 import ../rules/debrief { Event, Stars }
 import ../rules/hull { Fenders }
+import ../rules/lessons { Setup }
 import ../rules/lines
 import ../rules/timeline { Timeline }
 import ../rules/units { knot }
@@ -41,7 +42,7 @@ pub fn detail(event: Event) -> Text {
 pub fn advice(event: Event, timeline: Timeline) -> Text {
   match event {
     :contact(contact) => on_contact(contact, timeline.at(contact.worst_tick - 1).fenders)
-    :miss(miss) => on_miss(miss)
+    :miss(miss) => on_miss(miss, timeline.tape.exercise.setup())
     :mishap(trouble) => on_mishap(trouble, timeline)
     :ending(some(:complete)) => "In the box, in neutral and made fast. That's a boat alongside."
     :ending(some(:left_harbor)) => "The berth is back there. Next time, slow down and turn sooner."
@@ -77,7 +78,7 @@ fn why_unprotected(contact: Contact, fenders: Fenders) -> Str {
   "The fenders couldn't keep that off. Leave more room, and go slower."
 }
 
-fn on_miss(miss: Miss) -> Text {
+fn on_miss(miss: Miss, setup: Setup) -> Text {
   speed = names.knots(miss.speed)
   match miss.cause {
     :overshot => "She was still making {speed} here, and ran on past. Go astern sooner."
@@ -85,8 +86,11 @@ fn on_miss(miss: Miss) -> Text {
       "She was making {speed} astern here, and backed on past. Come out of astern sooner."
     :blown_away =>
       "This was her closest, and then the wind took her. Get a line fast, and motor on it."
-    :swept_away =>
-      "This was her closest, and then the current took her. Get the bow line fast sooner."
+    :swept_away => {
+      is_from_astern = setup.weather.current.x * setup.berth.facing() > 0.0
+      end = if is_from_astern { "stern" } else { "bow" }
+      "This was her closest, and then the current took her. Get the {end} line fast sooner."
+    }
     :stood_off => "This was her closest before she drew off again. Going round beats forcing it."
   }
 }

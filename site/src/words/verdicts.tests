@@ -1,5 +1,7 @@
 import ../rules/boat { Side }
+import ../rules/day { Current, Day, Stream }
 import ../rules/debrief { Debrief }
+import ../rules/exercise { Exercise }
 import ../rules/helm { Notch }
 import ../rules/lessons { Lesson }
 import ../rules/recording { Recording }
@@ -165,4 +167,42 @@ test "a throw from out of range always reads as more than seven meters" {
   run.give(:line(:stern, :pass))
   run.sail_for(ticks_per_second)
   expect reads_as_over(advice_in(run, "Stern line fell short")[0], 7.0)
+}
+
+// The time of the run's one miss, the wind's and the current's kilograms there, and the advice.
+fn miss_in(run: Str) -> (Text, List<Int>, Text) {
+  report = Debrief(tape_text.parse(run) else panic("it was refused"))
+  [freeze] = report.freezes.filter(it => it.event is :miss(_)) else panic("there isn't just one")
+  kilograms = report.timeline.at(freeze.tick)
+    .forces()
+    .filter(force => force.source is :wind | :current)
+    .map(force => names.kilograms(force.push.length()))
+  (names.clock(freeze.tick), kilograms, advice(freeze.event, report.timeline))
+}
+
+test "when she drifts with both the wind and the current, the stronger is blamed" {
+  (time, [wind, current], said) =
+    miss_in("day-port-W2-E10-open.0p0e200d900c300d1200") else panic("a force is missing")
+  expect time == "0:42" and wind <= 1 and current == 17
+  expect said
+    == "This was her closest, and then the current took her. Get the stern line fast sooner."
+  expect miss_in("day-port-W20-E1-open.0p0e200d700c600d1200")
+    == (
+      "0:39",
+      [55, 7],
+      "This was her closest, and then the wind took her. Get a line fast, and motor on it.",
+    )
+}
+
+fn line_named_for(side: Side, to: Stream) -> Text {
+  setup = Exercise.day(Day { side, current: Current { tenths: 5, to } }).setup()
+  said = on_miss(Miss { tick: 0, distance: 1.0, speed: 0.1, cause: :swept_away }, setup)
+  said.replace("This was her closest, and then the current took her. ", "")
+}
+
+test line_named_for {
+  :port, :east      => "Get the stern line fast sooner."
+  :port, :west      => "Get the bow line fast sooner."
+  :starboard, :east => "Get the bow line fast sooner."
+  :starboard, :west => "Get the stern line fast sooner."
 }
