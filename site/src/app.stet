@@ -6,6 +6,7 @@ import ./state/logbook
 import ./state/review
 import ./state/session
 import ./views/briefing { BriefingScreen }
+import ./views/day_briefing { DayBriefingScreen }
 import ./views/debriefing { DebriefScreen }
 import ./views/header { Header }
 import ./views/sailing { SailingScreen }
@@ -16,6 +17,7 @@ claim before logbook.enter(_, _) { review.open(sailed_by: :you) returned _ }
 // What's saved is just what the debrief awarded.
 claim before logbook.enter(_, stars) { Debrief.stars returned stars }
 
+// Every day counts as one screen, so that changing a setting doesn't scroll the page.
 live screen = (session.lesson, session.phase == :briefing, session.phase == :debrief)
 
 // On a phone, the button that leads to the next screen may be a long way down.
@@ -48,7 +50,10 @@ view Page() {
     <Header/>
     <main>
       match session.phase {
-        :briefing => if session.lesson is some(lesson) { <BriefingScreen lesson={lesson}/> }
+        :briefing => match session.exercise {
+          :lesson(lesson) => <BriefingScreen lesson={lesson}/>
+          :day(day) => <DayBriefingScreen today={day}/>
+        }
         :sailing | :paused => <SailingScreen/>
         :debrief => <DebriefScreen/>
       }

@@ -1,8 +1,10 @@
 import test_tabs { BoundingBox, BrowserTab, css, open_blank_tab, open_tab, wait }
+import ./rules/day_text
 import ./rules/recording
 import ./rules/tape_text
 import ./rules/world { Order }
 import ./words/briefings
+import ./words/days
 import ./words/names
 
 // Four frames a second is ten ticks to a frame, which keeps long tests quick.
@@ -17,6 +19,32 @@ pub fn take_helm(title: Str) -> BrowserTab {
   tab = open_lesson(title)
   tab.click("Take the helm")
   tab
+}
+
+// `name` is the day as it's written in a link.
+pub fn open_day(name: Str) -> BrowserTab {
+  tab = open_lesson("Your day")
+  set_day(tab, name)
+  tab
+}
+
+pub fn set_day(tab: BrowserTab, name: Str) {
+  day = day_text.parse(name) else panic("the day was refused")
+  tab.click(days.side(day.side))
+  tab.type("Wind", "{day.wind?.knots else 0}")
+  if day.wind is some(wind) {
+    tab.click(wind.from.label)
+    if tab.is_checked("Gusting") != wind.is_gusting { tab.click("Gusting") }
+  }
+
+  tab.type("Current", "{day.current?.tenths else 0}")
+  if day.current is some(current) { tab.click("To {current.to.name}") }
+  tab.type("Gap", "{day.gap else 31}")
+}
+
+// The side, the wind, the current and the gap, as the briefing's controls show them.
+pub fn settings(tab: BrowserTab) -> Text {
+  text_of(tab, ".dials section:first-child [aria-pressed=true], .reading")
 }
 
 pub fn open_phone() -> BrowserTab {
@@ -37,8 +65,12 @@ pub fn open_run(run: Str) -> BrowserTab {
 fn tape_of(run: Str) -> recording.Tape { tape_text.parse(run) else panic("the link was refused") }
 
 pub fn sail_at_helm(run: Str, seconds: Size) -> BrowserTab {
-  :lesson(lesson) = tape_of(run).exercise else panic("the run isn't a lesson's")
-  tab = take_helm(briefings.of(lesson).title)
+  tab = match tape_of(run).exercise {
+    :lesson(lesson) => open_lesson(briefings.of(lesson).title)
+    :day(day) => open_day(day_text.write(day))
+  }
+
+  tab.click("Take the helm")
   follow_link(tab, run, seconds)
   tab
 }

@@ -1,4 +1,6 @@
 // The attempt that's being sailed.
+import ../rules/day { Day }
+import ../rules/dials { Dials }
 import ../rules/exercise { Exercise }
 import ../rules/helm { Notch }
 import ../rules/lessons { Lesson }
@@ -20,6 +22,9 @@ pub var attempt = Recording(:lesson(:first_landing))
 pub var is_hurried = false
 pub var shows_forces = false
 
+// An attempt has its own copy of its day, so these have no hold on one that has begun.
+pub var dials = Dials(Day {})
+
 pub live exercise = @attempt.tape.exercise
 pub live lesson: Lesson? = if @exercise is :lesson(which) { which } else { none }
 pub live has_sailed = @attempt.world.tick > 0
@@ -27,13 +32,18 @@ pub live speed = if @is_hurried { 3 } else { 1 }
 
 pub fn choose(chosen: Exercise) {
   review.close()
+  if chosen is :day(day) and day != @dials.day() { @dials = Dials(day) }
   @attempt = Recording(chosen)
   @phase = :briefing
 }
 
+pub fn set_dials(turned: Dials) {
+  @dials = turned
+  choose(:day(turned.day()))
+}
+
 pub fn start() {
-  review.close()
-  @attempt = Recording(@exercise)
+  choose(@exercise)
   @is_hurried = false
   @phase = :sailing
 }
@@ -58,8 +68,9 @@ pub fn watch_skipper(which: Lesson) {
   @phase = :debrief
 }
 
+// This leaves the dials alone, since a friend's day isn't yours until you take it up.
 pub fn watch_friend(tape: Tape) {
-  choose(tape.exercise)
+  @attempt = Recording(tape.exercise)
   review.open(tape, :friend)
   @phase = :debrief
 }

@@ -1,6 +1,7 @@
 import icons { Icon }
 import ../chart/camera
 import ../chart/chart { Chart }
+import ../rules/berth { Berth }
 import ../rules/debrief { Debrief }
 import ../rules/lessons { Lesson }
 import ../rules/lines
@@ -15,7 +16,6 @@ pub view BriefingScreen(lesson: Lesson) {
   live world = session.attempt.world
   live briefing = briefings.of(lesson)
   live suggested = Debrief(demonstrations.tape(lesson)).track
-  live required = @world.berth().required.map(line => line.label.lower_ascii()).join(", ")
 
   <div class="stage">
     <div class="sea">
@@ -33,18 +33,28 @@ pub view BriefingScreen(lesson: Lesson) {
     <ol>
       for step in @briefing.steps { <li>{step}</li> }
     </ol>
-    <p class="goal">
-      "You're done when she lies still in the box for five seconds, in neutral, with these made "
-      "fast and no more than {lines.slack_limit} m slack: "
-      <strong>{@required}</strong>
-      "."
-    </p>
+    <Goal berth={@world.berth()}/>
     <div class="actions">
-      <button class="primary" on.click={session.start()}>
-        <Icon name={icons.ship_wheel}/>"Take the helm"
-      </button>
+      <HelmButton/>
       <WatchButton lesson={lesson}/>
     </div>
     <BoatDiagram berth={@world.berth()}/>
   </aside>
+}
+
+pub view Goal(berth: Berth) {
+  live required = berth.required.map(line => line.label.lower_ascii()).join(", ")
+
+  <p class="goal">
+    "You're done when she lies still in the box for five seconds, in neutral, with these made "
+    "fast and no more than {lines.slack_limit} m slack: "
+    <strong>{@required}</strong>
+    "."
+  </p>
+}
+
+pub view HelmButton() {
+  <button class="primary" on.click={session.start()}>
+    <Icon name={icons.ship_wheel}/>"Take the helm"
+  </button>
 }

@@ -14,7 +14,7 @@ nav button { display: grid; flex: none; justify-items: start; gap: 0; height: au
 nav button[aria-current] { background: var(--secondary); color: var(--brass) }
 nav small { display: flex; align-items: center; gap: 0.4rem; color: var(--muted-foreground); font-size: 0.7rem }
 
-@media (width < 73rem) {
+@media (width < 78rem) {
   header { flex-wrap: wrap; padding: 0.3rem 0.6rem }
   h1 { font-size: 1.1rem }
   nav { order: 1; width: 100% }

@@ -3,6 +3,7 @@ import ../rules/lessons { Lesson }
 import ../state/logbook
 import ../state/session
 import ../words/briefings
+import ../words/days
 import ./help { HelpButton }
 import ./stars { StarRow }
 
@@ -11,6 +12,7 @@ pub view Header() {
     <h1><Icon name={icons.anchor}/>"Bringing the Boat Alongside"</h1>
     <nav aria-label="Lessons">
       for lesson in Lesson.all { <LessonButton lesson={lesson}/> }
+      <DayButton/>
     </nav>
     <HelpButton/>
   </header>
@@ -25,5 +27,18 @@ view LessonButton(lesson: Lesson) {
   >
     <small>"Lesson {Int(lesson) + 1}" <StarRow stars={logbook.best(lesson)}/></small>
     <span>{briefings.of(lesson).title}</span>
+  </button>
+}
+
+// This shows no stars, since each day has its own.
+view DayButton() {
+  <button
+    id="lesson-day"
+    class="ghost"
+    aria-current={if session.exercise is :day(_) { "step" }}
+    on.click={session.choose(:day(session.dials.day()))}
+  >
+    <small>"Any weather"</small>
+    <span>{days.title}</span>
   </button>
 }

@@ -1,0 +1,82 @@
+import test_tabs { css, wait }
+import ../helpers {
+  Drawn, drawn_boat, numbers_in, open_day, open_lesson, set_day, settings, text_of,
+}
+
+with test_tabs
+
+test "Your day comes after the sixth lesson, begins calm, and has no skipper's run" {
+  tab = open_lesson("Home from France")
+  expect tab.is_visible("Watch the skipper") and numbers_in(tab, ".track", "points") != []
+  expect tab.texts(css("nav button > span"))[5..] == ["Home from France", "Your day"]
+
+  tab.click(css("nav span", text: "Your day"))
+  expect text_of(tab, "nav [aria-current] > span, h2") == "Your day | Your day"
+  expect settings(tab) == "Port | Calm | Slack | Open quay"
+  expect not tab.is_visible("Watch the skipper") and numbers_in(tab, ".track", "points") == []
+  expect tab.count(css(".ghost-hull, .legend")) == 0
+}
+
+test "the chart and the instruments follow each change" {
+  tab = open_lesson("Your day")
+  expect drawn_boat(tab) == Drawn { x: -27.0, y: 12.0, degrees: -19.0 }
+  expect tab.count(css("#breeze, .chart .name")) == 0
+
+  tab.click("Starboard")
+  expect drawn_boat(tab) == Drawn { x: 27.0, y: 12.0, degrees: -170.0 }
+  tab.type("Wind", "15")
+  tab.click("SW")
+  expect text_of(tab, ".instruments dd") == "0:00 | 1.2 kn | 15 kn from SW | Slack"
+  expect numbers_in(tab, "#breeze", "patternTransform")[2] == -45.0
+  tab.click("To west")
+  tab.type("Current", "15")
+  expect text_of(tab, ".instruments dd") == "0:00 | 1.2 kn | 15 kn from SW | 1.5 kn to W"
+
+  // A name is painted 2.9 m aft of its boat's middle.
+  for (gap, x) in [(16, "15.9"), (30, "22.9")] {
+    tab.type("Gap", "{gap}")
+    expect text_of(tab, ".chart .name") == "Kittiwake | Puffin"
+    expect tab.attribute(css(".name", text: "Puffin"), "x") == x
+  }
+
+  tab.click("Gusting")
+  expect settings(tab) == "Starboard | 15 kn from SW, gusting | 1.5 kn to W | 30 m gap"
+}
+
+test "the briefing lists the lines, and says what the weather will do" {
+  (off, on) = ("She'll be blown off the quay.", "She'll be blown on to the quay.")
+  astern = "The current is from astern, so she'll be hard to stop."
+  tab = open_lesson("Your day")
+  for (name, springs, said) in [
+    ("port-S10-slack", "", on),
+    ("port-NW10-slack", "bow spring, ", off),
+    ("port-NE10-slack", "bow spring, stern spring, ", off),
+    ("starboard-SW10-slack", "stern spring, ", on),
+    ("starboard-calm-E5", "stern spring, ", ""),
+    ("port-E10-E5", "bow spring, stern spring, ", "{astern} Starboard side to is easier."),
+    ("starboard-N1-W1", "bow spring, ", "{off} | {astern} Port side to is easier."),
+  ] {
+    set_day(tab, "day-{name}-open")
+    expect text_of(tab, ".goal strong") == "bow line, {springs}stern line"
+    expect text_of(tab, ".outlook p") == said
+  }
+}
+
+test "a direction that's chosen in a calm is kept for when the wind gets up" {
+  tab = open_lesson("Your day")
+  for control in ["NE", "Gusting", "To west"] { tab.click(control) }
+  expect settings(tab) == "Port | Calm | Slack | Open quay"
+  expect text_of(tab, ".goal strong, .outlook p") == "bow line, stern line"
+  for slider in ["Wind", "Current"] { tab.type(slider, "3") }
+  expect settings(tab) == "Port | 3 kn from NE, gusting | 0.3 kn to W | Open quay"
+}
+
+test "a lesson has its own weather, and Your day is as it was left" {
+  tab = open_day("day-starboard-SE7-W3-22")
+  tab.click(css("nav span", text: "First landing"))
+  tab.click("Take the helm")
+  wait(1s)
+  expect text_of(tab, ".instruments dd").ends_with("Calm | Slack")
+  tab.click(css("nav span", text: "Your day"))
+  expect settings(tab) == "Starboard | 7 kn from SE | 0.3 kn to W | 22 m gap"
+}

@@ -1,0 +1,35 @@
+// What's said about a day that somebody has set.
+import ../rules/boat { Side }
+import ../rules/day { Day }
+
+pub const title = "Your day"
+
+pub table side(which: Side) -> Str {
+  :port      => "Port"
+  :starboard => "Starboard"
+}
+
+pub fn wind(day: Day) -> Text {
+  blowing = day.wind else return "Calm"
+  "{blowing.knots} kn from {blowing.from.label}{if blowing.is_gusting { ", gusting" } else { "" }}"
+}
+
+pub fn current(day: Day) -> Text {
+  running = day.current else return "Slack"
+  "{running.tenths / 10}.{running.tenths % 10} kn to {running.to.point.label}"
+}
+
+pub fn gap(day: Day) -> Text {
+  if day.gap is some(meters) { "{meters} m gap" } else { "Open quay" }
+}
+
+pub fn outlook(day: Day) -> Text? {
+  if day.is_blown_off() { return "She'll be blown off the quay." }
+  if day.is_blown_on() { "She'll be blown on to the quay." } else { none }
+}
+
+pub fn warning(day: Day) -> Text? {
+  if not day.has_current_astern() { return none }
+  other = side(if day.side == :port { :starboard } else { :port })
+  "The current is from astern, so she'll be hard to stop. {other} side to is easier."
+}
