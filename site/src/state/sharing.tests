@@ -1,15 +1,13 @@
-import test_tabs { open_tab, wait }
-import ../helpers { crash_and_debrief, text_of }
+import test_tabs { BrowserTab, css, open_tab, wait }
+import ../helpers {
+  choose_moment, crash_and_debrief, drawn_boat, follow_link, open_day, settings, text_of,
+}
 
 with test_tabs
 
 test "a friend who opens the link gets the identical list of contacts" {
   tab = crash_and_debrief()
-  tab.click("Copy link")
-  copied = tab.copied() else panic("nothing was copied")
-  (_, some(run)) = copied.cut('#') else panic("the link holds no run")
-
-  friend = open_tab("/#{run}", browser: "friend")
+  friend = open_tab("/#{copied_run(tab)}", browser: "friend")
   expect friend.is_visible("Crashed into the quay") and not friend.is_visible("Retake last 10 s")
   expect text_of(friend, ".freezes button") == text_of(tab, ".freezes button")
 }
@@ -44,4 +42,90 @@ test "a link that was edited to go on after she's moored ends where she was moor
 
   // They're a friend's stars, so the logbook doesn't get them.
   expect text_of(tab, "nav button:first-child .won") == ""
+}
+
+const gusty_landing = "day-starboard-NW16g-E8-20."
+  + "0q0e0j180f0m220k340e240v40w40x40f0h40w200r20d0z260A60c0n80s260d0l40D100E200"
+
+test "a day's link is watched in its own conditions, and the helm can be taken in them" {
+  tab = open_day("day-port-S5-W2-open")
+  tab.visit("/#{gusty_landing}")
+  expect text_of(tab, ".instruments dd") == "0:00 | 1.2 kn | 16 kn from NW | 0.8 kn to E"
+  expect text_of(tab, ".conditions")
+    == "Starboard side to · 16 kn from NW, gusting · 0.8 kn to E · 20 m gap"
+  expect text_of(tab, ".freezes button") == "0:36 Kissed the quay stern, 0.3 kn | 0:59 All fast"
+  expect text_of(tab, ".actions button") == "Take the helm | Change the day"
+
+  tab.click("Take the helm")
+  follow_link(tab, gusty_landing, 60)
+  expect text_of(tab, ".freezes button") == "0:36 Kissed the quay stern, 0.3 kn | 0:59 All fast"
+  expect text_of(tab, ".score .won") == "★★★"
+  expect text_of(tab, ".actions button")
+    == "Try again | Retake last 10 s | Change the day | Copy link"
+}
+
+test "a friend's day becomes Your day only when it's taken up" {
+  theirs = "Starboard | 16 kn from NW, gusting | 0.8 kn to E | 20 m gap"
+  (button, expected) = each(
+    ("3× speed", "Port | 5 kn from S | 0.2 kn to W | Open quay"),
+    ("Take the helm", theirs),
+    ("Change the day", theirs),
+  )
+  tab = open_day("day-port-S5-W2-open")
+  tab.visit("/#{gusty_landing}")
+  tab.click(button)
+  tab.click(css("nav span", text: "Your day"))
+  expect settings(tab) == expected
+}
+
+fn copied_run(tab: BrowserTab) -> Text {
+  tab.click("Copy link")
+  copied = tab.copied() else panic("nothing was copied")
+  (_, some(run)) = copied.cut('#') else panic("the link holds no run")
+  run
+}
+
+test "a run keeps its conditions through a retake and a link, whatever is set later" {
+  tab = open_day("day-port-SW15g-E8-20")
+  tab.click("Take the helm")
+  wait(20s)
+  for button in ["Stop and debrief", "Retake last 10 s", "Go on"] { tab.click(button) }
+  wait(12s)
+  tab.click("Stop and debrief")
+  choose_moment(tab, "Stopped here")
+  shown = ".conditions, .instruments dd, .freezes button, .forces td"
+  (seen, boat, run) = (text_of(tab, shown), drawn_boat(tab), copied_run(tab))
+  expect run.starts_with("day-port-SW15g-E8-20.")
+  expect seen.contains("Port side to · 15 kn from SW, gusting · 0.8 kn to E · 20 m gap")
+
+  tab.click("Change the day")
+  expect settings(tab) == "Port | 15 kn from SW, gusting | 0.8 kn to E | 20 m gap"
+  tab.type("Wind", "0")
+  tab.visit("/#{run}")
+  choose_moment(tab, "Stopped here")
+  expect text_of(tab, shown) == seen and drawn_boat(tab) == boat
+}
+
+test "starting over and trying again keep the day" {
+  tab = open_day("day-starboard-E9-W4-17")
+  for button in [
+    "Take the helm", "Start over", "Stop and debrief", "Try again", "Stop and debrief",
+  ] {
+    tab.click(button)
+    expect text_of(tab, ".instruments dd") == "0:00 | 1.2 kn | 9 kn from E | 0.4 kn to W"
+  }
+
+  expect copied_run(tab) == "day-starboard-E9-W4-17.0"
+}
+
+test "a day at the limits opens, and one beyond them is refused like any bad link" {
+  (name, is_refused) = each(
+    ("day-port-N20g-W15-16", false),
+    ("day-starboard-SE1-E1-30", false),
+    ("day-port-N21-slack-open", true),
+    ("day-port-N05-slack-open", true),
+  )
+  tab = open_tab("/#{name}.40")
+  expect tab.is_visible("That link doesn't hold a run that can be replayed.") == is_refused
+  expect text_of(tab, "h2") == if is_refused { "First landing" } else { "Not moored yet" }
 }

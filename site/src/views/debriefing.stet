@@ -8,6 +8,7 @@ import ../state/session
 import ../words/demonstrations
 import ../words/names
 import ../words/verdicts
+import ./conditions { Conditions }
 import ./force_table { ForceTable }
 import ./instruments { Instruments }
 import ./next_steps { NextSteps }
@@ -28,6 +29,7 @@ pub view DebriefScreen() {
         <span class="score"><StarRow stars={review.report.stars()}/></span>
       </p>
       <h2>{verdicts.headline(review.report.stars())}</h2>
+      if review.report.replay.tape.exercise is :day(day) { <p><Conditions day={day}/></p> }
     </hgroup>
     <NextSteps/>
     <FreezeList/>

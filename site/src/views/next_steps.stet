@@ -29,7 +29,12 @@ pub view NextSteps() {
       </button>
     }
     if review.sailor != :skipper {
-      if session.lesson is some(lesson) { <WatchButton lesson={lesson}/> }
+      match session.exercise {
+        :lesson(lesson) => <WatchButton lesson={lesson}/>
+        :day(_) => <button on.click={session.choose(session.exercise)}>
+          <Icon name={icons.cloud_sun}/>"Change the day"
+        </button>
+      }
     } else if session.has_sailed {
       <button on.click={session.finish()}>
         <Icon name={icons.arrow_left}/>"Back to your debrief"

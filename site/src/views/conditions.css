@@ -1,0 +1,1 @@
+.conditions span { white-space: nowrap }
