@@ -14,6 +14,11 @@ import ./views/sailing { SailingScreen }
 // Stars are only saved from the debrief of one's own attempt, and never from a watched one.
 claim before logbook.enter(_, _) { review.open(sailed_by: :you) returned _ }
 
+// They're saved under the lesson or the day of that very run.
+claim before logbook.enter(exercise, _) {
+  any review.open(run) returned _ { run.exercise == exercise }
+}
+
 // What's saved is just what the debrief awarded.
 claim before logbook.enter(_, stars) { Debrief.stars returned stars }
 

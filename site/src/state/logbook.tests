@@ -1,5 +1,7 @@
-import test_tabs { BrowserTab, css, wait }
-import ../helpers { make_first_landing, open_lesson, sail_at_helm, take_helm, text_of }
+import test_tabs { BrowserTab, css, open_tab, wait }
+import ../helpers {
+  make_first_landing, open_day, open_lesson, sail_at_helm, set_day, settings, take_helm, text_of,
+}
 
 with test_tabs
 
@@ -71,4 +73,104 @@ test "stars go to the lesson that was sailed, and going back to the debrief adds
   tab.click("Watch the skipper")
   tab.click("Back to your debrief")
   expect stars_for(tab, 1) == "0 of 3 stars" and stars_for(tab, 2) == "2 of 3 stars"
+}
+
+const calm_landing = "day-port-calm-slack-open.0p0e780d380c280d0r0D260s0E600"
+
+// The wind of each recent day, and its stars.
+fn recent_winds(tab: BrowserTab) -> Text {
+  tab.click(css("nav span", text: "Your day"))
+  (winds, stars) =
+    (tab.texts(css(".recent .conditions :nth-child(2)")), tab.texts(css(".recent .won")))
+  List.filled_by(winds.size, i => "{winds[i]}{stars[i]}".replace(" kn from N", "")).join(", ")
+}
+
+fn sail_and_stop(tab: BrowserTab) {
+  for button in ["Take the helm", "Stop and debrief", "Change the day"] { tab.click(button) }
+}
+
+test "the last six days are listed newest first, each once, with its own best stars" {
+  tab = sail_at_helm(calm_landing, 55)
+  expect recent_winds(tab) == "Calm★★★"
+  expect tab.texts(css("nav .won")).join("") == "" and tab.stored(:local, "logbook") is none
+
+  for control in ["NE", "Gusting"] { tab.click(control) }
+  sail_and_stop(tab)
+  expect recent_winds(tab) == "Calm★★★"
+
+  for knots in [1, 2, 3, 4, 5, 2] {
+    set_day(tab, "day-port-N{knots}-slack-open")
+    sail_and_stop(tab)
+  }
+
+  expect recent_winds(tab) == "2, 5, 4, 3, 1, Calm★★★"
+  tab.type("Wind", "9")
+  tab.reload()
+  expect recent_winds(tab) == "2, 5, 4, 3, 1, Calm★★★"
+  expect settings(tab) == "Port | 2 kn from N | Slack | Open quay"
+
+  tab.type("Wind", "6")
+  sail_and_stop(tab)
+  expect recent_winds(tab) == "6, 2, 5, 4, 3, 1"
+  tab.type("Wind", "0")
+  sail_and_stop(tab)
+  expect recent_winds(tab) == "Calm, 6, 2, 5, 4, 3"
+}
+
+test "choosing a recent day sets it, and leaves the list as it is" {
+  tab = open_day("day-starboard-N15g-W8-20")
+  sail_and_stop(tab)
+  set_day(tab, "day-port-N3-slack-open")
+  sail_and_stop(tab)
+  tab.click(css(".recent li:last-child button"))
+  expect settings(tab) == "Starboard | 15 kn from N, gusting | 0.8 kn to W | 20 m gap"
+  expect text_of(tab, ".instruments dd") == "0:00 | 1.2 kn | 15 kn from N | 0.8 kn to W"
+  expect text_of(tab, ".recent [aria-pressed=true] .conditions")
+    == "Starboard side to · 15 kn from N, gusting · 0.8 kn to W · 20 m gap"
+  expect recent_winds(tab) == "3, 15, gusting"
+}
+
+test "a day isn't listed for being watched, or until its own attempt's debrief" {
+  tab = open_day("day-port-SW15g-E8-20")
+  sail_and_stop(tab)
+  tab.visit("/#{calm_landing}")
+  expect text_of(tab, ".score .won") == "★★★"
+  tab.click("Take the helm")
+  wait(2s)
+  expect recent_winds(open_tab("/")) == "15 kn from SW, gusting"
+  tab.click("Stop and debrief")
+  expect recent_winds(tab) == "Calm, 15 kn from SW, gusting"
+}
+
+test "a lesson's stars don't count for a day, and there are no recent days at first" {
+  tab = take_helm("First landing")
+  make_first_landing(tab)
+  wait(6s)
+  expect stars_for(tab, 1) == "3 of 3 stars" and recent_winds(tab) == ""
+  expect text_of(tab, ".recent p").starts_with("None yet.")
+  sail_and_stop(tab)
+  expect stars_for(tab, 1) == "3 of 3 stars" and recent_winds(tab) == "Calm"
+}
+
+test "two tabs that sail at once each keep their own day, and both days are listed" {
+  tabs = [open_day("day-port-N1-slack-open"), open_day("day-port-N2-slack-open")]
+  for button in ["Take the helm", "Stop and debrief", "Try again", "Stop and debrief"] {
+    for tab in tabs { tab.click(button) }
+  }
+
+  for index, tab in tabs {
+    expect recent_winds(tab) == "2, 1"
+    expect settings(tab) == "Port | {index + 1} kn from N | Slack | Open quay"
+  }
+}
+
+test "recent days that can't be read count as none, and the lessons keep their stars" {
+  gale = `{"day":{"wind":{"knots":21,"from":"north"}},"stars":1}`
+  breeze = gale.replace("21", "7")
+  (stored, listed) = each((breeze, "7★"), (gale, ""), ("{breeze},{breeze}", ""))
+  tab = open_tab("/")
+  tab.store(:local, "logbook", `{"best":{"first_landing":2}}`)
+  tab.store(:local, "recent_days", "\{\"all\":[{stored}]}")
+  tab.reload()
+  expect recent_winds(tab) == listed and stars_for(tab, 1) == "2 of 3 stars"
 }

@@ -23,7 +23,7 @@ pub var is_hurried = false
 pub var shows_forces = false
 
 // An attempt has its own copy of its day, so these have no hold on one that has begun.
-pub var dials = Dials(Day {})
+pub var dials = Dials(logbook.recent_days.first()?.day else Day {})
 
 pub live exercise = @attempt.tape.exercise
 pub live lesson: Lesson? = if @exercise is :lesson(which) { which } else { none }
@@ -57,8 +57,9 @@ pub fn retake() {
 }
 
 pub fn finish() {
-  review.open(@attempt.tape, :you)
-  if @lesson is some(lesson) { logbook.enter(lesson, review.report.stars()) }
+  tape = @attempt.tape
+  review.open(tape, :you)
+  logbook.enter(tape.exercise, review.report.stars())
   @phase = :debrief
 }
 

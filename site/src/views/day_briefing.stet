@@ -10,6 +10,7 @@ import ./boat_diagram { BoatDiagram }
 import ./briefing { Goal, HelmButton }
 import ./day_controls { DayControls }
 import ./instruments { Instruments }
+import ./recent_day_list { RecentDayList }
 
 // The chart has room for the neighbors of the widest gap, so it holds still while the gap is set.
 const furthest_neighbors: List<Vector> =
@@ -38,6 +39,7 @@ pub view DayBriefingScreen(today: Day) {
     </div>
     <Goal berth={@world.berth()}/>
     <div class="actions"><HelmButton/></div>
+    <RecentDayList today={today}/>
     <BoatDiagram berth={@world.berth()}/>
   </aside>
 }
