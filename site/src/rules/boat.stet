@@ -12,6 +12,8 @@ pub table Side | sign: F64 {
   starboard    | 1.0
 }
 
+pub fn Side.other(self) -> Side { if self == :port { :starboard } else { :port } }
+
 pub data Boat {
   position: Vector = Vector {},
   // Where the bow points, as a vector of length 1.

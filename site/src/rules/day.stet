@@ -1,5 +1,6 @@
 // The conditions that somebody sets for themselves. A calm, slack water and an open quay are each
 // none, so that they have no direction or gusts, and there's just one way to write each day.
+import random
 import ./boat { Side }
 import ./lines { Line }
 
@@ -68,4 +69,30 @@ pub fn Day.required(self) -> List<Line> {
   if @headwind() < 0 or @has_current_astern() or @is_blown_off() { lines.push(:bow_spring) }
   if @headwind() > 0 or has_current_ahead { lines.push(:stern_spring) }
   lines + [:stern]
+}
+
+// Any other day that isn't too hard, which the seed picks.
+pub fn Day.surprise(self, seed: Int) -> Day {
+  claim result != self
+  claim if result.wind is some(wind) { wind.knots <= 15 }
+  claim if result.current is some(current) { current.tenths <= 10 }
+  claim not result.has_current_astern()
+
+  var dice = random.new(seed)
+  side = Side.all[dice.below(2)]
+  (from, is_gusting) = (Point.all[dice.below(8)], dice.chance(0.5))
+  wind = Knots.of(dice.between(0, 15)).map(knots => Wind { knots, from, is_gusting })
+  tenths = Tenths.of(dice.between(0, 10))
+  gap: Gap? = if dice.chance(0.25) { none } else { dice.between(narrowest_gap, widest_gap) }
+  drawn = into_the_current(side, wind, tenths, gap)
+  if drawn != self { drawn } else { into_the_current(side.other(), wind, tenths, gap) }
+}
+
+fn into_the_current(side: Side, wind: Wind?, tenths: Tenths?, gap: Gap?) -> Day {
+  Day {
+    side,
+    wind,
+    current: tenths.map(it => Current { tenths: it, to: bow_toward(side.other()) }),
+    gap,
+  }
 }

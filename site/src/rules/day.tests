@@ -22,3 +22,19 @@ test springs_for {
   :starboard, none, :west      => "Bow spring"
   :port, :east, :east          => "Bow spring, Stern spring"
 }
+
+test "a surprise differs even from the day that its seed picks" (day: Day, seed: Int) {
+  first = day.surprise(seed)
+  second = first.surprise(seed)
+  expect first != day and second != first and not second.has_current_astern()
+}
+
+test "surprises reach each setting within their limits, and no other" {
+  days = List.filled_by(500, seed => Day {}.surprise(seed))
+  expect Set.of(days.map(it => it.wind?.knots else 0)) == Set.of(List.filled_by(16, i => i))
+  expect Set.of(days.map(it => it.current?.tenths else 0)) == Set.of(List.filled_by(11, i => i))
+  expect Set.of(days.map(it => it.gap)).size == 16
+  expect Set.of(days.filter_map(it => it.wind.map(wind => (wind.from, wind.is_gusting)))).size == 16
+  expect Set.of(days.filter_map(it => it.current.map(current => (it.side, current.to))))
+    == Set.of([(Side.port, Stream.west), (Side.starboard, Stream.east)])
+}

@@ -42,6 +42,8 @@ pub fn set_dials(turned: Dials) {
   choose(:day(turned.day()))
 }
 
+pub fn surprise() { choose(:day(@dials.day().surprise(Random.below(1 << 32)))) }
+
 pub fn start() {
   choose(@exercise)
   @is_hurried = false

@@ -26,10 +26,13 @@ pub view DayBriefingScreen(today: Day) {
     </div>
   </div>
   <aside class="panel">
-    <hgroup>
-      <p class="eyebrow">"Set what's forecast"</p>
-      <h2>{days.title}</h2>
-    </hgroup>
+    <div class="heading">
+      <hgroup>
+        <p class="eyebrow">"Set what's forecast"</p>
+        <h2>{days.title}</h2>
+      </hgroup>
+      <button on.click={session.surprise()}><Icon name={icons.dices}/>"Surprise me"</button>
+    </div>
     <DayControls/>
     <div class="outlook" role="status">
       if days.outlook(today) is some(outlook) { <p><Icon name={icons.wind}/>{outlook}</p> }

@@ -80,3 +80,21 @@ test "a lesson has its own weather, and Your day is as it was left" {
   tab.click(css("nav span", text: "Your day"))
   expect settings(tab) == "Starboard | 7 kn from SE | 0.3 kn to W | 22 m gap"
 }
+
+test "fifty surprises each differ from the last, are within their limits, and aren't listed" {
+  tab = open_day("day-port-W20g-E15-16")
+  for button in ["Take the helm", "Stop and debrief", "Change the day"] { tab.click(button) }
+  expect tab.count(css(".caution")) == 1
+  var shown: List<Text> = [settings(tab)]
+  for _ in 0..50 {
+    tab.click("Surprise me")
+    expect settings(tab) != shown.last() and tab.count(css(".caution")) == 0
+    expect (tab.value("Wind").to_int() else 99) <= 15
+      and (tab.value("Current").to_int() else 99) <= 10
+    shown.push(settings(tab))
+  }
+
+  expect ["Port", "Starboard"].all(side => shown[1..].any(day => day.starts_with(side)))
+  expect text_of(tab, ".recent .conditions")
+    == "Port side to · 20 kn from W, gusting · 1.5 kn to E · 16 m gap"
+}

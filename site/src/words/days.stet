@@ -34,6 +34,6 @@ pub fn outlook(day: Day) -> Text? {
 
 pub fn warning(day: Day) -> Text? {
   if not day.has_current_astern() { return none }
-  other = side(if day.side == :port { :starboard } else { :port })
+  other = side(day.side.other())
   "The current is from astern, so she'll be hard to stop. {other} side to is easier."
 }
