@@ -97,6 +97,9 @@ main { display: grid; grid-template: minmax(0, 1fr) / minmax(0, 1fr) 23.5rem }
   .sea { grid-template-rows: auto 32dvh auto }
   .panel { gap: 0.6rem; padding: 0.7rem; border: 0 }
 
+  /* A setting that's reached by the keyboard mustn't be left under the chart. */
+  html:has(.dials) { scroll-padding-top: calc(32dvh + 4rem) }
+
   /* The debrief scrolls down to each moment by itself, so there the lessons stay in sight too. */
   .app { --title-height: 2.75rem }
   .debriefing > header { position: sticky; top: calc(-1 * var(--title-height)); z-index: 5; background: var(--background) }

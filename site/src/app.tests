@@ -75,6 +75,12 @@ test "random clicks and keys break nothing" {
   tab.run_random_steps(60)
 }
 
+test "random clicks and keys break nothing in Your day" {
+  set_time_limit(120s)
+  tab = open_lesson("Your day")
+  tab.run_random_steps(40)
+}
+
 test "every screen fits a phone" {
   set_time_limit(120s)
   tab = open_lesson("Home from France")

@@ -1,6 +1,7 @@
-import test_tabs { css, wait }
+import test_tabs { BoundingBox, BrowserTab, css, wait }
 import ../helpers {
-  Drawn, drawn_boat, numbers_in, open_day, open_lesson, set_day, settings, text_of,
+  Drawn, drawn_boat, is_within, numbers_in, open_day, open_lesson, open_phone, set_day, settings,
+  text_of,
 }
 
 with test_tabs
@@ -97,4 +98,68 @@ test "fifty surprises each differ from the last, are within their limits, and ar
   expect ["Port", "Starboard"].all(side => shown[1..].any(day => day.starts_with(side)))
   expect text_of(tab, ".recent .conditions")
     == "Port side to · 20 kn from W, gusting · 1.5 kn to E · 16 m gap"
+}
+
+test "a day is set and sailed by the keyboard alone" {
+  set_time_limit(120s)
+  tab = open_lesson("Your day")
+  tab.resize(1280, 800)
+  tab.focus("Surprise me")
+  for key in [
+    "tab tab enter", "tab end left", "tab space", "tab tab space", "tab tab tab tab tab tab",
+    "tab right right", "tab enter", "tab tab home right", "tab enter",
+  ].join(" ").words() {
+    tab.press(key)
+  }
+
+  tab.press("up")
+  expect text_of(tab, ".gate [aria-pressed=true]") == "Slow ahead"
+  tab.click("Stop and debrief")
+  expect text_of(tab, ".conditions")
+    == "Starboard side to · 19 kn from NE, gusting · 0.2 kn to W · 17 m gap"
+}
+
+// This has the longest words, and is listed as a recent day.
+fn hard_day_on_phone(width: Int, height: Int) -> BrowserTab {
+  tab = open_phone()
+  tab.resize(width, height)
+  tab.visit("/#day-starboard-NW20g-W15-16.0")
+  for button in ["Take the helm", "Stop and debrief"] { tab.click(button) }
+  expect not tab.overflows_horizontally(css("html"))
+  tab.click("Change the day")
+  tab
+}
+
+test "on a phone, each control comes into sight clear of the chart, going down or back up" {
+  set_time_limit(120s)
+  (width, height) = each((390, 700), (800, 390), (320, 640))
+  tab = hard_day_on_phone(width, height)
+  screen = BoundingBox { x: 0.0, y: 0.0, width: F64(width), height: F64(height) }
+  expect not tab.overflows_horizontally(css("html"))
+    and not tab.overflows_horizontally(css(".panel"))
+  parts = tab.bounding_boxes(css(".panel :is(button, input, h2, h3, .reading)"))
+  expect parts.filter(part => parts.count(other => other.overlaps(part)) > 1) == []
+
+  tab.focus("Surprise me")
+  for key in ["tab", "shift+tab"] {
+    // There are sixteen controls for the settings, "Take the helm" and one recent day.
+    for _ in 0..18 {
+      tab.press(key)
+      focused = tab.bounding_box(css(":focus"))
+      expect is_within(focused, screen) and not focused.overlaps(tab.bounding_box(css(".stage")))
+    }
+  }
+
+  expect tab.is_focused("Surprise me")
+}
+
+test "on a phone, changing a setting doesn't move its control" {
+  set_time_limit(120s)
+  tab = hard_day_on_phone(390, 700)
+  tab.focus("Take the helm")
+  tab.focus("Gap")
+  before = tab.bounding_box("Gap")
+  expect tab.bounding_box(css(".app")).y < 0.0
+  tab.press("right")
+  expect settings(tab).ends_with("17 m gap") and tab.bounding_box("Gap") == before
 }

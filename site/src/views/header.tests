@@ -33,6 +33,17 @@ test "every lesson's name is in sight after its link, and after the phone is tur
   }
 }
 
+test "Your day is in sight after a day's link, and a wide screen has room for all seven names" {
+  set_time_limit(120s)
+  tab = open_phone()
+  tab.visit("/#day-port-calm-slack-open.0")
+  for (width, height) in [(390, 700), (800, 390), (1180, 820), (1250, 800)] {
+    tab.resize(width, height)
+    check_in_sight(tab, "Your day")
+    expect width < 1000 or not tab.overflows_horizontally(css("nav"))
+  }
+}
+
 test "each new screen brings the name back, if the lessons were scrolled away from it" {
   set_time_limit(120s)
   tab = open_phone()

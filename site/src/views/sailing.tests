@@ -103,3 +103,14 @@ test "the helm stays in sight on any common phone, with the longest hint and row
   tab.click("Pause")
   check_each_phone(tab)
 }
+
+test "the helm stays in sight in Your day too, with the longest readings on the instruments" {
+  set_time_limit(120s)
+  tab = open_phone()
+  tab.resize(390, 700)
+  tab.visit("/#day-starboard-NW20g-W15-16.0")
+  for button in ["Change the day", "Take the helm"] { tab.click(button) }
+  check_each_phone(tab)
+  tab.click("Pause")
+  check_each_phone(tab)
+}
