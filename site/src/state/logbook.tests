@@ -77,12 +77,16 @@ test "stars go to the lesson that was sailed, and going back to the debrief adds
 
 const calm_landing = "day-port-calm-slack-open.0p0e780d380c280d0r0D260s0E600"
 
-// The wind of each recent day, and its stars.
-fn recent_winds(tab: BrowserTab) -> Text {
+// The weather of each recent day, and its stars. A north wind is just its figure.
+fn recent_weather(tab: BrowserTab) -> Text {
   tab.click(css("nav span", text: "Your day"))
-  (winds, stars) =
-    (tab.texts(css(".recent .conditions :nth-child(2)")), tab.texts(css(".recent .won")))
-  List.filled_by(winds.size, i => "{winds[i]}{stars[i]}".replace(" kn from N", "")).join(", ")
+  (winds, stars) = (tab.texts(css(".recent .weather")), tab.texts(css(".recent .won")))
+  List
+    .filled_by(
+      winds.size,
+      i => "{winds[i]}{stars[i]}".replace(" kn from N", "").replace(" · Slack", ""),
+    )
+    .join(", ")
 }
 
 fn sail_and_stop(tab: BrowserTab) {
@@ -91,30 +95,30 @@ fn sail_and_stop(tab: BrowserTab) {
 
 test "the last six days are listed newest first, each once, with its own best stars" {
   tab = sail_at_helm(calm_landing, 55)
-  expect recent_winds(tab) == "Calm★★★"
+  expect recent_weather(tab) == "Calm★★★"
   expect tab.texts(css("nav .won")).join("") == "" and tab.stored(:local, "logbook") is none
 
   for control in ["NE", "Gusting"] { tab.click(control) }
   sail_and_stop(tab)
-  expect recent_winds(tab) == "Calm★★★"
+  expect recent_weather(tab) == "Calm★★★"
 
   for knots in [1, 2, 3, 4, 5, 2] {
     set_day(tab, "day-port-N{knots}-slack-open")
     sail_and_stop(tab)
   }
 
-  expect recent_winds(tab) == "2, 5, 4, 3, 1, Calm★★★"
+  expect recent_weather(tab) == "2, 5, 4, 3, 1, Calm★★★"
   tab.type("Wind", "9")
   tab.reload()
-  expect recent_winds(tab) == "2, 5, 4, 3, 1, Calm★★★"
+  expect recent_weather(tab) == "2, 5, 4, 3, 1, Calm★★★"
   expect settings(tab) == "Port | 2 kn from N | Slack | Open quay"
 
   tab.type("Wind", "6")
   sail_and_stop(tab)
-  expect recent_winds(tab) == "6, 2, 5, 4, 3, 1"
+  expect recent_weather(tab) == "6, 2, 5, 4, 3, 1"
   tab.type("Wind", "0")
   sail_and_stop(tab)
-  expect recent_winds(tab) == "Calm, 6, 2, 5, 4, 3"
+  expect recent_weather(tab) == "Calm, 6, 2, 5, 4, 3"
 }
 
 test "choosing a recent day sets it, and leaves the list as it is" {
@@ -125,9 +129,9 @@ test "choosing a recent day sets it, and leaves the list as it is" {
   tab.click(css(".recent li:last-child button"))
   expect settings(tab) == "Starboard | 15 kn from N, gusting | 0.8 kn to W | 20 m gap"
   expect text_of(tab, ".instruments dd") == "0:00 | 1.2 kn | 15 kn from N | 0.8 kn to W"
-  expect text_of(tab, ".recent [aria-pressed=true] .conditions")
-    == "Starboard side to · 15 kn from N, gusting · 0.8 kn to W · 20 m gap"
-  expect recent_winds(tab) == "3, 15, gusting"
+  expect text_of(tab, ".recent [aria-pressed=true] .conditions span")
+    == "15 kn from N, gusting · 0.8 kn to W | Starboard side to · 20 m gap"
+  expect recent_weather(tab) == "3, 15, gusting · 0.8 kn to W"
 }
 
 test "a day isn't listed for being watched, or until its own attempt's debrief" {
@@ -137,19 +141,19 @@ test "a day isn't listed for being watched, or until its own attempt's debrief" 
   expect text_of(tab, ".score .won") == "★★★"
   tab.click("Take the helm")
   wait(2s)
-  expect recent_winds(open_tab("/")) == "15 kn from SW, gusting"
+  expect recent_weather(open_tab("/")) == "15 kn from SW, gusting · 0.8 kn to E"
   tab.click("Stop and debrief")
-  expect recent_winds(tab) == "Calm, 15 kn from SW, gusting"
+  expect recent_weather(tab) == "Calm, 15 kn from SW, gusting · 0.8 kn to E"
 }
 
 test "a lesson's stars don't count for a day, and there are no recent days at first" {
   tab = take_helm("First landing")
   make_first_landing(tab)
   wait(6s)
-  expect stars_for(tab, 1) == "3 of 3 stars" and recent_winds(tab) == ""
+  expect stars_for(tab, 1) == "3 of 3 stars" and recent_weather(tab) == ""
   expect text_of(tab, ".recent p").starts_with("None yet.")
   sail_and_stop(tab)
-  expect stars_for(tab, 1) == "3 of 3 stars" and recent_winds(tab) == "Calm"
+  expect stars_for(tab, 1) == "3 of 3 stars" and recent_weather(tab) == "Calm"
 }
 
 test "two tabs that sail at once each keep their own day, and both days are listed" {
@@ -159,7 +163,7 @@ test "two tabs that sail at once each keep their own day, and both days are list
   }
 
   for index, tab in tabs {
-    expect recent_winds(tab) == "2, 1"
+    expect recent_weather(tab) == "2, 1"
     expect settings(tab) == "Port | {index + 1} kn from N | Slack | Open quay"
   }
 }
@@ -172,5 +176,5 @@ test "recent days that can't be read count as none, and the lessons keep their s
   tab.store(:local, "logbook", `{"best":{"first_landing":2}}`)
   tab.store(:local, "recent_days", "\{\"all\":[{stored}]}")
   tab.reload()
-  expect recent_winds(tab) == listed and stars_for(tab, 1) == "2 of 3 stars"
+  expect recent_weather(tab) == listed and stars_for(tab, 1) == "2 of 3 stars"
 }

@@ -51,8 +51,8 @@ test "a day's link is watched in its own conditions, and the helm can be taken i
   tab = open_day("day-port-S5-W2-open")
   tab.visit("/#{gusty_landing}")
   expect text_of(tab, ".instruments dd") == "0:00 | 1.2 kn | 16 kn from NW | 0.8 kn to E"
-  expect text_of(tab, ".conditions")
-    == "Starboard side to · 16 kn from NW, gusting · 0.8 kn to E · 20 m gap"
+  expect text_of(tab, ".conditions span")
+    == "16 kn from NW, gusting · 0.8 kn to E | Starboard side to · 20 m gap"
   expect text_of(tab, ".freezes button") == "0:36 Kissed the quay stern, 0.3 kn | 0:59 All fast"
   expect text_of(tab, ".actions button") == "Take the helm | Change the day"
 
@@ -93,10 +93,10 @@ test "a run keeps its conditions through a retake and a link, whatever is set la
   wait(12s)
   tab.click("Stop and debrief")
   choose_moment(tab, "Stopped here")
-  shown = ".conditions, .instruments dd, .freezes button, .forces td"
+  shown = ".conditions span, .instruments dd, .freezes button, .forces td"
   (seen, boat, run) = (text_of(tab, shown), drawn_boat(tab), copied_run(tab))
   expect run.starts_with("day-port-SW15g-E8-20.")
-  expect seen.contains("Port side to · 15 kn from SW, gusting · 0.8 kn to E · 20 m gap")
+  expect seen.contains("15 kn from SW, gusting · 0.8 kn to E | Port side to · 20 m gap")
 
   tab.click("Change the day")
   expect settings(tab) == "Port | 15 kn from SW, gusting | 0.8 kn to E | 20 m gap"

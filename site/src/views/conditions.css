@@ -1,1 +1,3 @@
-.conditions span { white-space: nowrap }
+.conditions { display: grid }
+.weather { color: var(--foreground); font-weight: 600 }
+.mooring { color: var(--muted-foreground) }

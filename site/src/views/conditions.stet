@@ -1,12 +1,10 @@
 import ../rules/day { Day }
 import ../words/days
 
-// A day in words. A line only breaks between two of its conditions.
+// A day in two lines, so that a list of them is easy to run an eye down.
 pub view Conditions(day: Day) {
   <span class="conditions">
-    for index, condition in days.conditions(day) key index {
-      if index > 0 { " · " }
-      <span>{condition}</span>
-    }
+    <span class="weather">"{days.wind(day)} · {days.current(day)}"</span>
+    <span class="mooring">"{days.side(day.side)} side to · {days.gap(day)}"</span>
   </span>
 }

@@ -96,8 +96,8 @@ test "fifty surprises each differ from the last, are within their limits, and ar
   }
 
   expect ["Port", "Starboard"].all(side => shown[1..].any(day => day.starts_with(side)))
-  expect text_of(tab, ".recent .conditions")
-    == "Port side to · 20 kn from W, gusting · 1.5 kn to E · 16 m gap"
+  expect text_of(tab, ".recent .conditions span")
+    == "20 kn from W, gusting · 1.5 kn to E | Port side to · 16 m gap"
 }
 
 test "a day is set and sailed by the keyboard alone" {
@@ -115,8 +115,8 @@ test "a day is set and sailed by the keyboard alone" {
   tab.press("up")
   expect text_of(tab, ".gate [aria-pressed=true]") == "Slow ahead"
   tab.click("Stop and debrief")
-  expect text_of(tab, ".conditions")
-    == "Starboard side to · 19 kn from NE, gusting · 0.2 kn to W · 17 m gap"
+  expect text_of(tab, ".conditions span")
+    == "19 kn from NE, gusting · 0.2 kn to W | Starboard side to · 17 m gap"
 }
 
 // This has the longest words, and is listed as a recent day.

@@ -23,10 +23,6 @@ pub fn gap(day: Day) -> Text {
   if day.gap is some(meters) { "{meters} m gap" } else { "Open quay" }
 }
 
-pub fn conditions(day: Day) -> List<Text> {
-  ["{side(day.side)} side to", wind(day), current(day), gap(day)]
-}
-
 pub fn outlook(day: Day) -> Text? {
   if day.is_blown_off() { return "She'll be blown off the quay." }
   if day.is_blown_on() { "She'll be blown on to the quay." } else { none }
