@@ -12,7 +12,9 @@ pub table Side | sign: F64 {
   starboard    | 1.0
 }
 
-pub fn Side.other(self) -> Side { if self == :port { :starboard } else { :port } }
+pub fn Side.other(self) -> Side {
+  if self == :port { :starboard } else { :port }
+}
 
 pub data Boat {
   position: Vector = Vector {},

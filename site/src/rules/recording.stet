@@ -18,6 +18,9 @@ pub type Recording { pub readonly tape: Tape, pub readonly world: World }
   }
   claim goes_on(ordered(@tape.exercise, @tape.entries), @tape.last_wait)
   claim @world.tick == @tape.length() and @world.tick <= time_limit
+  // Every instant is in the lesson or the day that the tape names.
+  claim @world.exercise == @tape.exercise
+  claim every tick in 0..@world.tick { @tape.world_at(tick).exercise == @tape.exercise }
   // The world's count of ticks moored is true of what was really sailed.
   claim 0 <= @world.moored_ticks <= @world.tick
   claim every tick in @world.tick - @world.moored_ticks + 1..@world.tick {
@@ -45,6 +48,15 @@ pub proof fn retake_starts_as_it_was_sailed(recording: Recording, tick: Size) {
   between_orders(recording.tape, cut.entries.size, cut.last_wait)
 }
 
+// The helm, the debrief and a retake only ever see these instants.
+pub proof fn conditions_never_change(recording: Recording, tick: Size) {
+  require tick <= recording.world.tick
+
+  spec then = recording.tape.world_at(tick)
+  claim then.exercise == recording.tape.exercise
+  claim identical(then.setup.value, recording.tape.exercise.setup())
+}
+
 // The brief's second rule, with no counter in it.
 pub proof fn complete_only_after_five_seconds_moored(recording: Recording) {
   require recording.world.outcome() == :complete
@@ -65,6 +77,7 @@ pub fn Recording.new(exercise: Exercise) -> Recording {
 // Once the attempt has ended, neither orders nor time change it.
 pub fn Recording.give(edit self, order: Order) {
   claim identical(@world, if old @is_over() { old @world } else { (old @world).after_order(order) })
+  claim @tape.exercise == old @tape.exercise
   claim every tick in 0..old @world.tick {
     identical(@tape.world_at(tick), (old @tape).world_at(tick))
   }

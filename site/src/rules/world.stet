@@ -118,6 +118,7 @@ pub fn World.outcome(self) -> Outcome? {
 }
 
 pub fn World.after_order(take self, order: Order) -> World {
+  claim result.exercise == old @exercise
   claim result.tick == old @tick and identical(result.boat, old @boat)
   claim identical(result.contacts, old @contacts)
   claim result.moored_ticks == if result.is_moored() { old @moored_ticks } else { 0 }
@@ -151,6 +152,7 @@ pub fn World.after_order(take self, order: Order) -> World {
 }
 
 pub fn World.after_tick(take self) -> World {
+  claim result.exercise == old @exercise
   claim result.tick == old @tick + 1
   claim identical(result.boat, (old @boat).moved_by(old @forces()))
   claim result.contacts.follows(old @contacts, result.tick, result.boat, result.touches())
