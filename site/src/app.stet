@@ -1,6 +1,7 @@
 import widgets/toasts
 import widgets/tooltips
 import ./rules/debrief { Debrief }
+import ./rules/recent_days { RecentDays }
 import ./state/keys
 import ./state/logbook
 import ./state/review
@@ -14,9 +15,13 @@ import ./views/sailing { SailingScreen }
 // Stars are only saved from the debrief of one's own attempt, and never from a watched one.
 claim before logbook.enter(_, _) { review.open(sailed_by: :you) returned _ }
 
-// They're saved under the lesson or the day of that very run.
-claim before logbook.enter(exercise, _) {
-  any review.open(run) returned _ { run.exercise == exercise }
+// They're saved under the lesson or the day of that very run, and never under another.
+claim before logbook.enter_lesson(lesson, _) {
+  any review.open(run, sailor) returned _ { sailor == :you and run.exercise == :lesson(lesson) }
+}
+
+claim before RecentDays.enter(_, day, _) {
+  any review.open(run, sailor) returned _ { sailor == :you and run.exercise == :day(day) }
 }
 
 // What's saved is just what the debrief awarded.
