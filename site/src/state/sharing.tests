@@ -34,6 +34,14 @@ test "the longest run, which leans on the quay for ten minutes, opens and plays"
   expect text_of(tab, ".time") == "0:02"
 }
 
+test "a ten-minute run in the strongest wind and the shortest gap opens and plays" {
+  set_time_limit(120s)
+  tab = open_tab("/#day-port-S20g-E1-16.0p0e700d23300")
+  expect tab.is_visible("Out of time")
+  wait(2.5s)
+  expect text_of(tab, ".time") == "0:02"
+}
+
 test "a link that was edited to go on after she's moored ends where she was moored" {
   tab = open_tab("/#first_landing.0p0e780d380c280d0r0D260s0E600g400")
   expect text_of(tab, ".freezes strong") == "Kissed the quay | Kissed the quay | All fast"
