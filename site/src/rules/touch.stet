@@ -91,3 +91,11 @@ pub fn Touch.force(self, boat: Boat) -> Force {
     push: (@overlap.outward - along * (sliding * @surface.friction)) * pressure,
   }
 }
+
+pub fn all_touches(obstacles: [Obstacle], boat: Boat, fenders: Fenders) -> List<Touch> {
+  claim every touch in result {
+    any obstacle in obstacles { obstacle.explains(touch, boat, fenders) }
+  }
+
+  obstacles.flat_map(obstacle => obstacle.touches(boat, fenders))
+}

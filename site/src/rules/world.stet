@@ -182,7 +182,7 @@ pub fn World.touches(self) -> List<Touch> {
     any obstacle in @obstacles.value { obstacle.explains(touch, @boat, @fenders) }
   }
 
-  @obstacles.value.flat_map(obstacle => obstacle.touches(@boat, @fenders))
+  touch.all_touches(@obstacles.value, @boat, @fenders)
 }
 
 // All that's acting on her now, and so all that will move her in the next tick.
