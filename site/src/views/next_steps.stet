@@ -3,19 +3,16 @@ import ../rules/lessons { Lesson }
 import ../state/review
 import ../state/session
 import ../state/sharing
+import ../words/days
 
 // Where to go from the debrief.
 pub view NextSteps() {
   live is_yours = review.sailor == :you
-  live next = if @is_yours and review.report.stars() > 0 { session.lesson?.next() } else { none }
+  live passed = if @is_yours and review.report.stars() > 0 { session.lesson } else { none }
 
   <div class="actions">
-    if @next is some(next) {
-      <button class="primary" on.click={session.choose(:lesson(next))}>
-        "Next lesson"<Icon name={icons.arrow_right}/>
-      </button>
-    }
-    <button class.primary={@next is none} on.click={session.start()}>
+    if @passed is some(passed) { <OnwardButton passed={passed}/> }
+    <button class.primary={@passed is none} on.click={session.start()}>
       <Icon name={icons.ship_wheel}/>
       if @is_yours { "Try again" } else { "Take the helm" }
     </button>
@@ -44,6 +41,18 @@ pub view NextSteps() {
       <button on.click={sharing.copy_link()}><Icon name={icons.link}/>"Copy link"</button>
     }
   </div>
+}
+
+view OnwardButton(passed: Lesson) {
+  if passed.next() is some(next) {
+    <button class="primary" on.click={session.choose(:lesson(next))}>
+      "Next lesson"<Icon name={icons.arrow_right}/>
+    </button>
+  } else {
+    <button class="primary" on.click={session.choose(:day(session.dials.day()))}>
+      "On to {days.title}"<Icon name={icons.arrow_right}/>
+    </button>
+  }
 }
 
 pub view WatchButton(lesson: Lesson) {
