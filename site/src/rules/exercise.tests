@@ -3,6 +3,7 @@ import ../words/verdicts
 import ./day { Current, Wind }
 import ./debrief { Debrief }
 import ./tape_text
+import ./vector { Vector }
 
 test "she starts as in First landing for port, and The awkward side for starboard" (day: Day) {
   expect lay_out(Day { ..day, side: :port }).start == Lesson.first_landing.setup().start
@@ -69,9 +70,19 @@ test "the controls that hit Puffin in a short gap miss her in a long one" {
   expect wide.size == 2 and wide.all(it => it.starts_with("0:23") and it.contains("the quay"))
 }
 
+const timed = "0q0e0j180f0m220k340e240v40w40x40f0h40w200r20d0z260A60c0n80s260d0l40D100E200"
+
+fn ending_on(name: Str) -> Vector { debrief_of("{name}.{timed}").replay.world.boat.position }
+
+// Links that have been shared end just where they always have.
+test ending_on {
+  "day-port-calm-W5-open"     => Vector(6.993111002940473, 10.019153108027071)
+  "day-starboard-NW16-E8-20"  => Vector(1.3361579170687767, 2.646908181324222)
+  "day-starboard-NW16g-E8-20" => Vector(0.9003511486261704, 2.7287964588396614)
+}
+
 test "a run that's timed for the gusts crashes in a steady wind" {
-  controls = "0q0e0j180f0m220k340e240v40w40x40f0h40w200r20d0z260A60c0n80s260d0l40D100E200"
-  (gusty, steady) = ("day-starboard-NW16g-E8-20.{controls}", "day-starboard-NW16-E8-20.{controls}")
+  (gusty, steady) = ("day-starboard-NW16g-E8-20.{timed}", "day-starboard-NW16-E8-20.{timed}")
   expect moments(gusty) == ["0:36 Kissed the quay, stern, 0.3 kn", "0:59 All fast, "]
   expect debrief_of(gusty).stars() == 3
   expect contacts(steady).size == 3 and debrief_of(steady).stars() == 1

@@ -1,6 +1,6 @@
 import test_tabs { BoundingBox, BrowserTab, css, wait }
 import ../helpers {
-  Drawn, drawn_boat, is_within, numbers_in, open_day, open_lesson, open_phone, set_day, settings,
+  Drawn, drawn_boat, follow_link, is_within, numbers_in, open_day, open_lesson, open_phone, set_day, settings,
   text_of,
 }
 
@@ -80,6 +80,18 @@ test "a lesson has its own weather, and Your day is as it was left" {
   expect text_of(tab, ".instruments dd").ends_with("Calm | Slack")
   tab.click(css("nav span", text: "Your day"))
   expect settings(tab) == "Starboard | 7 kn from SE | 0.3 kn to W | 22 m gap"
+}
+
+test "the same orders on a steady day make the same contacts in every attempt" {
+  run = "day-starboard-NW16-E8-20."
+    + "0q0e0j180f0m220k340e240v40w40x40f0h40w200r20d0z260A60c0n80s260d0l40D100E200"
+  tab = open_day("day-starboard-NW16-E8-20")
+  for button in ["Take the helm", "Try again"] {
+    tab.click(button)
+    follow_link(tab, run, 60)
+    expect tab.is_visible("Moments · 3 contacts") and text_of(tab, ".score .won") == "★"
+    expect tab.texts(css(".freezes button"))[0] == "0:32 Crashed into the quay stern, 1.3 kn"
+  }
 }
 
 test "fifty surprises each differ from the last, are within their limits, and aren't listed" {
