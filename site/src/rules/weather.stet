@@ -13,19 +13,34 @@ const windage_spot = Vector(0.45, 0.0)
 // The water's grip is measured at these distances forward of amidships.
 const stations = [-3.75, -1.25, 1.25, 3.75]
 
+// Gusts are a slow swell and a quick one. Each half of this number says how far through its cycle
+// one of them starts, in 65,536ths. Links that people have shared rely on that.
+pub type Gusts = u32
+
+// Those of the lessons, of a briefing, and of a link that names no others. They begin at the wind's
+// average speed.
+pub const usual_gusts: Gusts = 0
+
 // Each vector points the way that the air or the water is going.
 pub data Weather {
   wind: Vector = Vector {},
   // The share by which the wind rises and falls.
   gustiness: F64 = 0.0,
+  gusts: Gusts = usual_gusts,
   current: Vector = Vector {},
 }
 
-// Gusts come from the clock and not from chance, so that a replay meets the same ones.
+// Once the gusts are picked, they follow from the clock alone, so that a replay meets the same
+// ones.
 pub fn Weather.wind_at(self, tick: Int) -> Vector {
   time = units.seconds(tick)
-  @wind * (1.0 + @gustiness * (0.65 * (time * 0.31).sin() + 0.35 * (time * 0.83).sin()))
+  slow = (time * 0.31 + head_start(u16(@gusts >> 16))).sin()
+  quick = (time * 0.83 + head_start(u16.wrap(@gusts))).sin()
+  @wind * (1.0 + @gustiness * (0.65 * slow + 0.35 * quick))
 }
+
+// In radians.
+fn head_start(share: u16) -> F64 { (F64(share) * 360.0 / 65536.0).to_radians() }
 
 // The hull only feels its motion through the water. That's shown as two forces: the drag that
 // she'd have in still water, and the difference that the current makes.
