@@ -21,7 +21,9 @@ claim before logbook.enter_lesson(lesson, _) {
 }
 
 claim before RecentDays.enter(_, day, _) {
-  any review.open(run, sailor) returned _ { sailor == :you and run.exercise == :day(day) }
+  any review.open(run, sailor) returned _ {
+    sailor == :you and run.exercise is :day(sailed, _) and sailed == day
+  }
 }
 
 // What's saved is just what the debrief awarded.
@@ -62,7 +64,7 @@ view Page() {
       match session.phase {
         :briefing => match session.exercise {
           :lesson(lesson) => <BriefingScreen lesson={lesson}/>
-          :day(day) => <DayBriefingScreen today={day}/>
+          :day(day, _) => <DayBriefingScreen today={day}/>
         }
         :sailing | :paused => <SailingScreen/>
         :debrief => <DebriefScreen/>

@@ -67,7 +67,7 @@ fn tape_of(run: Str) -> recording.Tape { tape_text.parse(run) else panic("the li
 pub fn sail_at_helm(run: Str, seconds: Size) -> BrowserTab {
   tab = match tape_of(run).exercise {
     :lesson(lesson) => open_lesson(briefings.of(lesson).title)
-    :day(day) => open_day(day_text.write(day))
+    :day(day, _) => open_day(day_text.write(day))
   }
 
   tab.click("Take the helm")

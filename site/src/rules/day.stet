@@ -47,6 +47,7 @@ fn Day.headwind(self) -> Int {
   (@wind?.from.easting else 0) * bow_toward(@side).point.easting
 }
 
+pub fn Day.is_gusting(self) -> Bool { @wind is some(wind) and wind.is_gusting }
 pub fn Day.is_blown_off(self) -> Bool { @wind is some(wind) and wind.from.northing > 0 }
 pub fn Day.is_blown_on(self) -> Bool { @wind is some(wind) and wind.from.northing < 0 }
 

@@ -1,30 +1,43 @@
-// What an attempt is sailed in: one of the lessons, or a day that somebody has set.
+// What an attempt is sailed in: one of the lessons, or a day that somebody has set and the gusts
+// that this attempt meets on it.
 import ./berth { Berth }
 import ./day { Day, Gap, Point }
 import ./harbor { Neighbor }
 import ./lessons { Lesson, Setup }
 import ./units { knot }
-import ./weather { Weather }
+import ./weather { Gusts, Weather, usual_gusts }
 
-pub type Exercise = lesson(Lesson) | day(Day)
+pub type LessonOrDay = lesson(Lesson) | day(Day, Gusts)
+
+// Only a gusting day can have gusts of its own.
+pub type Exercise = LessonOrDay
+  where not (it is :day(day, gusts) and gusts != usual_gusts and not day.is_gusting())
 
 const half_a_boat = 5.0
+
+// The day as its briefing shows it, before an attempt has picked any gusts.
+pub fn Exercise.forecast(day: Day) -> Exercise { :day(day, usual_gusts) }
 
 pub fn Exercise.setup(self) -> Setup {
   match self {
     :lesson(lesson) => lesson.setup()
-    :day(day) => lay_out(day)
+    :day(day, gusts) => lay_out(day, gusts: gusts)
   }
 }
 
-fn lay_out(day: Day) -> Setup {
+// Anything but a gusting day is left as it is.
+pub fn Exercise.with_gusts(self, gusts: Gusts) -> Exercise {
+  if self is :day(day, _) and day.is_gusting() { :day(day, gusts) } else { self }
+}
+
+fn lay_out(day: Day, gusts: Gusts = usual_gusts) -> Setup {
   claim result.berth.side == day.side and result.berth.required == day.required()
 
   plain = if day.side == :port { Lesson.first_landing } else { Lesson.wrong_side }
   Setup {
     berth: Berth { side: day.side, required: day.required() },
     start: plain.setup().start,
-    weather: weather_of(day),
+    weather: Weather { ..weather_of(day), gusts },
     neighbors: if day.gap is some(gap) { either_side_of(gap) } else { [] },
   }
 }

@@ -81,6 +81,11 @@ test ending_on {
   "day-starboard-NW16g-E8-20" => Vector(0.9003511486261704, 2.7287964588396614)
 }
 
+test "a run that's timed for the usual gusts doesn't come off in others" {
+  other = debrief_of("day-starboard-NW16g-E8-20.g2147516416.{timed}")
+  expect other.stars() < 3 and other.replay.world.setup.weather.gusts == 0x8000_8000
+}
+
 test "a run that's timed for the gusts crashes in a steady wind" {
   (gusty, steady) = ("day-starboard-NW16g-E8-20.{timed}", "day-starboard-NW16-E8-20.{timed}")
   expect moments(gusty) == ["0:36 Kissed the quay, stern, 0.3 kn", "0:59 All fast, "]

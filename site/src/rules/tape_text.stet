@@ -1,11 +1,13 @@
 // A tape as text that fits in a link, such as "blown_on.0e520d80". After the lesson's or the
-// day's name, each number is a wait in ticks and each letter is an order.
+// day's name, each number is a wait in ticks and each letter is an order. A day's own gusts come
+// between the two, as in "day-port-SW15g-E8-20.g52817.0e520d80".
 import ./day_text
 import ./exercise { Exercise }
 import ./helm { Notch }
 import ./lessons { Lesson }
 import ./lines { Line, Work }
 import ./recording { Entry, Tape }
+import ./weather { Gusts, usual_gusts }
 import ./world { Order, time_limit }
 
 // An order's letter is the one at its position. Links that people have shared rely on these
@@ -29,7 +31,7 @@ pub fn write(tape: Tape) -> Text {
 
 // This refuses a tape that's longer than an attempt can be, since sailing it would hang the page.
 pub fn parse(text: Str) -> Tape? {
-  (name, some(body)) = text.cut('.') else return none
+  (name, some(body)) = text.cut_last('.') else return none
   exercise = try from_name(name)
   var entries = List<Entry>(), elapsed = 0, wait: Int? = none
   for byte in body.bytes {
@@ -50,11 +52,17 @@ pub fn parse(text: Str) -> Tape? {
 fn name_of(exercise: Exercise) -> Text {
   match exercise {
     :lesson(lesson) => lesson.name
-    :day(day) => day_text.write(day)
+    :day(day, gusts) if gusts == usual_gusts => day_text.write(day)
+    :day(day, gusts) => "{day_text.write(day)}.g{gusts}"
   }
 }
 
 fn from_name(name: Str) -> Exercise? {
   if Lesson.from_name(name) is some(lesson) { return :lesson(lesson) }
-  :day(try day_text.parse(name))
+  (day, number) = name.cut_text(".g")
+  gusts = if number is some(figure) { try Gusts.of(try figure.to_int()) } else { usual_gusts }
+  exercise = Exercise.forecast(try day_text.parse(day)).with_gusts(gusts)
+
+  // This refuses a figure such as "05", and gusts on a day that has none.
+  if name_of(exercise) == name { exercise } else { none }
 }

@@ -1,3 +1,5 @@
+import ./day { Day, Wind }
+
 test "a tape reads back as it was written" (
   exercise: Exercise,
   steps: List<(u8, Order)>,
@@ -36,4 +38,29 @@ test "damaged text is refused" {
 test "a tape can last ten minutes, and no longer" {
   expect parse("blown_on.4000e20000") is not none
   expect parse(each("blown_on.4000e20001", "blown_on.99999999999999999999999")) is none
+}
+
+test "a day's gusts read back as they were written" (day: Day, slow: u16, quick: u16) {
+  gusting = Day { ..day, wind: Wind { knots: 16, from: :northwest, is_gusting: true } }
+  tape = Tape { exercise: :day(gusting, (u32(slow) << 16) | quick), last_wait: 7 }
+  expect parse(write(tape)) == tape
+}
+
+fn gusts_in(text: Str) -> Gusts? { parse(text)?.exercise.setup().weather.gusts }
+
+test gusts_in {
+  "day-port-N5g-slack-open.40"             => 0
+  "day-port-N5g-slack-open.g1.40"          => 1
+  "day-port-N5g-slack-open.g52817.0g80"    => 52817
+  "day-port-N5g-slack-open.g4294967295.40" => 4294967295
+  "day-port-N5g-slack-open.g4294967296.40" => none
+  // Only a gusting day has gusts of its own.
+  "day-port-N5-slack-open.g7.40"           => none
+  "day-port-calm-slack-open.g7.40"         => none
+  "homecoming.g7.40"                       => none
+}
+
+test "gusts have one spelling, and a link that's cut off in them is refused" {
+  rest = each("g0.40", "g07.40", "g+7.40", "g-7.40", "g.40", "7.40", "g7.g7.40", ".40", "g7", "g7.")
+  expect parse("day-port-N5g-slack-open.{rest}") is none
 }

@@ -19,7 +19,7 @@ pub fn best(lesson: Lesson) -> Stars { @saved.value.best.get(lesson.name) else 0
 pub fn enter(exercise: Exercise, stars: Stars) {
   match exercise {
     :lesson(lesson) => enter_lesson(lesson, stars)
-    :day(day) => @saved_days.change(it => it.enter(day, stars))
+    :day(day, _) => @saved_days.change(it => it.enter(day, stars))
   }
 }
 

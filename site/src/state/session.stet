@@ -32,17 +32,19 @@ pub live speed = if @is_hurried { 3 } else { 1 }
 
 pub fn choose(chosen: Exercise) {
   review.close()
-  if chosen is :day(day) and day != @dials.day() { @dials = Dials(day) }
+  if chosen is :day(day, _) and day != @dials.day() { @dials = Dials(day) }
   @attempt = Recording(chosen)
   @phase = :briefing
 }
 
+pub fn choose_day(day: Day) { choose(Exercise.forecast(day)) }
+
 pub fn set_dials(turned: Dials) {
   @dials = turned
-  choose(:day(turned.day()))
+  choose_day(turned.day())
 }
 
-pub fn surprise() { choose(:day(@dials.day().surprise(Random.below(1 << 32)))) }
+pub fn surprise() { choose_day(@dials.day().surprise(Random.below(1 << 32))) }
 
 pub fn start() {
   choose(@exercise)

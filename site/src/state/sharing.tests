@@ -72,6 +72,14 @@ test "a day's link is watched in its own conditions, and the helm can be taken i
     == "Try again | Retake last 10 s | Change the day | Copy link"
 }
 
+test "a link is watched in its own gusts, and the day's briefing then shows the speed that's set" {
+  // Both swells start at their peaks, a quarter above the 16 knots.
+  tab = open_tab("/#day-starboard-NW16g-slack-open.g1073758208.400")
+  expect text_of(tab, ".instruments dd") == "0:00 | 1.2 kn | 20 kn from NW | Slack"
+  tab.click("Change the day")
+  expect text_of(tab, ".instruments dd") == "0:00 | 1.2 kn | 16 kn from NW | Slack"
+}
+
 test "a friend's day becomes Your day only when it's taken up" {
   theirs = "Starboard | 16 kn from NW, gusting | 0.8 kn to E | 20 m gap"
   (button, expected) = each(

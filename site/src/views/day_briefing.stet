@@ -14,7 +14,7 @@ import ./recent_day_list { RecentDayList }
 
 // The chart has room for the neighbors of the widest gap, so it holds still while the gap is set.
 const furthest_neighbors: List<Vector> =
-  Exercise.day(Day { gap: day.widest_gap }).setup().neighbors.map(it => it.boat.position)
+  Exercise.forecast(Day { gap: day.widest_gap }).setup().neighbors.map(it => it.boat.position)
 
 pub view DayBriefingScreen(today: Day) {
   live world = session.attempt.world

@@ -29,7 +29,7 @@ pub view DebriefScreen() {
         <span class="score"><StarRow stars={review.report.stars()}/></span>
       </p>
       <h2>{verdicts.headline(review.report.stars())}</h2>
-      if review.report.replay.tape.exercise is :day(day) { <p><Conditions day={day}/></p> }
+      if review.report.replay.tape.exercise is :day(day, _) { <p><Conditions day={day}/></p> }
     </hgroup>
     <NextSteps/>
     <FreezeList/>

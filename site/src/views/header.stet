@@ -35,8 +35,8 @@ view DayButton() {
   <button
     id="lesson-day"
     class="ghost"
-    aria-current={if session.exercise is :day(_) { "step" }}
-    on.click={session.choose(:day(session.dials.day()))}
+    aria-current={if session.exercise is :day(_, _) { "step" }}
+    on.click={session.choose_day(session.dials.day())}
   >
     <small>"Any weather"</small>
     <span>{days.title}</span>

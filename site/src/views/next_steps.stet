@@ -28,7 +28,7 @@ pub view NextSteps() {
     if review.sailor != :skipper {
       match session.exercise {
         :lesson(lesson) => <WatchButton lesson={lesson}/>
-        :day(_) => <button on.click={session.choose(session.exercise)}>
+        :day(day, _) => <button on.click={session.choose_day(day)}>
           <Icon name={icons.cloud_sun}/>"Change the day"
         </button>
       }
@@ -49,7 +49,7 @@ view OnwardButton(passed: Lesson) {
       "Next lesson"<Icon name={icons.arrow_right}/>
     </button>
   } else {
-    <button class="primary" on.click={session.choose(:day(session.dials.day()))}>
+    <button class="primary" on.click={session.choose_day(session.dials.day())}>
       "On to {days.title}"<Icon name={icons.arrow_right}/>
     </button>
   }

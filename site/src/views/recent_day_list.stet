@@ -17,7 +17,7 @@ pub view RecentDayList(today: Day) {
           <button
             class="plain"
             aria-pressed={sailed.day == today}
-            on.click={session.choose(:day(sailed.day))}
+            on.click={session.choose_day(sailed.day)}
           >
             <Conditions day={sailed.day}/>
             <StarRow stars={sailed.stars}/>

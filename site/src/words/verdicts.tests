@@ -195,7 +195,7 @@ test "when she drifts with both the wind and the current, the stronger is blamed
 }
 
 fn line_named_for(side: Side, to: Stream) -> Text {
-  setup = Exercise.day(Day { side, current: Current { tenths: 5, to } }).setup()
+  setup = Exercise.forecast(Day { side, current: Current { tenths: 5, to } }).setup()
   said = on_miss(Miss { tick: 0, distance: 1.0, speed: 0.1, cause: :swept_away }, setup)
   said.replace("This was her closest, and then the current took her. ", "")
 }
