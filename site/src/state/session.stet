@@ -46,8 +46,9 @@ pub fn set_dials(turned: Dials) {
 
 pub fn surprise() { choose_day(@dials.day().surprise(Random.below(1 << 32))) }
 
+// Every attempt begins here, and on a gusting day it meets fresh gusts.
 pub fn start() {
-  choose(@exercise)
+  choose(@exercise.with_gusts(u32(Random.below(1 << 32))))
   @is_hurried = false
   @phase = :sailing
 }

@@ -55,7 +55,7 @@ test "a link that was edited to go on after she's moored ends where she was moor
 const gusty_landing = "day-starboard-NW16g-E8-20."
   + "0q0e0j180f0m220k340e240v40w40x40f0h40w200r20d0z260A60c0n80s260d0l40D100E200"
 
-test "a day's link is watched in its own conditions, and the helm can be taken in them" {
+test "an older link to a gusting day is watched in the conditions that it was sailed in" {
   tab = open_day("day-port-S5-W2-open")
   tab.visit("/#{gusty_landing}")
   expect text_of(tab, ".instruments dd") == "0:00 | 1.2 kn | 16 kn from NW | 0.8 kn to E"
@@ -63,11 +63,19 @@ test "a day's link is watched in its own conditions, and the helm can be taken i
     == "16 kn from NW, gusting · 0.8 kn to E | Starboard side to · 20 m gap"
   expect text_of(tab, ".freezes button") == "0:36 Kissed the quay stern, 0.3 kn | 0:59 All fast"
   expect text_of(tab, ".actions button") == "Take the helm | Change the day"
+}
+
+test "the helm can be taken in the conditions of a day's link" {
+  steady = gusty_landing.replace("NW16g", "NW16")
+  tab = open_day("day-port-S5-W2-open")
+  tab.visit("/#{steady}")
+  watched = text_of(tab, ".freezes button")
+  expect watched.starts_with("0:32 Crashed into the quay") and watched.ends_with("All fast")
 
   tab.click("Take the helm")
-  follow_link(tab, gusty_landing, 60)
-  expect text_of(tab, ".freezes button") == "0:36 Kissed the quay stern, 0.3 kn | 0:59 All fast"
-  expect text_of(tab, ".score .won") == "★★★"
+  follow_link(tab, steady, 60)
+  expect text_of(tab, ".freezes button") == watched
+  expect text_of(tab, ".score .won") == "★"
   expect text_of(tab, ".actions button")
     == "Try again | Retake last 10 s | Change the day | Copy link"
 }
@@ -120,6 +128,26 @@ test "a run keeps its conditions through a retake and a link, whatever is set la
   tab.visit("/#{run}")
   choose_moment(tab, "Stopped here")
   expect text_of(tab, shown) == seen and drawn_boat(tab) == boat
+}
+
+test "a retake keeps the attempt's gusts, and taking the helm from its link doesn't" {
+  tab = open_day("day-starboard-NW16g-slack-open")
+  tab.click("Take the helm")
+  wait(12s)
+  tab.click("Stop and debrief")
+  (run, boat) = (copied_run(tab), drawn_boat(tab))
+  expect run.starts_with("day-starboard-NW16g-slack-open.g")
+  for button in ["Retake last 10 s", "Go on"] { tab.click(button) }
+  wait(10s)
+  tab.click("Stop and debrief")
+  expect copied_run(tab) == run and drawn_boat(tab) == boat
+
+  tab.visit("/#{run}")
+  tab.click("Take the helm")
+  wait(12s)
+  tab.click("Stop and debrief")
+  expect copied_run(tab).starts_with("day-starboard-NW16g-slack-open.g")
+  expect copied_run(tab) != run and drawn_boat(tab) != boat
 }
 
 test "starting over and trying again keep the day" {

@@ -36,6 +36,7 @@ pub view DayBriefingScreen(today: Day) {
     <DayControls/>
     <div class="outlook" role="status">
       if days.outlook(today) is some(outlook) { <p><Icon name={icons.wind}/>{outlook}</p> }
+      if today.is_gusting() { <p><Icon name={icons.shuffle}/>{days.fresh_gusts}</p> }
       if days.warning(today) is some(warning) {
         <p class="caution"><Icon name={icons.triangle_alert}/>{warning}</p>
       }

@@ -1,7 +1,7 @@
 import test_tabs { BoundingBox, BrowserTab, css, wait }
 import ../helpers {
-  Drawn, drawn_boat, follow_link, is_within, numbers_in, open_day, open_lesson, open_phone, set_day, settings,
-  text_of,
+  Drawn, drawn_boat, follow_link, is_within, numbers_in, open_day, open_lesson, open_phone, set_day,
+  settings, text_of,
 }
 
 with test_tabs
@@ -61,6 +61,24 @@ test "the briefing lists the lines, and says what the weather will do" {
     expect text_of(tab, ".goal strong") == "bow line, {springs}stern line"
     expect text_of(tab, ".outlook p") == said
   }
+}
+
+test "only the briefing of a gusting day says that the gusts are different in every attempt" {
+  (off, fresh) = ("She'll be blown off the quay.", "The gusts are different in every attempt.")
+  tab = open_day("day-starboard-NW16g-slack-open")
+  expect text_of(tab, ".instruments dd") == "0:00 | 1.2 kn | 16 kn from NW | Slack"
+  expect text_of(tab, ".outlook p") == "{off} | {fresh}" and tab.is_visible(fresh)
+  for number in 1..=6 {
+    tab.click(css("nav button:nth-child({number})"))
+    expect not tab.is_visible(fresh)
+  }
+
+  tab.click(css("nav span", text: "Your day"))
+  tab.click("Gusting")
+  expect text_of(tab, ".outlook p") == off
+  tab.click("Gusting")
+  tab.type("Wind", "0")
+  expect tab.is_checked("Gusting") and text_of(tab, ".outlook p") == ""
 }
 
 test "a direction that's chosen in a calm is kept for when the wind gets up" {

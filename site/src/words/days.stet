@@ -3,6 +3,7 @@ import ../rules/boat { Side }
 import ../rules/day { Day }
 
 pub const title = "Your day"
+pub const fresh_gusts = "The gusts are different in every attempt."
 
 pub table side(which: Side) -> Str {
   :port      => "Port"

@@ -1,3 +1,6 @@
+import ../rules/day { Day, Wind }
+import ../rules/weather { Gusts }
+
 test "going astern, the readings match the sums done by hand" {
   var world = World(:lesson(:first_landing)).after_order(:throttle(-2))
   for _ in 0..40 { world = world.after_tick() }
@@ -6,6 +9,19 @@ test "going astern, the readings match the sums done by hand" {
   expect of(world)[..2].map(reading => (reading.name, reading.kilograms, reading.turning))
     == [("Engine", 133, 0), ("Prop walk", 46, 186)]
   expect not of(world).any(reading => reading.force.source is :rudder | :current)
+}
+
+fn wind_force_in(gusts: Gusts) -> Int? {
+  day = Day { wind: Wind { knots: 16, from: :west, is_gusting: true } }
+  of(World(:day(day, gusts))).first_where(reading => reading.name == "Wind")?.kilograms
+}
+
+// She starts at 1.2 knots on a course of 71°. In 16 knots she feels 7.17 m/s from astern and
+// 2.68 m/s from abeam, which push with 247 N and 195 N. The others are 20 knots and 12.
+test wind_force_in {
+  0           => 32
+  0x4000_4000 => 51
+  0xC000_C000 => 17
 }
 
 test "the current's share is told apart from the drag of her own way" {
