@@ -25,9 +25,30 @@ pub fn Exercise.setup(self) -> Setup {
   }
 }
 
-// Anything but a gusting day is left as it is.
 pub fn Exercise.with_gusts(self, gusts: Gusts) -> Exercise {
+  // A gusting day gets these gusts and is still the same day. Anything else is left as it is.
+  claim result == match self {
+    :day(day, _) if day.wind?.is_gusting == true => LessonOrDay.day(day, gusts)
+    else => self
+  }
+
   if self is :day(day, _) and day.is_gusting() { :day(day, gusts) } else { self }
+}
+
+pub proof fn gusts_change_nothing_else(exercise: Exercise, gusts: Gusts) {
+  spec (before, after) = (exercise.setup(), exercise.with_gusts(gusts).setup())
+  claim identical(after, Setup {
+    ..before,
+    weather: Weather { ..before.weather, gusts: after.weather.gusts },
+  })
+
+  claim after.weather.gusts
+    == if exercise is :day(day, _) and day.wind?.is_gusting == true { gusts } else { usual_gusts }
+}
+
+// With the claim on `strength`, this keeps every gust and lull within a quarter of the average.
+pub proof fn gustiness_is_at_most_a_quarter(exercise: Exercise) {
+  claim 0.0 <= exercise.setup().weather.gustiness <= 0.25
 }
 
 fn lay_out(day: Day, gusts: Gusts = usual_gusts) -> Setup {

@@ -33,14 +33,39 @@ pub data Weather {
 // Once the gusts are picked, they follow from the clock alone, so that a replay meets the same
 // ones.
 pub fn Weather.wind_at(self, tick: Int) -> Vector {
+  claim if @gusts == usual_gusts and tick >= 0 { identical(result, @usual_wind_at(tick)) }
+
   time = units.seconds(tick)
-  slow = (time * 0.31 + head_start(u16(@gusts >> 16))).sin()
-  quick = (time * 0.83 + head_start(u16.wrap(@gusts))).sin()
-  @wind * (1.0 + @gustiness * (0.65 * slow + 0.35 * quick))
+  slow = advanced(time * 0.31, u16(@gusts >> 16)).sin()
+  quick = advanced(time * 0.83, u16.wrap(@gusts)).sin()
+  prove if tick > 0 { time * 0.31 > 0.0 and time * 0.83 > 0.0 }
+  prove if tick == 0 { identical(time * 0.31, 0.0) and identical(time * 0.83, 0.0) }
+  @wind * strength(@gustiness, slow, quick)
 }
 
-// In radians.
-fn head_start(share: u16) -> F64 { (F64(share) * 360.0 / 65536.0).to_radians() }
+// The wind that the lessons were tuned in, and that older links were sailed in.
+spec fn Weather.usual_wind_at(self, tick: Int) -> Vector {
+  time = units.seconds(tick)
+  @wind * (1.0 + @gustiness * (0.65 * (time * 0.31).sin() + 0.35 * (time * 0.83).sin()))
+}
+
+// The wind as a share of its average, given the height of each swell.
+fn strength(gustiness: F64, slow: F64, quick: F64) -> F64 {
+  // The prover can't follow a sine, so it's only tested that the swells are in this range.
+  claim if -1.0 <= slow <= 1.0 and -1.0 <= quick <= 1.0 and 0.0 <= gustiness <= 0.25 {
+    0.75 <= result <= 1.25
+  }
+
+  1.0 + gustiness * (0.65 * slow + 0.35 * quick)
+}
+
+fn advanced(radians: F64, head_start: u16) -> F64 {
+  claim if head_start == 0 and (radians > 0.0 or identical(radians, 0.0)) {
+    identical(result, radians)
+  }
+
+  radians + (F64(head_start) * 360.0 / 65536.0).to_radians()
+}
 
 // The hull only feels its motion through the water. That's shown as two forces: the drag that
 // she'd have in still water, and the difference that the current makes.
