@@ -36,7 +36,7 @@ test "the longest run, which leans on the quay for ten minutes, opens and plays"
 
 test "a ten-minute run in the strongest wind and the shortest gap opens and plays" {
   set_time_limit(120s)
-  tab = open_tab("/#day-port-S20g-E1-16.0p0e700d23300")
+  tab = open_tab("/#day-port-S20g-E1-16{each("", ".g4294967295")}.0p0e700d23300")
   expect tab.is_visible("Out of time")
   wait(2.5s)
   expect text_of(tab, ".time") == "0:02"
