@@ -51,7 +51,7 @@ spec fn Weather.usual_wind_at(self, tick: Int) -> Vector {
 
 // The wind as a share of its average, given the height of each swell.
 fn strength(gustiness: F64, slow: F64, quick: F64) -> F64 {
-  // The prover can't follow a sine, so it's only tested that the swells are in this range.
+  // The prover can't follow a sine, so a swell's range has to be taken as given.
   claim if -1.0 <= slow <= 1.0 and -1.0 <= quick <= 1.0 and 0.0 <= gustiness <= 0.25 {
     0.75 <= result <= 1.25
   }
