@@ -1,0 +1,90 @@
+// A test's click reaches a button wherever it is, so these scroll as a person would, and look.
+import test_tabs { BoundingBox, BrowserTab, css, wait }
+import ./helpers { is_within, open_phone, text_of }
+
+with test_tabs
+
+fn open_window(width: Int, height: Int, run: Str) -> BrowserTab {
+  tab = open_phone()
+  tab.resize(width, height)
+  tab.visit("/#{run}")
+  tab
+}
+
+fn window_of(width: Int, height: Int) -> BoundingBox {
+  BoundingBox { x: 0.0, y: 0.0, width: F64(width), height: F64(height) }
+}
+
+// Turns the wheel over `area` until the match at `index` has come up into `room`, and returns where
+// that leaves it.
+fn scroll_up_into(
+  tab: BrowserTab,
+  room: BoundingBox,
+  area: Str,
+  parts: Str,
+  index: Int,
+) -> BoundingBox {
+  part = tab.bounding_boxes(css(parts))[index]
+  hidden = part.y + part.height - (room.y + room.height)
+  if hidden <= 0.0 { return part }
+  tab.scroll_by(css(area), 0.0, hidden.ceil())
+  tab.bounding_boxes(css(parts))[index]
+}
+
+fn check_is_uncovered(tab: BrowserTab, part: BoundingBox, window: BoundingBox, covers: Str) {
+  expect is_within(part, window)
+  expect tab.bounding_boxes(css(covers)).filter(cover => cover.overlaps(part)) == []
+}
+
+fn check_panel_can_be_reached(tab: BrowserTab, window: BoundingBox, parts: Str) {
+  for index in 0..tab.bounding_boxes(css(parts)).size {
+    part = scroll_up_into(tab, window, ".panel", parts, index)
+    check_is_uncovered(tab, part, window, "header, .stage")
+  }
+}
+
+// The moments have a list that scrolls by itself, inside the panel.
+fn check_debrief_can_be_reached(tab: BrowserTab, window: BoundingBox) {
+  for area in [".freezes", ".panel"] { tab.scroll_by(css(area), 0.0, -9999.0) }
+  check_panel_can_be_reached(tab, window, ".score, .actions button")
+  for index in 0..tab.count(css(".freezes button")) {
+    list = tab.bounding_box(css(".freezes"))
+    _ = scroll_up_into(tab, list, ".freezes", ".freezes button", index)
+    moment = scroll_up_into(tab, window, ".panel", ".freezes button", index)
+    expect is_within(moment, tab.bounding_box(css(".freezes")))
+    check_is_uncovered(tab, moment, window, "header, .stage")
+  }
+
+  check_panel_can_be_reached(tab, window, ".forces tr")
+}
+
+test "on a small phone on its side, scrolling shows all of the debrief, and its buttons work" {
+  set_time_limit(120s)
+  (width, height) = each((592, 280), (546, 263), (568, 320), (320, 240))
+  tab = open_window(width, height, "")
+  tab.click("Take the helm")
+  wait(5s)
+  tab.click("Stop and debrief")
+  expect text_of(tab, ".actions button, .freezes strong")
+    == "Try again | Retake last 10 s | Watch the skipper | Copy link | Stopped here"
+  check_debrief_can_be_reached(tab, window_of(width, height))
+
+  tab.tap("Copy link")
+  expect tab.copied()?.ends_with("#first_landing.200") == true
+  for button in ["Retake last 10 s", "Stop and debrief", "Try again"] { tab.tap(button) }
+  expect tab.is_visible("Start over")
+}
+
+fn check_boat_is_in_sight(tab: BrowserTab, window: BoundingBox) {
+  boat = tab.bounding_box(css(".escort"))
+  expect is_within(boat, tab.bounding_box(css(".chart")))
+  check_is_uncovered(tab, boat, window, "header")
+}
+
+test "on a small phone on its side, the boat is in sight when a replay first freezes" {
+  set_time_limit(120s)
+  tab = open_window(592, 280, "first_landing.0p0e1000d280b920")
+  wait(38s)
+  expect text_of(tab, ".freezes [aria-pressed=true] strong") == "Bumped the quay"
+  check_boat_is_in_sight(tab, window_of(592, 280))
+}
