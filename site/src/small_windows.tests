@@ -88,3 +88,63 @@ test "on a small phone on its side, the boat is in sight when a replay first fre
   expect text_of(tab, ".freezes [aria-pressed=true] strong") == "Bumped the quay"
   check_boat_is_in_sight(tab, window_of(592, 280))
 }
+
+// These are the least that's allowed, and each side of the sizes at which the layout changes.
+const widths = [320, 639, 640, 767, 768, 1120]
+const heights = [240, 280, 479, 480]
+
+// The stage only scrolls by itself where it's beside the panel.
+fn check_stage_can_be_reached(tab: BrowserTab, window: BoundingBox) {
+  tab.scroll_by(css(".stage"), 0.0, -9999.0)
+  expect tab.bounding_box(css(".chart")).height >= 72.0
+  sea = tab.bounding_box(css(".sea"))
+  expect tab.bounding_boxes(css(".sea button")).all(button => is_within(button, sea))
+
+  parts = ".stage :is(button, input, .skipper)"
+  for index in 0..tab.bounding_boxes(css(parts)).size {
+    check_is_uncovered(tab, scroll_up_into(tab, window, ".stage", parts, index), window, "header")
+  }
+}
+
+test "in any window, scrolling shows each of the debrief's buttons, moments and rows" {
+  set_time_limit(120s)
+  width = each(widths)
+  tab = open_window(width, 800, "day-starboard-NW16g-W15-open.g3330359800.0e0l0m1800")
+  tab.click(css(".freezes li:last-child button"))
+  for height in heights {
+    tab.resize(width, height)
+    check_stage_can_be_reached(tab, window_of(width, height))
+    check_debrief_can_be_reached(tab, window_of(width, height))
+  }
+}
+
+test "in any window, scrolling shows each button of a briefing and of the helm" {
+  set_time_limit(120s)
+  width = each(widths)
+  tab = open_window(width, 800, "day-starboard-NW20g-W15-16.0")
+  for button in ["Change the day", "Take the helm"] {
+    tab.click(button)
+    if button == "Take the helm" { tab.click("Pause") }
+    for height in heights {
+      tab.resize(width, height)
+      if button == "Take the helm" { check_stage_can_be_reached(tab, window_of(width, height)) }
+      tab.scroll_by(css(".panel"), 0.0, -9999.0)
+      check_panel_can_be_reached(tab, window_of(width, height), ".panel :is(button, input)")
+    }
+  }
+}
+
+test "in any window, a replay leaves the chart where it was" {
+  set_time_limit(120s)
+  width = each(widths)
+  tab = open_window(width, 800, "")
+  for index, height in heights {
+    tab.resize(width, height)
+
+    // It freezes on a short throw after a second. Each link differs, so that it opens afresh.
+    tab.visit("/#first_landing.0r{80 + index}")
+    wait(2s)
+    expect text_of(tab, ".freezes [aria-pressed=true] strong") == "Bow line fell short"
+    check_is_uncovered(tab, tab.bounding_box(css(".chart")), window_of(width, height), "header")
+  }
+}
