@@ -29,7 +29,7 @@ main { display: grid; grid-template: minmax(0, 1fr) / minmax(0, 1fr) 23.5rem }
 .sea {
   position: relative;
   display: grid;
-  grid-template: "instruments tools" auto "chart chart" 1fr "caption caption" 2.9rem / 1fr auto;
+  grid-template: "instruments tools" auto "chart chart" minmax(4.5rem, 1fr) "caption caption" 2.9rem / 1fr auto;
   place-items: center start;
   overflow: hidden;
 }
@@ -73,7 +73,7 @@ main { display: grid; grid-template: minmax(0, 1fr) / minmax(0, 1fr) 23.5rem }
 /* With less room, the instruments are a bar above the chart, and the rest a bar below it. */
 @media (width < 70rem) {
   .sea {
-    grid-template: "instruments instruments" auto "chart chart" 1fr "caption tools" auto / 1fr auto;
+    grid-template: "instruments instruments" auto "chart chart" minmax(4.5rem, 1fr) "caption tools" auto / 1fr auto;
     place-items: stretch;
   }
 
@@ -106,6 +106,16 @@ main { display: grid; grid-template: minmax(0, 1fr) / minmax(0, 1fr) 23.5rem }
   .debriefing .stage { top: 3.3rem }
 }
 
+/* Nothing is pinned where it would leave the panel no room. The debrief needs the most, and
+   debriefing.stet has its query too. */
+@media (width < 40rem) and (height < 30rem) {
+  .debriefing > header, .debriefing .stage { position: static }
+}
+
+@media (height < 17.5rem) {
+  .stage { position: static }
+}
+
 /* On a phone, the whole helm has to be in sight along with the chart and the hint. */
 @media (width < 48rem), (height < 30rem) {
   .at-helm .panel { gap: 0.3rem; padding: 0.3rem 0.5rem }
@@ -118,6 +128,9 @@ main { display: grid; grid-template: minmax(0, 1fr) / minmax(0, 1fr) 23.5rem }
 @media (width >= 40rem) and (height < 30rem) {
   main { grid-template-columns: minmax(0, 1fr) 20rem }
   .panel { gap: 0.6rem; padding: 0.7rem }
+
+  /* If it must, the stage scrolls too, rather than squeezing the chart away or losing a button. */
+  .stage { grid-template-rows: minmax(min-content, 1fr); grid-auto-rows: min-content; overflow-y: auto }
 }
 
 /* If there's room, or the panel is underneath, the instruments go beside the chart too. */

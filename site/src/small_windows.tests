@@ -27,30 +27,40 @@ fn scroll_up_into(
   part = tab.bounding_boxes(css(parts))[index]
   hidden = part.y + part.height - (room.y + room.height)
   if hidden <= 0.0 { return part }
-  tab.scroll_by(css(area), 0.0, hidden.ceil())
+
+  // A turn of the wheel can stop a pixel short.
+  tab.scroll_by(css(area), 0.0, hidden.ceil() + 1.0)
   tab.bounding_boxes(css(parts))[index]
 }
 
 fn check_is_uncovered(tab: BrowserTab, part: BoundingBox, window: BoundingBox, covers: Str) {
-  expect is_within(part, window)
+  expect [part].filter(it => not is_within(it, window)) == []
   expect tab.bounding_boxes(css(covers)).filter(cover => cover.overlaps(part)) == []
 }
 
+// The panel and the stage each scroll by themselves when they're side by side.
+fn scroller_of(tab: BrowserTab, area: Text) -> Text {
+  if tab.bounding_box(css(".panel")).x > 0.0 { area } else { "html" }
+}
+
 fn check_panel_can_be_reached(tab: BrowserTab, window: BoundingBox, parts: Str) {
+  panel = scroller_of(tab, ".panel")
+  tab.scroll_by(css(panel), 0.0, -9999.0)
   for index in 0..tab.bounding_boxes(css(parts)).size {
-    part = scroll_up_into(tab, window, ".panel", parts, index)
+    part = scroll_up_into(tab, window, panel, parts, index)
     check_is_uncovered(tab, part, window, "header, .stage")
   }
 }
 
 // The moments have a list that scrolls by itself, inside the panel.
 fn check_debrief_can_be_reached(tab: BrowserTab, window: BoundingBox) {
-  for area in [".freezes", ".panel"] { tab.scroll_by(css(area), 0.0, -9999.0) }
+  panel = scroller_of(tab, ".panel")
+  tab.scroll_by(css(".freezes"), 0.0, -9999.0)
   check_panel_can_be_reached(tab, window, ".score, .actions button")
   for index in 0..tab.count(css(".freezes button")) {
     list = tab.bounding_box(css(".freezes"))
     _ = scroll_up_into(tab, list, ".freezes", ".freezes button", index)
-    moment = scroll_up_into(tab, window, ".panel", ".freezes button", index)
+    moment = scroll_up_into(tab, window, panel, ".freezes button", index)
     expect is_within(moment, tab.bounding_box(css(".freezes")))
     check_is_uncovered(tab, moment, window, "header, .stage")
   }
@@ -93,16 +103,16 @@ test "on a small phone on its side, the boat is in sight when a replay first fre
 const widths = [320, 639, 640, 767, 768, 1120]
 const heights = [240, 280, 479, 480]
 
-// The stage only scrolls by itself where it's beside the panel.
 fn check_stage_can_be_reached(tab: BrowserTab, window: BoundingBox) {
-  tab.scroll_by(css(".stage"), 0.0, -9999.0)
+  stage = scroller_of(tab, ".stage")
+  tab.scroll_by(css(stage), 0.0, -9999.0)
   expect tab.bounding_box(css(".chart")).height >= 72.0
   sea = tab.bounding_box(css(".sea"))
   expect tab.bounding_boxes(css(".sea button")).all(button => is_within(button, sea))
 
   parts = ".stage :is(button, input, .skipper)"
   for index in 0..tab.bounding_boxes(css(parts)).size {
-    check_is_uncovered(tab, scroll_up_into(tab, window, ".stage", parts, index), window, "header")
+    check_is_uncovered(tab, scroll_up_into(tab, window, stage, parts, index), window, "header")
   }
 }
 
@@ -128,7 +138,6 @@ test "in any window, scrolling shows each button of a briefing and of the helm" 
     for height in heights {
       tab.resize(width, height)
       if button == "Take the helm" { check_stage_can_be_reached(tab, window_of(width, height)) }
-      tab.scroll_by(css(".panel"), 0.0, -9999.0)
       check_panel_can_be_reached(tab, window_of(width, height), ".panel :is(button, input)")
     }
   }

@@ -86,12 +86,17 @@ view FrozenChart() {
   </div>
 }
 
+// In these windows, style.css lets the chart scroll with the page. Scrolling to a moment would take
+// it out of sight.
+const unpinned = "(width < 40rem) and (height < 30rem)"
+
 view FreezeList() {
   live contacts = review.report.replay.world.contacts.all.size
 
   task reveal_chosen {
     restart on review.chosen
 
+    if Window.matches_media(unpinned) { return }
     if review.chosen is some(index) { Window.scroll_into_view("freeze-{index}") }
   }
 

@@ -24,6 +24,11 @@ nav small { display: flex; align-items: center; gap: 0.4rem; color: var(--muted-
   h1 { height: var(--title-height) }
 }
 
+/* The title has to leave room for Help, since the debrief's pinned rows allow for just one above them. */
+@media (width < 22.5rem) {
+  h1 { font-size: 0.9rem }
+}
+
 /* Where height is short, the title gives up its row. A screen reader still has it. */
 @media (width < 48rem) {
   :global(.at-helm) header { flex-wrap: nowrap; gap: 0.3rem; padding-block: 0.1rem }
@@ -31,7 +36,7 @@ nav small { display: flex; align-items: center; gap: 0.4rem; color: var(--muted-
   :global(.at-helm) nav { order: 0; flex: 1 }
 }
 
-@media (width >= 40rem) and (height < 30rem) {
+@media (height < 30rem) {
   header { flex-wrap: nowrap; gap: 0.3rem; padding-block: 0.1rem }
   h1 { position: absolute; width: 1px; height: 1px; overflow: hidden; clip-path: inset(50%) }
   nav { order: 0; flex: 1 }
