@@ -23,6 +23,26 @@ test "the skipper remarks on a kiss that turns into a bump" {
     == "0:46 | Bumped the quay. We'll look at that in the debrief."
 }
 
+// At 1:05 she's at the back of the box, on her bow line.
+const hanging_back = "ferry_glide.0q0e880m360k0d560h0e340k0d0r260s400D80E120e120d0z80A600"
+
+test "at the back of the box, the skipper asks only for a line that will reach" {
+  (seconds, more, said) = each(
+    (65, 0s, "1:05 | Get the stern line ashore."),
+    (74, 0s, "1:14 | The stern spring won't reach. Nudge ahead until its number is green."),
+    (77, 0.5s, "1:17 | Get the stern spring ashore."),
+  )
+  tab = sail_at_helm(hanging_back, Size(seconds))
+  wait(more)
+  expect text_of(tab, ".time, .skipper") == said
+}
+
+test "somebody who does as he says at the back of the box moors her with no short throw" {
+  tab = sail_at_helm(hanging_back, 90)
+  expect text_of(tab, ".score .won, .freezes li:last-child button") == "★★ | 1:28 All fast"
+  expect not text_of(tab, ".freezes strong").contains("fell short")
+}
+
 test "lines that are too slack aren't counted, and the skipper has them eased and hauled in" {
   tab = sail_at_helm("blown_on.0p0e0l120k420d900c160d280r0D41s0E1279", 79)
   expect text_of(tab, ".time, .checklist li:nth-child(2)") == "1:19 | Lines 0/2"

@@ -147,3 +147,13 @@ test "outside the box, a bow spring that's too slack is hauled in before it's ma
   expect hint(world) == "Let the crew haul in the bow spring."
   expect hint(sail(world, [([], 2)])).ends_with("make the bow spring fast.")
 }
+
+// Only her bow line is ashore, in hand, and the wind is taking her out of the box.
+const blowing_out = "blown_off.0p0e0j860k0d280c0r320d"
+
+test "outside the box, he only has the bow spring made fast while it will reach" {
+  expect hint_after("{blowing_out}500")
+    == "The crew haul her in while a line is in hand. If they can't, make the bow spring fast."
+  expect hint_after("{blowing_out}700")
+    == "The crew haul her in while a line is in hand. The bow spring won't reach from here."
+}
