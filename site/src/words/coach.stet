@@ -14,6 +14,12 @@ const room_to_spare = berth.half_length - hull.reach
 const go_astern = "That's too fast. Go astern to slow her."
 const go_ahead = "That's too fast astern. Go ahead to slow her."
 
+const pass_a_line =
+  "A green number is a bollard within a throw. Stop her at the berth, and pass a line."
+
+const use_the_spring =
+  "The crew haul her in while a line is in hand. If they can't, make the bow spring fast."
+
 pub fn hint(world: World) -> Text {
   // Somebody who obeys must never drive her harder the way that she's already going.
   claim if result == go_astern { not (world.boat.velocity.dot(world.boat.heading) < 0.0) }
@@ -25,6 +31,19 @@ pub fn hint(world: World) -> Text {
       and not world.is_moored()
       and world.fenders.side == world.berth().side {
     (result == go_astern or result == go_ahead) == (world.boat.speed() > limit)
+  }
+
+  // Somebody who obeys must never make a throw that can't reach.
+  claim every line in Line.all {
+    if result == get_ashore(line) { world.lead(line).distance() <= 7.0 }
+  }
+
+  claim if result == pass_a_line {
+    any line in world.berth().required { world.lead(line).distance() <= 7.0 }
+  }
+
+  claim if result == use_the_spring {
+    world.state(:bow_spring) is :in_hand(_) or world.lead(:bow_spring).distance() <= 7.0
   }
 
   if news(world) is some(text) { return text }
@@ -61,9 +80,7 @@ fn news(world: World) -> Text? {
 }
 
 fn approaching(world: World) -> Text {
-  if world.berth().required.any(line => world.lead(line).is_in_range()) {
-    return "A green number is a bollard within a throw. Stop her at the berth, and pass a line."
-  }
+  if world.berth().required.any(line => world.lead(line).is_in_range()) { return pass_a_line }
 
   "Work her toward the box, no faster than you'd care to hit it."
 }
@@ -88,7 +105,7 @@ fn warping_in(world: World) -> Text {
   }
 
   if world.is_too_slack(:bow_spring) { return haul_in(:bow_spring) }
-  "The crew haul her in while a line is in hand. If they can't, make the bow spring fast."
+  use_the_spring
 }
 
 fn tying_up(world: World) -> Text {
@@ -105,7 +122,7 @@ fn tying_up(world: World) -> Text {
 
   if in_hand.first() is some(line) { return haul_in(line) }
   if required.first_where(line => world.state(line) is not :fast(_)) is some(line) {
-    return "Get the {line.label.lower_ascii()} ashore."
+    return get_ashore(line)
   }
 
   if world.helm.throttle != 0 {
@@ -115,4 +132,5 @@ fn tying_up(world: World) -> Text {
   }
 }
 
+fn get_ashore(line: Line) -> Text { "Get the {line.label.lower_ascii()} ashore." }
 fn haul_in(line: Line) -> Text { "Let the crew haul in the {line.label.lower_ascii()}." }

@@ -157,3 +157,39 @@ test "outside the box, he only has the bow spring made fast while it will reach"
   expect hint_after("{blowing_out}700")
     == "The crew haul her in while a line is in hand. The bow spring won't reach from here."
 }
+
+// This reads his words, so that it also covers a hint which the claims don't name.
+fn check_advice_on_throws(world: World) {
+  // A line that's in the news is still being coiled, so it can't be thrown.
+  if news(world) is not none { return }
+
+  said = hint(world).lower_ascii()
+  aboard = Line.all.filter(line => world.state(line) is not (:in_hand(_) | :fast(_)))
+  for line in aboard.filter(it => said.contains(it.label.lower_ascii())) {
+    expect said.contains("won't reach") == (world.lead(line).distance() > 7.0)
+  }
+
+  if not said.starts_with("get the") and not said.contains("until its number") { return }
+  wanted = aboard.filter(line => world.berth().required.has(line))
+  if wanted.first_where(line => world.lead(line).distance() <= 7.0) is some(line) {
+    expect said == "get the {line.label.lower_ascii()} ashore."
+  } else {
+    lead = world.lead(wanted[0])
+    is_astern = world.boat.aboard(lead.bollard).x < world.boat.aboard(lead.cleat).x
+    way = if is_astern { "astern" } else { "ahead" }
+    expect said.starts_with("the {wanted[0].label.lower_ascii()} won't reach. nudge {way} until")
+  }
+}
+
+test "whatever is done with a line ashore, he asks for the first throw that reaches, and no other" (
+  steps: [(Order, u8); 4],
+) {
+  set_time_limit(120s)
+  start = each("ferry_glide.0q0e880m360k0d560h0e340k0d0r260s200", "{blowing_out}500")
+  var world = (tape_text.parse(start) else panic("it was refused")).replay().world
+  for (order, tenths) in steps {
+    world = world.after_order(order)
+    for _ in 0..4 * Int(tenths % 64) { world = world.after_tick() }
+    check_advice_on_throws(world)
+  }
+}
