@@ -105,7 +105,11 @@ fn warping_in(world: World) -> Text {
   }
 
   if world.is_too_slack(:bow_spring) { return haul_in(:bow_spring) }
-  use_the_spring
+  if world.state(:bow_spring) is :in_hand(_) or world.lead(:bow_spring).is_in_range() {
+    return use_the_spring
+  }
+
+  "The crew haul her in while a line is in hand. The bow spring won't reach from here."
 }
 
 fn tying_up(world: World) -> Text {
@@ -121,15 +125,22 @@ fn tying_up(world: World) -> Text {
   }
 
   if in_hand.first() is some(line) { return haul_in(line) }
-  if required.first_where(line => world.state(line) is not :fast(_)) is some(line) {
+  to_throw = Line.all.filter(line => required.has(line) and world.state(line) is not :fast(_))
+  if to_throw.first_where(line => world.lead(line).is_in_range()) is some(line) {
     return get_ashore(line)
   }
 
+  if to_throw.first() is some(line) { return close_the_gap(world, line) }
   if world.helm.throttle != 0 {
     "All fast. Put her in neutral."
   } else {
     "Wait for her to lie still."
   }
+}
+
+fn close_the_gap(world: World, line: Line) -> Text {
+  way = if world.lead(line).span().dot(world.boat.heading) < 0.0 { "astern" } else { "ahead" }
+  "The {line.label.lower_ascii()} won't reach. Nudge {way} until its number is green."
 }
 
 fn get_ashore(line: Line) -> Text { "Get the {line.label.lower_ascii()} ashore." }

@@ -160,13 +160,14 @@ test "outside the box, he only has the bow spring made fast while it will reach"
 
 // This reads his words, so that it also covers a hint which the claims don't name.
 fn check_advice_on_throws(world: World) {
-  // A line that's in the news is still being coiled, so it can't be thrown.
-  if news(world) is not none { return }
-
   said = hint(world).lower_ascii()
   aboard = Line.all.filter(line => world.state(line) is not (:in_hand(_) | :fast(_)))
   for line in aboard.filter(it => said.contains(it.label.lower_ascii())) {
-    expect said.contains("won't reach") == (world.lead(line).distance() > 7.0)
+    if said.ends_with("coil it and try again.") {
+      expect world.state(line) is :coiling(_)
+    } else {
+      expect said.contains("won't reach") == (world.lead(line).distance() > 7.0)
+    }
   }
 
   if not said.starts_with("get the") and not said.contains("until its number") { return }
@@ -192,4 +193,16 @@ test "whatever is done with a line ashore, he asks for the first throw that reac
     for _ in 0..4 * Int(tenths % 64) { world = world.after_tick() }
     check_advice_on_throws(world)
   }
+}
+
+// She's level with the berth, pointing east or west. In the box itself, a bollard that lies astern
+// seems always to be within a throw, so this asks for the words directly.
+test "he has her nudged toward the bollard, whichever side she lies to" {
+  moored = demonstrations.tape(each(Lesson.first_landing, Lesson.wrong_side)).replay().world
+  expect Line.all.map(line => close_the_gap(moored, line)) == [
+    "The bow line won't reach. Nudge ahead until its number is green.",
+    "The bow spring won't reach. Nudge astern until its number is green.",
+    "The stern spring won't reach. Nudge ahead until its number is green.",
+    "The stern line won't reach. Nudge astern until its number is green.",
+  ]
 }
