@@ -219,6 +219,22 @@ test "a corner of her stern that slides past one of a neighbor's is only a scrap
     == "1:03 Scraped Gannet stern, 0.4 kn"
 }
 
+test "a ramming that stops her dead is a crash" {
+  (run, moment) = each(
+    ("blown_off.0f380j300k328", "0:23 Crashed into Gannet bow, 2.9 kn"),
+    ("blown_on.0p0f280h956", "0:29 Crashed into Puffin bow, 1.6 kn"),
+    (
+      "day-starboard-calm-E1-23.0q0l0g120k120j120k120l120m120n85",
+      "0:17 Crashed into Kittiwake bow, 4.4 kn",
+    ),
+  )
+  expect open_run(run).texts(css(".freezes button")).has(moment)
+}
+
+test "ramming the quay and then a neighbor is two contacts" {
+  expect open_run("blown_off.0f380j300k328").is_visible("Moments · 2 contacts")
+}
+
 fn advice_on(title: Str, run: Str) -> Text {
   tab = open_run(run)
   choose_moment(tab, title)

@@ -23,6 +23,12 @@ test "the skipper remarks on a kiss that turns into a bump" {
     == "0:46 | Bumped the quay. We'll look at that in the debrief."
 }
 
+test "the skipper calls a ramming that stops her dead a crash" {
+  tab = sail_at_helm("blown_off.0f380j300k328", 24)
+  expect text_of(tab, ".time, .skipper")
+    == "0:24 | Crashed into Gannet. We'll look at that in the debrief."
+}
+
 // At 1:05 she's at the back of the box, on her bow line.
 const hanging_back = "ferry_glide.0q0e880m360k0d560h0e340k0d0r260s400D80E120e120d0z80A600"
 
