@@ -75,6 +75,13 @@ pub spec fn ContactLog.is_blank(self) -> Bool {
 pub fn ContactLog.note(edit self, tick: Int, boat: Boat, touches: [Touch]) {
   claim @follows(old self, tick, boat, touches)
 
+  // Whatever else is touching, a tonne or more is never passed off as slower than it was.
+  claim every touch in touches {
+    if touch.force(boat).push.length() >= 9810.0 {
+      @latest(kind_of(touch)) is some(index) and not (touch.closing_speed(boat) > @all[index].speed)
+    }
+  }
+
   // All of a tick's touches belong to a contact that begins in it, so the listing comes first.
   @list(tick, boat, touches)
   @grade(tick, boat, touches)

@@ -113,3 +113,24 @@ test "two corners that slide past each other have the gentle one's speed, even a
   log.note(1, Boat { velocity: Vector(-0.125, -2.0) }, each([head_on, sliding], [sliding, head_on]))
   expect worst_of(log) == [(1, 1, -4.0, 0.125)]
 }
+
+test "beside a gentle touch, a fast one counts for speed and as a blow exactly if it's a tonne" (
+  millimeters: u8,
+  tenths: u8,
+) {
+  ramming = Boat { velocity: Vector(-0.125, -0.3 - F64(tenths % 32) / 10.0) }
+  gentle = Touch {
+    ..touch_at(-4.0, surface: :hull),
+    overlap: Overlap { outward: Vector(1.0, 0.0), depth: 0.01 },
+  }
+
+  depth = F64(millimeters % 64) / 1000.0
+  head_on = Touch { ..gentle, overlap: Overlap { outward: Vector(0.0, 1.0), depth } }
+  var log = ContactLog()
+  for tick in 0..50 { log.note(tick, Boat {}, [touch_at(-5.0, surface: :hull)]) }
+  log.note(50, ramming, each([head_on, gentle], [gentle, head_on]))
+
+  is_heavy = head_on.force(ramming).push.length() / 9.81 >= 1000.0
+  expect log.all.map(contact => (contact.tick, contact.speed))
+    == if is_heavy { [(0, 0.0), (50, -ramming.velocity.y)] } else { [(0, 0.125)] }
+}

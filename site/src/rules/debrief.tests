@@ -104,14 +104,17 @@ test "a short throw is frozen in the last tick of its flight" {
   expect debrief.timeline.at(39).state(:bow) == :flying(1)
 }
 
-// How fast the contact's part is closing on its obstacle, leaving out corners that slide past.
+// How fast the contact's part is closing on its obstacle, leaving out corners that slide past
+// with less than a tonne.
 fn plain_speed(contact: Contact, then: World) -> F64 {
   touches =
     then.touches().filter(it => it.obstacle == contact.obstacle and it.surface == contact.surface)
   gentle = touches.filter(it => it.closing_speed(then.boat) <= 0.5 * knot)
   var fastest = 0.0
   for touch in touches.filter(it => it.part() == contact.part) {
-    if gentle.has(touch) or gentle.all(it => (it.spot - touch.spot).length() >= 0.3) {
+    if gentle.has(touch)
+        or gentle.all(it => (it.spot - touch.spot).length() >= 0.3)
+        or touch.force(then.boat).push.length() / 9.81 >= 1000.0 {
       fastest = max(fastest, touch.closing_speed(then.boat))
     }
   }
