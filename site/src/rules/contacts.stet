@@ -3,7 +3,7 @@
 import ./boat { Boat }
 import ./hull { Part }
 import ./touch { Surface, Touch }
-import ./units { knot, ticks_per_second }
+import ./units { kilogram, knot, ticks_per_second }
 import ./vector { Vector }
 
 // A part that has been clear for longer than this makes a new contact when it touches again.
@@ -15,6 +15,9 @@ pub const gentle_speed = 0.5 * knot
 // Touches closer than this are at one place. That's more than another boat's corner can slide in a
 // tick, and less than the gap between two of her own.
 const place_size = 0.3
+
+// Corners that slide past each other press with less than this.
+const ramming_force = 1000.0 * kilogram
 
 // These go from the mildest to the worst.
 pub type Severity = kiss | bump | scrape | crash
@@ -172,9 +175,10 @@ fn is_blow(touch: Touch, boat: Boat, touches: [Touch], earlier: [Touch]) -> Bool
 }
 
 // Two corners that slide past each other can seem to meet head on, but then there's a gentle touch
-// at the same place.
+// at the same place. A ramming can have one too, and is told apart by its force.
 fn is_sliding_past(touch: Touch, boat: Boat, touches: [Touch]) -> Bool {
   touch.closing_speed(boat) > gentle_speed
+    and touch.force(boat).push.length() < ramming_force
     and touches.any(
       other => is_same_place(touch, other) and other.closing_speed(boat) <= gentle_speed
     )

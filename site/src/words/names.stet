@@ -3,7 +3,7 @@ import ../rules/contacts { Contact }
 import ../rules/helm { Notch }
 import ../rules/hull
 import ../rules/lines { Lead }
-import ../rules/units { knot, ticks_per_second }
+import ../rules/units { kilogram, knot, ticks_per_second }
 import ../rules/vector { Vector }
 import ../rules/world { LineMishap }
 
@@ -33,7 +33,7 @@ pub fn over(figure: F64, limit: F64) -> Text {
 }
 
 // People have a better feel for a weight than for newtons.
-pub fn kilograms(newtons: F64) -> Int { (newtons / 9.81).round().to_int_clamped() }
+pub fn kilograms(newtons: F64) -> Int { (newtons / kilogram).round().to_int_clamped() }
 
 pub fn line_state(state: lines.State, lead: Lead, needs_shortening: Bool = false) -> Text {
   if state.rope(lead) is some(rope) {
