@@ -153,6 +153,19 @@ test "a boat that bounced off the quay in neutral was taken by the wind" {
     == "0:24 | 0.9 kn | This was her closest, and then the wind took her. Get a line fast, and motor on it."
 }
 
+test "a bow that hits the quay at speed and blows straight out didn't run on past" {
+  expect missed_approach("blown_off.0p0e0j1020k0d800")
+    == "0:27 | 1.2 kn | This was her closest, and then the wind took her. Get a line fast, and motor on it."
+}
+
+test "a stern that's stopped by the quay didn't back on past" {
+  said = missed_approach("blown_on.0p0e0l160k780c440v260a160g440")
+  expect said.starts_with("0:44 |")
+  expect said.ends_with(
+    "| This was her closest before she drew off again. Going round beats forcing it."
+  )
+}
+
 test "one touch where midships meets the stern is one contact, and one force, midships" {
   tab = open_run("first_landing.0e780d380c280d0r0D240")
   expect text_of(tab, ".freezes .damage") == "0:41 Scraped the quay midships, 0.2 kn"
