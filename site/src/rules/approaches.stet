@@ -74,7 +74,8 @@ pub fn misses(track: [Fix], weather: Weather) -> List<Miss> {
   found
 }
 
-// She came within 8 m, was closest just where the miss says, and then lost 4 m.
+// She came within 8 m, was closest just where the miss says, and then lost 4 m, in the way that it
+// says.
 spec fn happened(miss: Miss, track: [Fix]) -> Bool {
   any lost in 0..track.size {
     any nearest in 0..lost {
@@ -82,7 +83,18 @@ spec fn happened(miss: Miss, track: [Fix]) -> Bool {
         and miss.distance == track[nearest].distance()
         and is_closest(track, nearest, lost)
         and track[lost].distance() >= track[nearest].distance() + 4.0
+        and is_borne_out(miss.cause, track[nearest], track[lost])
     }
+  }
+}
+
+// She's never said to have run past, or backed past, unless she went that way.
+spec fn is_borne_out(cause: Cause, closest: Fix, lost: Fix) -> Bool {
+  (moved, bow) = (lost.boat.position - closest.boat.position, closest.boat.heading)
+  match cause {
+    :overshot => bow.x * moved.x + bow.y * moved.y >= 1.0
+    :backed_past => bow.x * moved.x + bow.y * moved.y <= -1.0
+    else => true
   }
 }
 
@@ -107,6 +119,7 @@ fn explain(retreat: [Fix], weather: Weather) -> Miss {
 
   spec way = retreat[0].boat.velocity.dot(retreat[0].boat.heading)
   claim result.tick == retreat[0].tick and identical(result.distance, retreat[0].distance())
+  claim is_borne_out(result.cause, retreat[0], retreat[retreat.size - 1])
   claim (result.cause == :overshot) == (way > 0.8 * knot)
   claim (result.cause == :backed_past) == (way < -0.8 * knot and retreat[0].throttle < 0)
 
