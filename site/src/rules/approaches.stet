@@ -13,8 +13,10 @@ const near = 8.0
 const lost_ground = 4.0
 const regained_ground = 2.0
 
-// Any faster than this along her own length, and it's her own way that took her past.
+// It's her own way that took her past if she was faster than this along her own length, and then
+// got this many meters further in that direction.
 const passing_speed = 0.8 * knot
+const passing_distance = 1.0
 
 pub data Fix { tick: Int, boat: Boat, throttle: Notch = 0 }
 
@@ -118,13 +120,15 @@ fn explain(retreat: [Fix], weather: Weather) -> Miss {
   proved require not retreat.is_empty()
 
   spec way = retreat[0].boat.velocity.dot(retreat[0].boat.heading)
+  spec moved = retreat[retreat.size - 1].boat.position - retreat[0].boat.position
+  spec gained = moved.dot(retreat[0].boat.heading)
   claim result.tick == retreat[0].tick and identical(result.distance, retreat[0].distance())
   claim is_borne_out(result.cause, retreat[0], retreat[retreat.size - 1])
-  claim (result.cause == :overshot) == (way > 0.8 * knot)
-  claim (result.cause == :backed_past) == (way < -0.8 * knot and retreat[0].throttle < 0)
+  claim (result.cause == :overshot) == (way > 0.8 * knot and gained >= 1.0)
+  claim (result.cause == :backed_past)
+    == (way < -0.8 * knot and retreat[0].throttle < 0 and gained <= -1.0)
 
   // The weather only gets the blame if she drifted with it, and of the two, the stronger does.
-  spec moved = retreat[retreat.size - 1].boat.position - retreat[0].boat.position
   spec is_current_stronger =
     retreat[0].force_of(:current, weather) > retreat[0].force_of(:wind, weather)
   claim if result.cause == :blown_away {
@@ -143,9 +147,10 @@ fn explain(retreat: [Fix], weather: Weather) -> Miss {
   was_blown = was_adrift and goes_with(drift, weather.wind)
   was_swept = was_adrift and goes_with(drift, weather.current)
   speed = closest.boat.speed()
-  cause: Cause = if closest.boat.speed_ahead() > passing_speed {
+  (headway, advance) = (closest.boat.speed_ahead(), drift.dot(closest.boat.heading))
+  cause: Cause = if headway > passing_speed and advance >= passing_distance {
     :overshot
-  } else if closest.boat.speed_ahead() < -passing_speed and closest.throttle < 0 {
+  } else if headway < -passing_speed and advance <= -passing_distance and closest.throttle < 0 {
     :backed_past
   } else if was_blown and was_swept {
     if closest.force_of(:current, weather) > closest.force_of(:wind, weather) {

@@ -60,12 +60,13 @@ test "when the two forces are equal, it's the wind" {
   expect explain(track, weather).cause == :blown_away
 }
 
-// She points east, and then drifts that way with the current.
+// She points east, and then drifts with the current, which is astern if she's going astern.
 fn cause_at(knots_ahead: F64, knots_sideways: F64, throttle: Notch) -> Cause {
-  var track = track_at([1, 3, 6])
+  east = if knots_ahead < 0.0 { -1.0 } else { 1.0 }
+  var track = track_at([east, 3.0 * east, 6.0 * east])
   track[0].boat.velocity = Vector(knots_ahead, knots_sideways) * knot
   track[0].throttle = throttle
-  explain(track, Weather { current: Vector(1.0, 0.0) }).cause
+  explain(track, Weather { current: Vector(east, 0.0) }).cause
 }
 
 test cause_at {
@@ -76,6 +77,27 @@ test cause_at {
   -0.81, 0.0, -1 => :backed_past
   -2.0, 0.0, 0   => :swept_away
   -2.0, 0.0, 1   => :swept_away
+}
+
+// She points north, and is this far ahead of that place, and well to one side, when she has lost
+// it.
+fn cause_after(knots_ahead: F64, meters_ahead: F64) -> Cause {
+  bow = Vector(0.0, -1.0)
+  closest = Boat { heading: bow, velocity: bow * knots_ahead * knot }
+  lost = Boat { position: Vector(6.0, -meters_ahead) }
+  explain(
+    [Fix { tick: 0, boat: closest, throttle: -1 }, Fix { tick: 1, boat: lost }],
+    Weather {},
+  ).cause
+}
+
+test cause_after {
+  2.0, 1.0    => :overshot
+  2.0, 0.99   => :stood_off
+  2.0, -4.0   => :stood_off
+  -2.0, -1.0  => :backed_past
+  -2.0, -0.99 => :stood_off
+  -2.0, 4.0   => :stood_off
 }
 
 test "a second approach begins only once she has won back two meters" {

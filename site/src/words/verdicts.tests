@@ -1,3 +1,4 @@
+import ../rules/berth
 import ../rules/boat { Side }
 import ../rules/day { Current, Day, Stream }
 import ../rules/debrief { Debrief }
@@ -46,6 +47,15 @@ test "lines to shorten come after lines to make fast" {
     == "Still to do: make 1 line fast, shorten 1 line, go to neutral, lie still for five seconds."
 }
 
+// The first point of her track after a miss at which she has lost 4 m.
+fn where_lost(report: Debrief, frozen: World) -> Vector {
+  closest = (frozen.boat.position - berth.center).length()
+  lost = report.track.first_where(
+    fix => fix.tick > frozen.tick and (fix.boat.position - berth.center).length() >= closest + 4.0
+  )
+  lost?.boat.position else panic("she never lost it")
+}
+
 // Sails as the skipper does for so many seconds, and then leaves the throttle at `notch`.
 fn check_advice_on_misses(lesson: Lesson, seconds: Size, notch: Notch) {
   var run = demonstrations.tape(lesson).up_to(seconds * ticks_per_second).replay()
@@ -61,8 +71,10 @@ fn check_advice_on_misses(lesson: Lesson, seconds: Size, notch: Notch) {
     // This is measured from where she was a tick before.
     knots =
       -frozen.boat.aboard(report.timeline.at(freeze.tick - 1).boat.position).x / tick_seconds / knot
-    expect said.contains("Go astern") == (knots > 0.8)
-    expect said.contains("Come out of astern") == (knots < -0.8 and frozen.helm.throttle < 0)
+    ahead = frozen.boat.aboard(where_lost(report, frozen)).x
+    expect said.contains("Go astern") == (knots > 0.8 and ahead >= 1.0)
+    expect said.contains("Come out of astern")
+      == (knots < -0.8 and frozen.helm.throttle < 0 and ahead <= -1.0)
     expect said.contains("making {shown}") or said.starts_with("This was her closest")
   }
 }
