@@ -166,6 +166,23 @@ test "a stern that's stopped by the quay didn't back on past" {
   )
 }
 
+test "a breath of wind or current that she's outrunning isn't blamed" {
+  (run, instruments) = each(
+    ("day-port-E1-slack-open.0p0e1000d280b400d900", "0:43 | 1.6 kn"),
+    ("day-port-E2-slack-open.0p0e1000d280b400d900", "0:43 | 1.6 kn"),
+    ("day-port-calm-W1-open.0p0e1000d280b360d900", "0:41 | 1.5 kn"),
+  )
+  expect missed_approach(run)
+    == "{instruments} | This was her closest before she drew off again. Going round beats forcing it."
+}
+
+test "a current that she's only a little faster than still took her" {
+  expect missed_approach(
+    "day-starboard-calm-E4-17.0q0e0j280f0l380d220e0h300d0i100c0k20E40s180F22d2400"
+  )
+    == "0:44 | 0.8 kn | This was her closest, and then the current took her. Get the bow line fast sooner."
+}
+
 test "one touch where midships meets the stern is one contact, and one force, midships" {
   tab = open_run("first_landing.0e780d380c280d0r0D240")
   expect text_of(tab, ".freezes .damage") == "0:41 Scraped the quay midships, 0.2 kn"
