@@ -218,3 +218,27 @@ test line_named_for {
   :starboard, :east => "Get the bow line fast sooner."
   :starboard, :west => "Get the stern line fast sooner."
 }
+
+// She's backed through the berth and left in neutral, in a wind and a current from ahead.
+test "whatever the weather, it's only blamed if it could have carried her from where she's frozen" (
+  wind: u8,
+  current: u8,
+  backing: u8,
+) {
+  set_time_limit(120s)
+  (knots, tenths) = (wind % 12, current % 12)
+  air = if knots == 0 { "calm" } else { "E{knots}" }
+  water = if tenths == 0 { "slack" } else { "W{tenths}" }
+  link = "day-port-{air}-{water}-open.0p0e1000d280b{400 - Int(backing)}d900"
+  report = Debrief(tape_text.parse(link) else panic("it was refused"))
+  for freeze in report.freezes.filter(it => it.event is :miss(_)) {
+    frozen = report.timeline.at(freeze.tick)
+    said = advice(freeze.event, report.timeline)
+
+    // Both go west, which is toward negative x.
+    pushing = -frozen.forces().filter(it => it.source == :wind).sum(it => it.push.x) / 9.81
+    outrunning = -frozen.boat.velocity.x / knot - F64(tenths) / 10.0
+    if said.contains("the wind took her") { expect pushing >= 3.0 }
+    if said.contains("the current took her") { expect outrunning <= 0.5 }
+  }
+}
