@@ -3,7 +3,7 @@ import ./berth
 import ./boat { Boat }
 import ./force { Source }
 import ./helm { Notch }
-import ./units { knot }
+import ./units { kilogram, knot }
 import ./vector { Vector }
 import ./weather { Weather }
 
@@ -17,6 +17,11 @@ const regained_ground = 2.0
 // got this many meters further in that direction.
 const passing_speed = 0.8 * knot
 const passing_distance = 1.0
+
+// A wind that pushes her less than this didn't take her, and nor did a current that she's
+// outrunning by more than this.
+const least_push = 3.0 * kilogram
+const most_outrunning = 0.5 * knot
 
 pub data Fix { tick: Int, boat: Boat, throttle: Notch = 0 }
 
@@ -128,24 +133,37 @@ fn explain(retreat: [Fix], weather: Weather) -> Miss {
   claim (result.cause == :backed_past)
     == (way < -0.8 * knot and retreat[0].throttle < 0 and gained <= -1.0)
 
-  // The weather only gets the blame if she drifted with it, and of the two, the stronger does.
+  // The weather only gets the blame if it could have carried her, and of the two, the stronger
+  // does.
+  spec could_be_wind =
+    goes_with(moved, weather.wind) and retreat[0].push_downwind(weather) >= 3.0 * 9.81
+  spec could_be_current = goes_with(moved, weather.current)
+    and retreat[0].boat.velocity.dot(weather.current.unit()) - weather.current.length()
+      <= 0.5 * knot
   spec is_current_stronger =
     retreat[0].force_of(:current, weather) > retreat[0].force_of(:wind, weather)
   claim if result.cause == :blown_away {
-    goes_with(moved, weather.wind)
-      and not (goes_with(moved, weather.current) and is_current_stronger)
+    could_be_wind and not (could_be_current and is_current_stronger)
   }
 
   claim if result.cause == :swept_away {
-    goes_with(moved, weather.current)
-      and (not goes_with(moved, weather.wind) or is_current_stronger)
+    could_be_current and (not could_be_wind or is_current_stronger)
+  }
+
+  // If one of them is ruled out, the other still gets the blame.
+  spec is_mostly_neutral = retreat.count(fix => fix.throttle != 0) * 2 < retreat.size
+  claim if result.cause == :stood_off {
+    not (is_mostly_neutral and (could_be_wind or could_be_current))
   }
 
   closest = retreat[0]
   drift = retreat[retreat.size - 1].boat.position - closest.boat.position
   was_adrift = retreat.count(fix => fix.throttle != 0) * 2 < retreat.size
-  was_blown = was_adrift and goes_with(drift, weather.wind)
-  was_swept = was_adrift and goes_with(drift, weather.current)
+  was_blown =
+    was_adrift and goes_with(drift, weather.wind) and closest.push_downwind(weather) >= least_push
+  was_swept = was_adrift
+    and goes_with(drift, weather.current)
+    and closest.outrunning(weather.current) <= most_outrunning
   speed = closest.boat.speed()
   (headway, advance) = (closest.boat.speed_ahead(), drift.dot(closest.boat.heading))
   cause: Cause = if headway > passing_speed and advance >= passing_distance {
@@ -171,6 +189,18 @@ fn explain(retreat: [Fix], weather: Weather) -> Miss {
 
 fn Fix.force_of(self, source: Source, weather: Weather) -> F64 {
   weather.forces(@boat, @tick).filter(it => it.source == source).sum(it => it.push.length())
+}
+
+// How hard the wind is pushing her the way that it blows. This is negative if she's the faster.
+fn Fix.push_downwind(self, weather: Weather) -> F64 {
+  weather.forces(@boat, @tick)
+    .filter(it => it.source == :wind)
+    .sum(it => it.push.dot(weather.wind.unit()))
+}
+
+// How much faster than the current she's going its way.
+fn Fix.outrunning(self, current: Vector) -> F64 {
+  @boat.velocity.dot(current.unit()) - current.length()
 }
 
 fn goes_with(drift: Vector, flow: Vector) -> Bool { drift.unit().dot(flow.unit()) > 0.7 }

@@ -26,14 +26,14 @@ test "one long retreat is one miss" { expect missed_at([9, 0, 4, 5, 7, 9, 11, 20
 test "the cause is her speed, or else whatever she drifted with" {
   var track = track_at([1, 3, 6])
   (along, against) = (Vector(1.0, 0.0), Vector(-1.0, 0.0))
-  expect explain(track, Weather { wind: along, current: against }).cause == :blown_away
-  expect explain(track, Weather { wind: against, current: along }).cause == :swept_away
+  expect explain(track, Weather { wind: along * 5.0, current: against }).cause == :blown_away
+  expect explain(track, Weather { wind: against * 5.0, current: along }).cause == :swept_away
   expect explain(track, Weather {}).cause == :stood_off
 
   for edit fix in track { fix.throttle = 1 }
-  expect explain(track, Weather { wind: along }).cause == :stood_off
+  expect explain(track, Weather { wind: along * 5.0 }).cause == :stood_off
   track[0].boat.velocity = along
-  expect explain(track, Weather { wind: along }).cause == :overshot
+  expect explain(track, Weather { wind: along * 5.0 }).cause == :overshot
 }
 
 // She lies still and points east at this tick, and then drifts that way with both. A wind of 10 m/s
@@ -58,6 +58,36 @@ test "when the two forces are equal, it's the wind" {
   weather = Weather { wind: Vector(11.055415967851333, 0.0), current: Vector(1.0, 0.0) }
   expect track[0].force_of(:wind, weather) == track[0].force_of(:current, weather)
   expect explain(track, weather).cause == :blown_away
+}
+
+// She's backing east in neutral, with the wind and the current behind her. All three are in knots.
+// It takes 4.97 knots of wind over her stern to push with 3 kg.
+fn cause_when_backing(sternway: F64, wind: F64, current: F64) -> Cause {
+  east = Vector(knot, 0.0)
+  var track = track_at([1, 3, 6])
+  track[0].boat = Boat { ..track[0].boat, heading: Vector(-1.0, 0.0), velocity: east * sternway }
+  explain(track, Weather { wind: east * wind, current: east * current }).cause
+}
+
+test cause_when_backing {
+  1.0, 5.98, 0.0 => :blown_away
+  1.0, 5.96, 0.0 => :stood_off
+  // The air is holding her back with over 3 kg.
+  7.0, 1.0, 0.0  => :stood_off
+  1.0, 0.0, 0.51 => :swept_away
+  1.0, 0.0, 0.49 => :stood_off
+  // In each of these, the one that's ruled out has the greater force.
+  2.0, 8.0, 1.0  => :blown_away
+  0.0, 4.9, 0.1  => :swept_away
+}
+
+test "a wind only counts for what it pushes her its own way" {
+  // She's crossing a breeze of 3 knots at 4, so most of its force is holding her back.
+  var track = track_at([1, 3, 6])
+  track[0].boat.velocity = Vector(0.0, 4.0 * knot)
+  weather = Weather { wind: Vector(3.0 * knot, 0.0) }
+  expect track[0].force_of(:wind, weather) > 3.0 * kilogram
+  expect explain(track, weather).cause == :stood_off
 }
 
 // She points east, and then drifts with the current, which is astern if she's going astern.
