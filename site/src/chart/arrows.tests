@@ -1,4 +1,4 @@
-import test_tabs { BrowserTab, css, wait }
+import test_tabs { BoundingBox, BrowserTab, css, wait }
 import ../helpers { choose_moment, drawn_boat, is_within, numbers_in, open_run, take_helm, text_of }
 
 test "going astern draws the engine's arrow aft and the prop walk's to port, from the propeller"
@@ -102,4 +102,26 @@ test "in the debrief, nothing lies over the chart on any screen, even the longes
   check_chart_is_clear(tab)
   tab.click("Whole track")
   check_chart_is_clear(tab)
+}
+
+// From a point to the nearest part of a box, and to its middle.
+fn distances_to(box: BoundingBox, x: F64, y: F64) -> (F64, F64) {
+  nearest = Vector(x.clamp(box.x, box.x + box.width), y.clamp(box.y, box.y + box.height))
+  middle = Vector(box.x + box.width / 2.0, box.y + box.height / 2.0)
+  ((nearest - Vector(x, y)).length(), (middle - Vector(x, y)).length())
+}
+
+test "in a head-on crash, the label nearest the ring is the impact's" with test_tabs {
+  set_time_limit(120s)
+  (width, height) = each((1280, 800), (390, 700))
+  tab = open_run("day-starboard-NW16g-slack-open.g3330359800.0e0l0m1800")
+  tab.resize(width, height)
+  choose_moment(tab, "Crashed into the quay")
+  ring = tab.bounding_box(css(".contact-mark"))
+  distances = tab.bounding_boxes(css(".tag rect"))
+    .map(tag => distances_to(tag, ring.x + ring.width / 2.0, ring.y + ring.height / 2.0))
+  own = tab.texts(css(".tag text")).find("Bow impact 2,432 kg") else panic("it has no label")
+  expect distances.size == 5
+  expect distances.count(it => it.0 <= distances[own].0 or it.1 <= distances[own].1) == 1
+  check_labels_are_readable(tab)
 }
