@@ -1,5 +1,8 @@
 import test_tabs { BoundingBox, BrowserTab, css, wait }
 import ../helpers { choose_moment, drawn_boat, is_within, numbers_in, open_run, take_helm, text_of }
+import ../rules/debrief { Debrief }
+import ../rules/tape_text
+import ../words/names
 
 test "going astern draws the engine's arrow aft and the prop walk's to port, from the propeller"
     with test_tabs {
@@ -124,4 +127,55 @@ test "in a head-on crash, the label nearest the ring is the impact's" with test_
   expect distances.size == 5
   expect distances.count(it => it.0 <= distances[own].0 or it.1 <= distances[own].1) == 1
   check_labels_are_readable(tab)
+}
+
+// In meters, since this is read from the chart itself. The labels are the last things on it.
+fn plate_of(tab: BrowserTab, from_last: Int) -> BoundingBox {
+  [x, y, width, height] = ["x", "y", "width", "height"].map(
+    name => numbers_in(tab, ".tag:nth-last-child({from_last}) rect", name)[0]
+  ) else panic("a plate has four figures")
+  BoundingBox { x, y, width, height }
+}
+
+fn check_nearest_label(tab: BrowserTab, name: Str) {
+  (x, y) = (numbers_in(tab, ".contact-mark", "cx")[0], numbers_in(tab, ".contact-mark", "cy")[0])
+  captions = tab.texts(css(".tag text"))
+  plates = List.filled_by(captions.size, index => plate_of(tab, captions.size - index))
+  own = captions.find_where(it => it.starts_with(name)) else panic("it has no label")
+  gaps = plates.map(plate => distances_to(plate, x, y).0)
+  expect gaps.count(gap => gap <= gaps[own]) == 1
+  expect plates.all(plate => plates.count(other => other.overlaps(plate)) == 1)
+}
+
+// Between them, these touch with every part and surface, at all angles, with lines pulling, and
+// with as little as 2 kg.
+const knocks = [
+  "first_landing.0p0e1000d280b920",
+  "first_landing.0e780d380c280d0r0D360",
+  "first_landing.26p0e765d180j237c215d0r0D102g174u4s0E297",
+  "blown_on.0p0f280h956",
+  "blown_on.0p0e0l160k780c440v260a160g440",
+  "blown_off.0p0e0j267y499c24k0d373t242C162w0n0e376o70G134s0E277r0D80e76w0",
+  "homecoming.0q0e0l1000k460c0v134",
+  "day-starboard-calm-E1-23.0q0l0g120k120j120k120l120m120n85",
+]
+
+test "at every contact, on any screen, the label nearest the ring is that contact's own force"
+    with test_tabs {
+  set_time_limit(120s)
+  run = each(knocks)
+  tab = open_run(run)
+  freezes = Debrief(tape_text.parse(run) else panic("it was refused")).freezes
+  for (width, height) in [(1280, 800), (390, 700), (800, 390)] {
+    tab.resize(width, height)
+    for index, freeze in freezes {
+      :contact(contact) = freeze.event else continue
+      tab.click(css("#freeze-{index} button"))
+      kind = if contact.surface == :fender { "fender" } else { "impact" }
+      for _ in 0..2 {
+        check_nearest_label(tab, "{names.part(contact.part)} {kind}")
+        tab.click("Whole track")
+      }
+    }
+  }
 }
