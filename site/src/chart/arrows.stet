@@ -1,26 +1,42 @@
 // The forces on the boat, each drawn from the place where it acts.
+import ../rules/contacts { Contact }
 import ../rules/hull
 import ../rules/vector { Vector }
 import ../rules/world { World }
 import ../words/readings { Reading }
 import ./camera { Frame }
 import ./labels { Label }
+import ./marks { ContactMark }
 import ./svg
 
 // A smaller force than this would only be clutter.
 const least_kilograms = 3
 
-pub view Arrows(world: World, frame: Frame) {
+// A contact that's being shown gets a ring, with the label of its own force beside it.
+pub view Arrows(world: World, frame: Frame, contact: Contact? = none) {
   var window_size = Window.size()
-  live shown = readings.of(world).filter(reading => reading.kilograms >= least_kilograms)
+  live ring = contact.map(it => world.boat.on_chart(it.spot))
+  live own = contact.map(it => it.surface.source(it.part))
+
+  // The contact's own force is shown however light it is, and comes first so as to get its place.
+  live shown = readings.of(world)
+    .filter(reading => reading.kilograms >= least_kilograms or reading.force.source == @own)
+    .sorted_by(reading => reading.force.source != @own)
 
   // A label keeps one size on the screen, however much of the harbor is showing.
   live label_height = frame.width / labels_across(@window_size.0, @window_size.1)
-  live wanted = @shown.map(reading => label_for(reading, @label_height))
+  live wanted = @shown.map(reading => {
+    label = label_for(reading, @label_height)
+    if @ring is some(ring) and reading.force.source == @own {
+      Label.at_ring(ring, reading.force.push, label.size)
+    } else {
+      label
+    }
+  })
 
   // They stay a little inside the chart's edge, where a caption or a button may begin.
   live inside = Frame { ..frame, width: frame.width * 0.99 }
-  live tags = labels.spread(@wanted, @inside, hull.outline_of(world.boat))
+  live tags = labels.spread(@wanted, @inside, hull.outline_of(world.boat), ring: @ring)
 
   task watch_size {
     loop {
@@ -29,6 +45,7 @@ pub view Arrows(world: World, frame: Frame) {
     }
   }
 
+  if @ring is some(ring) { <ContactMark at={ring}/> }
   for i, reading in @shown { <Leader reading={reading} label={@tags[i]}/> }
   for reading in @shown { <Arrow reading={reading}/> }
   for i, reading in @shown { <Tag reading={reading} label={@tags[i]}/> }
@@ -70,9 +87,11 @@ view Arrow(reading: Reading) {
 }
 
 view Leader(reading: Reading, label: Label) {
+  live start = if label.is_pinned { reading.force.at } else { tip_of(reading) }
+
   <polyline
     class="leader"
-    points={svg.points([tip_of(reading), label.nearest_to(tip_of(reading))])}
+    points={svg.points([@start, label.nearest_to(@start)])}
     stroke={readings.color_of(reading.force.source)}
   />
 }

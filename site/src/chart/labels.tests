@@ -28,3 +28,21 @@ test "where there's no gap beside the boat, labels lie over her and not over eac
   placed = spread(List.filled(each(2..=12), label), sight, ship)
   expect placed.all(one => placed.count(other => other.overlaps(one)) == 1)
 }
+
+test "labels that are too many for one column go to the chart's edge, and not over each other" {
+  placed = spread(List.filled(30, Label { center: Vector {}, size: Vector(4.0, 1.0) }), sight, deck)
+  expect placed.all(one => placed.count(other => other.overlaps(one)) == 1)
+}
+
+test "wherever a ring is and the other labels want to be, the ring's own is nearest to it" (
+  spot: (i8, i8),
+  push: i8,
+  places: List<(i8, i8)>,
+) {
+  (ring, size) = (Vector(F64(spot.0) / 9.0, F64(spot.1) / 13.0), Vector(8.0, 1.5))
+  others = places.map(((x, y)) => Label { center: ring + Vector(F64(x), F64(y)) / 10.0, size })
+  own = Label.at_ring(ring, Vector(1.0, F64(push)), size)
+  gaps =
+    spread([own] + others, sight, deck, ring: ring).map(it => (it.nearest_to(ring) - ring).length())
+  expect gaps[1..].all(gap => gap > gaps[0])
+}

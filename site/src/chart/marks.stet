@@ -3,6 +3,7 @@ import ../rules/approaches { Fix }
 import ../rules/hull
 import ../rules/units { ticks_per_second }
 import ../rules/vector { Vector }
+import ./labels
 import ./svg
 
 // Her outline is left behind every so often, which shows how she turned and slowed.
@@ -16,5 +17,5 @@ pub view Track(track: [Fix]) {
 }
 
 pub view ContactMark(at: Vector) {
-  <circle class="contact-mark" cx={at.x} cy={at.y} r="0.75"/>
+  <circle class="contact-mark" cx={at.x} cy={at.y} r={labels.ring_radius}/>
 }

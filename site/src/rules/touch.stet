@@ -1,6 +1,6 @@
 // Where the boat presses on something solid, and how hard that pushes back.
 import ./boat { Boat }
-import ./force { Force }
+import ./force { Force, Source }
 import ./hull { Fenders, Part }
 import ./shape { Overlap, Shape }
 import ./vector { Vector }
@@ -11,6 +11,10 @@ pub data Obstacle { name: Text, shape: Shape }
 pub table Surface | stiffness: F64 | damping: F64 | friction: F64 {
   fender          | 18_000.0       | 4.0          | 0.15
   hull            | 140_000.0      | 1.2          | 0.3
+}
+
+pub fn Surface.source(self, part: Part) -> Source {
+  if self == :fender { :fender(part) } else { :impact(part) }
 }
 
 // Friction fades below this sliding speed, so that it doesn't flip from tick to tick.
@@ -86,7 +90,7 @@ pub fn Touch.force(self, boat: Boat) -> Force {
   along = @overlap.outward.quarter_turn()
   sliding = (boat.velocity_at(@at).dot(along) / sliding_speed).clamp(-1.0, 1.0)
   Force {
-    source: if @surface == :fender { :fender(@part()) } else { :impact(@part()) },
+    source: @surface.source(@part()),
     at: @at,
     push: (@overlap.outward - along * (sliding * @surface.friction)) * pressure,
   }

@@ -2,7 +2,6 @@ import icons { Icon }
 import ../chart/arrows { Arrows }
 import ../chart/camera
 import ../chart/chart { Chart }
-import ../chart/marks { ContactMark }
 import ../state/review
 import ../state/session
 import ../words/demonstrations
@@ -55,6 +54,7 @@ fn caption() -> Text {
 view FrozenChart() {
   var shows_all = false
   live world = review.shown
+  live contact = if review.freeze?.event is some(:contact(shown)) { some(shown) } else { none }
   live whole_track = camera.showing(review.report.track.map(fix => fix.boat.position))
   live frame = if @shows_all {
     @whole_track
@@ -66,10 +66,7 @@ view FrozenChart() {
 
   <div class="sea">
     <Chart world={@world} frame={@frame} track={review.report.track}>
-      if review.freeze?.event is some(:contact(contact)) {
-        <ContactMark at={@world.boat.on_chart(contact.spot)}/>
-      }
-      <Arrows world={@world} frame={@frame}/>
+      <Arrows world={@world} frame={@frame} contact={@contact}/>
     </Chart>
     <Instruments world={@world}/>
     <p class="settings caption glass">
