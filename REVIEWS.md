@@ -1,5 +1,8 @@
 # Reviews
 
+The five bugs below have since been fixed. The owner settled the questions as built, and README.md
+gives them as limits.
+
 ## 2027-01-08, at 8541f0d
 
 Each run is given as the part of its link after the "#". Both bugs were seen on the built site in
