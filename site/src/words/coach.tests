@@ -97,8 +97,10 @@ test "however she's handled, the skipper remarks for three seconds on each grade
 
 test "a scrape is remarked on as it begins, and again as it becomes a crash" {
   run = "first_landing.26p0e765d180j237c215d0r0D102g174u4s0E"
-  expect hint_after("{run}223") == "Scraped Gannet. We'll look at that in the debrief."
-  expect hint_after("{run}224") == "Crashed into Gannet. We'll look at that in the debrief."
+
+  // Gannet's corner is closing at 1.7 knots, with 708 kg and then with 1,369 kg.
+  expect hint_after("{run}220") == "Scraped Gannet. We'll look at that in the debrief."
+  expect hint_after("{run}221") == "Crashed into Gannet. We'll look at that in the debrief."
 }
 
 // This is 0 for a line that isn't ashore.
