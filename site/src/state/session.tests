@@ -1,5 +1,5 @@
 import test_tabs { BrowserTab, css, wait }
-import ../helpers { choose_moment, drawn_boat, open_day, set_day, text_of }
+import ../helpers { choose_moment, drawn_boat, open_day, set_day, take_helm, text_of }
 
 with test_tabs
 
@@ -96,4 +96,28 @@ test "attempts in different gusts are all on one day, whose briefing shows the s
   }
 
   expect text_of(tab, ".recent .weather") == "16 kn from NW, gusting · Slack"
+}
+
+// The clock, and the switches on the chart that are on.
+fn clock_and_switches(tab: BrowserTab) -> Text { text_of(tab, ".time, .tools [aria-pressed=true]") }
+
+test "the helm and the debrief each have their own triple speed, and the forces stay on" {
+  tab = take_helm("First landing")
+  for key in ["v", "t"] { tab.press(key) }
+  wait(2s)
+  expect clock_and_switches(tab) == "0:06 | Forces | 3× speed"
+
+  tab.click("Stop and debrief")
+  expect clock_and_switches(tab) == "0:06"
+  for button in ["3× speed", "Play"] { tab.click(button) }
+  wait(1s)
+  expect clock_and_switches(tab) == "0:03 | 3× speed"
+
+  tab.click("Retake last 10 s")
+  expect clock_and_switches(tab) == "0:00 | Forces | Pause"
+  for button in ["Go on", "3× speed"] { tab.click(button) }
+  wait(1s)
+  expect clock_and_switches(tab) == "0:03 | Forces | 3× speed"
+  tab.click("Start over")
+  expect clock_and_switches(tab) == "0:00 | Forces"
 }

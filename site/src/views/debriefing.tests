@@ -84,6 +84,12 @@ test "a crash is marked on the quay's face, with an arrow that pushes her off" {
   expect tab.texts(css(".forces td"))[2].ends_with("↻")
 }
 
+test "a friend's run is headed as shared, with the stars that it earned" {
+  tab = open_run("first_landing.0e780d380c280d0r0D260s0E600")
+  expect text_of(tab, "hgroup .eyebrow").starts_with("A shared run")
+  expect text_of(tab, "h2, .score .won") == "★ | Moored, with damage"
+}
+
 test "the helm's keys do nothing in the debrief, and trying again starts afresh" {
   tab = crash_and_debrief()
   for key in ["up", "f", "1"] { tab.press(key) }
@@ -269,6 +275,38 @@ fn advice_on(title: Str, run: Str) -> Text {
   tab = open_run(run)
   choose_moment(tab, title)
   text_of(tab, ".skipper")
+}
+
+test "a kiss and a good ending each get a word of praise" {
+  tab = open_run("first_landing.0p0e800d400c200d0r0D280s0E800")
+  tab.click(css(".freezes time", text: "0:32"))
+  expect text_of(tab, ".skipper") == "A touch at 0.3 kn. That's what fenders are for."
+  choose_moment(tab, "All fast")
+  expect text_of(tab, ".time, .skipper")
+    == "0:47 | In the box, in neutral and made fast. That's a boat alongside."
+}
+
+test "a crash on a fender, a parted line and leaving the harbor each have their advice" {
+  (run, moment, said) = each(
+    (
+      "first_landing.0p0g800",
+      "Crashed into the quay",
+      "0:14 | No fender is made for 1.8 kn. Take the way off her much sooner.",
+    ),
+    (
+      "first_landing.0p0e761d202c388d0r0D228a234s0E107",
+      "Bow line parted",
+      "0:45 | A rope isn't a brake. Slow her first, and take up the strain gently.",
+    ),
+    (
+      "ferry_glide.0g1600",
+      "Left the harbor",
+      "0:30 | The berth is back there. Next time, slow down and turn sooner.",
+    ),
+  )
+  tab = open_run(run)
+  choose_moment(tab, moment)
+  expect text_of(tab, ".time, .skipper") == said
 }
 
 test "somebody who threw on green isn't told to wait for green" {

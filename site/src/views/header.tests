@@ -1,5 +1,5 @@
 import test_tabs { BrowserTab, css }
-import ../helpers { choose_moment, is_within, open_phone, text_of }
+import ../helpers { choose_moment, is_within, open_phone, take_helm, text_of }
 
 with test_tabs
 
@@ -75,4 +75,21 @@ test "the name stays in sight when the debrief scrolls down to a moment" {
   expect tab.bounding_box(css(".app")).y < -100.0
   check_in_sight(tab, "First landing")
   expect not tab.bounding_box(css("header")).overlaps(tab.bounding_box(css(".chart")))
+}
+
+// A title that's out of sight is a single pixel, which is kept for a screen reader.
+fn shows_title(tab: BrowserTab, width: Int, height: Int) -> Bool {
+  tab.resize(width, height)
+  tab.bounding_box(css("h1")).width > 1.0
+}
+
+test "the title gives up its row in a short window, and in a narrow one at the helm" {
+  set_time_limit(120s)
+  tab = take_helm("First landing")
+  expect not shows_title(tab, 767, 800) and not shows_title(tab, 1280, 479)
+  expect shows_title(tab, 768, 800) and shows_title(tab, 1280, 480)
+
+  tab.click("Stop and debrief")
+  expect shows_title(tab, 767, 800) and shows_title(tab, 1280, 480)
+  expect not shows_title(tab, 1280, 479)
 }

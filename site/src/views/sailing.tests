@@ -17,6 +17,37 @@ test "a boat that's too fast is told to go astern, and to go ahead once she's ba
   expect text_of(tab, ".time, .skipper") == "0:44 | That's too fast astern. Go ahead to slow her."
 }
 
+test "the skipper talks her through the end of a landing" {
+  (seconds, said) = each(
+    (25, "A green number is a bollard within a throw. Stop her at the berth, and pass a line."),
+    (42, "Wait for her to lie still."),
+    (44, "That's it. Hands off, and let her settle."),
+  )
+  tab = sail_at_helm("first_landing.0p0e800d400c200d0r0D280s0E800", Size(seconds))
+  expect text_of(tab, ".time, .skipper") == "0:{seconds} | {said}"
+}
+
+test "outside the box with a line ashore, the skipper says how to bring her in" {
+  (run, seconds, said) = each(
+    (
+      "first_landing.0p0e920d240c240d0r0D200",
+      38,
+      "0:38 | She's past the box. Ease any line that holds her there, and nudge astern.",
+    ),
+    (
+      "blown_off.0p0e0j860k0d280c0v320w0n0e200",
+      38,
+      "0:38 | Steer away from the quay, and motor slow ahead against the spring.",
+    ),
+    (
+      "blown_off.27p0e0j717m124k0d261c0v155m162n0e700r0D62n298",
+      60,
+      "1:00 | She's the wrong way round. Let go, and turn her.",
+    ),
+  )
+  expect text_of(sail_at_helm(run, Size(seconds)), ".time, .skipper") == said
+}
+
 test "the skipper remarks on a kiss that turns into a bump" {
   tab = sail_at_helm("first_landing.0p0e761d202c388d0r0D228a234s0E107", 46)
   expect text_of(tab, ".time, .skipper")
