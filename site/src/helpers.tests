@@ -1,8 +1,8 @@
+// Ways to open the page, work its controls and read it back.
 import test_tabs { BoundingBox, BrowserTab, css, open_blank_tab, open_tab, wait }
 import ./rules/day_text
-import ./rules/recording
-import ./rules/tape_text
 import ./rules/world { Order }
+import ./samples { tape_of }
 import ./words/briefings
 import ./words/days
 import ./words/names
@@ -61,8 +61,6 @@ pub fn open_run(run: Str) -> BrowserTab {
   tab.set_frame_rate(4)
   tab
 }
-
-fn tape_of(run: Str) -> recording.Tape { tape_text.parse(run) else panic("the link was refused") }
 
 pub fn sail_at_helm(run: Str, seconds: Size) -> BrowserTab {
   tab = match tape_of(run).exercise {

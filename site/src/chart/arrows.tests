@@ -1,7 +1,6 @@
 import test_tabs { BoundingBox, BrowserTab, css, wait }
 import ../helpers { choose_moment, drawn_boat, is_within, numbers_in, open_run, take_helm, text_of }
-import ../rules/debrief { Debrief }
-import ../rules/tape_text
+import ../samples { debrief_of }
 import ../words/names
 
 test "going astern draws the engine's arrow aft and the prop walk's to port, from the propeller"
@@ -165,7 +164,7 @@ test "at every contact, on any screen, the label nearest the ring is that contac
   set_time_limit(120s)
   run = each(knocks)
   tab = open_run(run)
-  freezes = Debrief(tape_text.parse(run) else panic("it was refused")).freezes
+  freezes = debrief_of(run).freezes
   for (width, height) in [(1280, 800), (390, 700), (800, 390)] {
     tab.resize(width, height)
     for index, freeze in freezes {

@@ -1,3 +1,4 @@
+import ../samples { contact_of }
 import ./shape { Overlap }
 
 const closing = Boat { velocity: Vector(1.0, -0.25) }
@@ -33,16 +34,7 @@ test "a contact's speed counts her swing, and not her sliding along" {
 }
 
 fn severity(surface: Surface, knots: F64) -> Severity {
-  Contact {
-    tick: 0,
-    obstacle: "",
-    part: :bow,
-    surface,
-    worst_tick: 0,
-    spot: Vector {},
-    speed: knots * knot,
-    graded_tick: 0,
-  }.severity()
+  contact_of(surface, knots * knot).severity()
 }
 
 expect severity(:fender, 0.5) == :kiss

@@ -1,3 +1,4 @@
+import ../samples { sail_for }
 import ../words/demonstrations
 import ./boat { Side }
 import ./force { Source }
@@ -130,7 +131,7 @@ fn rough_run(lesson: Lesson, has_fenders: Bool, bursts: [(Notch, Notch)]) -> Deb
   for (throttle, wheel) in bursts {
     run.give(:throttle(throttle))
     run.give(:wheel(wheel))
-    for _ in 0..5 * ticks_per_second { run.tick() }
+    sail_for(edit run, 5 * ticks_per_second)
   }
 
   Debrief(run.tape)

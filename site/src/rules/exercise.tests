@@ -1,8 +1,7 @@
+import ../samples { debrief_of, gusty_landing, gusty_orders, same_in_steady_wind }
 import ../words/names
 import ../words/verdicts
 import ./day { Current, Wind }
-import ./debrief { Debrief }
-import ./tape_text
 import ./vector { Vector }
 
 test "she starts as in First landing for port, and The awkward side for starboard" (day: Day) {
@@ -43,8 +42,6 @@ test "the lines that are required are those that hold her against the weather" (
   expect day.has_current_astern() == (ahead[1] > 0.01)
 }
 
-fn debrief_of(run: Str) -> Debrief { Debrief(tape_text.parse(run) else panic("it was refused")) }
-
 fn moments(run: Str) -> List<Text> {
   debrief_of(run).freezes.map(freeze => {
     "{names.clock(freeze.tick)} {verdicts.title(freeze.event)}, {verdicts.detail(freeze.event)}"
@@ -70,9 +67,9 @@ test "the controls that hit Puffin in a short gap miss her in a long one" {
   expect wide.size == 2 and wide.all(it => it.starts_with("0:23") and it.contains("the quay"))
 }
 
-const timed = "0q0e0j180f0m220k340e240v40w40x40f0h40w200r20d0z260A60c0n80s260d0l40D100E200"
-
-fn ending_on(name: Str) -> Vector { debrief_of("{name}.{timed}").replay.world.boat.position }
+fn ending_on(name: Str) -> Vector {
+  debrief_of("{name}.{gusty_orders}").replay.world.boat.position
+}
 
 // Links that have been shared end just where they always have.
 test ending_on {
@@ -82,14 +79,13 @@ test ending_on {
 }
 
 test "a run that's timed for the usual gusts doesn't come off in others" {
-  other = debrief_of("day-starboard-NW16g-E8-20.g2147516416.{timed}")
+  other = debrief_of("day-starboard-NW16g-E8-20.g2147516416.{gusty_orders}")
   expect other.stars() < 3 and other.replay.world.setup.weather.gusts == 0x8000_8000
 }
 
 test "a run that's timed for the gusts crashes in a steady wind" {
-  (gusty, steady) = ("day-starboard-NW16g-E8-20.{timed}", "day-starboard-NW16-E8-20.{timed}")
-  expect moments(gusty) == ["0:36 Kissed the quay, stern, 0.3 kn", "0:59 All fast, "]
-  expect debrief_of(gusty).stars() == 3
-  expect contacts(steady).size == 3 and debrief_of(steady).stars() == 1
-  expect contacts(steady)[0] == "0:32 Crashed into the quay, stern, 1.3 kn"
+  expect moments(gusty_landing) == ["0:36 Kissed the quay, stern, 0.3 kn", "0:59 All fast, "]
+  expect debrief_of(gusty_landing).stars() == 3
+  expect contacts(same_in_steady_wind).size == 3 and debrief_of(same_in_steady_wind).stars() == 1
+  expect contacts(same_in_steady_wind)[0] == "0:32 Crashed into the quay, stern, 1.3 kn"
 }

@@ -1,18 +1,14 @@
+import ../samples { sail_for, tape_of }
 import ../words/demonstrations
-import ./tape_text
 import ./timeline { Timeline }
 import ./world { Outcome }
 
-fn Recording.run(edit self, ticks: Int) {
-  for _ in 0..ticks { @tick() }
-}
-
 test "the tape has each order, and the time before it" {
   var recording = Recording(:lesson(:first_landing))
-  recording.run(3)
+  sail_for(edit recording, 3)
   recording.give(:throttle(1))
   recording.give(:wheel(-2))
-  recording.run(5)
+  sail_for(edit recording, 5)
   expect recording.tape.entries
     == [Entry { wait: 3, order: :throttle(1) }, Entry { wait: 0, order: :wheel(-2) }]
   expect recording.tape.last_wait == 5 and recording.world.tick == 8
@@ -22,10 +18,10 @@ test "a replay of any handling has the same contacts" (steps: List<(Order, u8)>)
   // She's driven into the quay first, so that there are always contacts to compare.
   var recording = Recording(:lesson(:first_landing))
   recording.give(:throttle(3))
-  recording.run(700)
+  sail_for(edit recording, 700)
   for (order, ticks) in steps {
     recording.give(order)
-    recording.run(ticks)
+    sail_for(edit recording, ticks)
   }
 
   expect not recording.world.contacts.all.is_empty()
@@ -35,7 +31,7 @@ test "a replay of any handling has the same contacts" (steps: List<(Order, u8)>)
 test "nothing is recorded after the end" {
   var recording = Recording(:lesson(:ferry_glide))
   recording.give(:throttle(3))
-  recording.run(2000)
+  sail_for(edit recording, 2000)
   ended = copy recording
   recording.give(:throttle(0))
   recording.tick()
@@ -48,13 +44,13 @@ test "a tape that's cut short is the tape as it was then" (
 ) {
   var recording = Recording(:lesson(:first_landing))
   for (order, ticks) in before {
-    recording.run(ticks % 8)
+    sail_for(edit recording, ticks % 8)
     recording.give(order)
   }
 
   earlier = copy recording
   for (order, ticks) in after {
-    recording.run(1 + ticks % 8)
+    sail_for(edit recording, 1 + ticks % 8)
     recording.give(order)
   }
 
@@ -65,7 +61,7 @@ fn ended_by(outcome: Outcome) -> Recording {
   if outcome == :complete { return demonstrations.tape(:first_landing).replay() }
   var recording =
     Recording(:lesson(if outcome == :left_harbor { :ferry_glide } else { :first_landing }))
-  while not recording.is_over() { recording.tick() }
+  sail_for(edit recording, time_limit)
   recording
 }
 
@@ -85,7 +81,7 @@ test "a replay stops at each kind of ending, whatever is added to the tape" {
 }
 
 test "a line that's let go from the hand pulls nothing more, and can't be passed until it's coiled" {
-  tape = tape_text.parse("first_landing.0p0e780d380c280d0r80u80r120") else panic("it was refused")
+  tape = tape_of("first_landing.0p0e780d380c280d0r80u80r120")
   run = Timeline(tape.replay())
   let_go = 38 * ticks_per_second
   expect run.at(let_go - 1).state(:bow) is :in_hand(_)

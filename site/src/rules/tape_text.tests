@@ -1,3 +1,4 @@
+import ../samples { tape_of }
 import ./day { Day, Wind }
 
 test "a tape reads back as it was written" (
@@ -11,7 +12,7 @@ test "a tape reads back as it was written" (
 }
 
 test "the letters keep their meanings" {
-  tape = parse("blown_on.0e520k0p1G80") else panic("it was refused")
+  tape = tape_of("blown_on.0e520k0p1G80")
   expect tape.entries.map(entry => entry.order)
     == [:throttle(1), :wheel(0), :fenders(:port), :line(:stern, :let_go)]
 }
@@ -26,7 +27,7 @@ test "so does every other letter that a link can hold" {
   }
 
   text = "homecoming.0a0b0c0d0e0f0g0h0i0j0k0l0m0n0o0p0q0r0s0t0u0v0w0x0y0z0A0B0C0D0E0F0G0"
-  tape = parse(text) else panic("it was refused")
+  tape = tape_of(text)
   expect tape.entries.map(entry => entry.order) == expected and write(tape) == text
 }
 

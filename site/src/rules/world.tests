@@ -1,11 +1,7 @@
+import ../samples { after_ticks }
 import ../words/readings
 import ./lessons { Lesson }
 import ./vector { Vector }
-
-fn World.after_ticks(take self, count: Int) -> World {
-  for _ in 0..count { self = @after_tick() }
-  self
-}
 
 // She lies still in the first lesson's berth, with both of its lines fast and a little slack.
 fn tied_up(exercise: Exercise = :lesson(:first_landing)) -> World {
@@ -17,13 +13,13 @@ fn tied_up(exercise: Exercise = :lesson(:first_landing)) -> World {
 }
 
 test "the task is complete after five seconds moored, and not a tick sooner" {
-  expect tied_up().after_ticks(199).outcome() is none
-  expect tied_up().after_ticks(200).outcome() == :complete
+  expect after_ticks(tied_up(), 199).outcome() is none
+  expect after_ticks(tied_up(), 200).outcome() == :complete
 }
 
 test "a required line that's only in hand, or let go, leaves the task open" {
   order = Order.line(each(Line.bow, Line.stern), each(Work.ease, Work.let_go))
-  expect tied_up().after_order(order).after_ticks(400).outcome() is none
+  expect after_ticks(tied_up().after_order(order), 400).outcome() is none
 }
 
 test "each lesson needs just its own lines fast, and not too slack" {
@@ -52,9 +48,9 @@ test "each lesson needs just its own lines fast, and not too slack" {
 }
 
 test "a touch of the throttle starts the five seconds again, even with no tick in between" {
-  world = tied_up().after_ticks(199).after_order(:throttle(each(-1, 1))).after_order(:throttle(0))
-  expect world.after_ticks(199).outcome() is none
-  expect world.after_ticks(200).outcome() == :complete
+  world = after_ticks(tied_up(), 199).after_order(:throttle(each(-1, 1))).after_order(:throttle(0))
+  expect after_ticks(world, 199).outcome() is none
+  expect after_ticks(world, 200).outcome() == :complete
 }
 
 test "she isn't moored if she's outside the box, the wrong way round, moving or swinging" {
@@ -75,13 +71,13 @@ test "motoring against the bow spring, steering away from the quay, swings the s
   for order in [Order.fenders(:port), :throttle(1), :wheel(3)] { world = world.after_order(order) }
   world.states[Int(Line.bow_spring)] = :fast(world.lead(:bow_spring).distance())
 
-  world = world.after_ticks(40 * ticks_per_second)
+  world = after_ticks(world, 40 * ticks_per_second)
   expect world.berth().holds(world.boat) and berth.is_still(world.boat)
   expect world.boat.heading.degrees().abs() < 5.0
 }
 
 test "running out to sea ends the attempt, and so do ten minutes" {
-  expect World(:lesson(:ferry_glide)).after_order(:throttle(3)).after_ticks(1400).outcome()
+  expect after_ticks(World(:lesson(:ferry_glide)).after_order(:throttle(3)), 1400).outcome()
     == :left_harbor
   expect World { ..World(:lesson(:blown_on)), tick: 24_000 }.outcome() == :out_of_time
 }
@@ -100,7 +96,7 @@ test "ramming the quay at full speed is a crash, and she doesn't go through it" 
 test "no handling makes the simulation blow up" (exercise: Exercise, steps: List<(Order, u8)>) {
   var world = tied_up(exercise: exercise)
   for (order, ticks) in steps {
-    world = world.after_order(order).after_ticks(ticks)
+    world = after_ticks(world.after_order(order), ticks)
     expect world.boat.speed() < 4.0 and world.boat.spin.abs() < 1.5
 
     // This sails on after she has left the harbor, so she can round the quay's end, 200 m along.
@@ -111,7 +107,7 @@ test "no handling makes the simulation blow up" (exercise: Exercise, steps: List
 test "in any handling, every line's force points at its bollard" (steps: List<(Order, u8)>) {
   var world = tied_up(exercise: :lesson(:blown_off))
   for (order, ticks) in steps {
-    world = world.after_order(order).after_ticks(ticks)
+    world = after_ticks(world.after_order(order), ticks)
     for force in world.forces() {
       :line(line) = force.source else continue
       toward = (world.berth().bollard(line) - force.at).unit()

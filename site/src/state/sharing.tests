@@ -2,6 +2,7 @@ import test_tabs { BrowserTab, css, open_tab, wait }
 import ../helpers {
   choose_moment, crash_and_debrief, drawn_boat, follow_link, open_day, settings, text_of,
 }
+import ../samples { gusty_landing, same_in_steady_wind }
 
 with test_tabs
 
@@ -52,9 +53,6 @@ test "a link that was edited to go on after she's moored ends where she was moor
   expect text_of(tab, "nav button:first-child .won") == ""
 }
 
-const gusty_landing = "day-starboard-NW16g-E8-20."
-  + "0q0e0j180f0m220k340e240v40w40x40f0h40w200r20d0z260A60c0n80s260d0l40D100E200"
-
 test "an older link to a gusting day is watched in the conditions that it was sailed in" {
   tab = open_day("day-port-S5-W2-open")
   tab.visit("/#{gusty_landing}")
@@ -66,14 +64,13 @@ test "an older link to a gusting day is watched in the conditions that it was sa
 }
 
 test "the helm can be taken in the conditions of a day's link" {
-  steady = gusty_landing.replace("NW16g", "NW16")
   tab = open_day("day-port-S5-W2-open")
-  tab.visit("/#{steady}")
+  tab.visit("/#{same_in_steady_wind}")
   watched = text_of(tab, ".freezes button")
   expect watched.starts_with("0:32 Crashed into the quay") and watched.ends_with("All fast")
 
   tab.click("Take the helm")
-  follow_link(tab, steady, 60)
+  follow_link(tab, same_in_steady_wind, 60)
   expect text_of(tab, ".freezes button") == watched
   expect text_of(tab, ".score .won") == "★"
   expect text_of(tab, ".actions button")

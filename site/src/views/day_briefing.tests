@@ -3,6 +3,7 @@ import ../helpers {
   Drawn, drawn_boat, follow_link, is_within, numbers_in, open_day, open_lesson, open_phone, set_day,
   settings, text_of,
 }
+import ../samples { same_in_steady_wind }
 
 with test_tabs
 
@@ -101,12 +102,10 @@ test "a lesson has its own weather, and Your day is as it was left" {
 }
 
 test "the same orders on a steady day make the same contacts in every attempt" {
-  run = "day-starboard-NW16-E8-20."
-    + "0q0e0j180f0m220k340e240v40w40x40f0h40w200r20d0z260A60c0n80s260d0l40D100E200"
   tab = open_day("day-starboard-NW16-E8-20")
   for button in ["Take the helm", "Try again"] {
     tab.click(button)
-    follow_link(tab, run, 60)
+    follow_link(tab, same_in_steady_wind, 60)
     expect tab.is_visible("Moments · 3 contacts") and text_of(tab, ".score .won") == "★"
     expect tab.texts(css(".freezes button"))[0] == "0:32 Crashed into the quay stern, 1.3 kn"
   }

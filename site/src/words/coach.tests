@@ -2,16 +2,16 @@ import ../rules/contacts
 import ../rules/helm { Notch }
 import ../rules/lessons { Lesson }
 import ../rules/lines { Work }
-import ../rules/tape_text
 import ../rules/timeline { Timeline }
 import ../rules/world { Order }
+import ../samples { after_ticks, tape_of }
 import ./demonstrations
 
 // Gives each group of orders, and then waits for its number of seconds.
 fn sail(take world: World, steps: [(List<Order>, Int)]) -> World {
   for (orders, seconds) in steps {
     for order in orders { world = world.after_order(order) }
-    for _ in 0..seconds * ticks_per_second { world = world.after_tick() }
+    world = after_ticks(world, seconds * ticks_per_second)
   }
 
   world
@@ -50,10 +50,7 @@ test "the way to slow her follows her motion, whatever the throttle says" {
   expect hint(backing.after_order(order)) == "That's too fast astern. Go ahead to slow her."
 }
 
-fn hint_after(link: Str) -> Text {
-  tape = tape_text.parse(link) else panic("it was refused")
-  hint(tape.replay().world)
-}
+fn hint_after(run: Str) -> Text { hint(tape_of(run).replay().world) }
 
 test "with a line ashore, a boat that's too fast isn't told to go faster still" {
   // She's coming in at 2 knots, short of the box, and then backing at 1.6 knots, past it.
@@ -128,8 +125,7 @@ fn check_advice_on_lines(world: World) {
 }
 
 // All four lines were made fast as they landed, and the wind is putting her into the box.
-const blown_in = (tape_text.parse("blown_on.0p0e0l120k420d900c160d280r0v0z0D41s0w0A0E1279")
-  else panic("it was refused"))
+const blown_in = tape_of("blown_on.0p0e0l120k420d900c160d280r0v0z0D41s0w0A0E1279")
 
 test "whatever is done with the lines, the skipper has a slack one eased, and never made fast" (
   delay: u8,
@@ -139,7 +135,7 @@ test "whatever is done with the lines, the skipper has a slack one eased, and ne
   check_advice_on_lines(world)
   for (line, work, ticks) in steps {
     world = world.after_order(:line(line, work))
-    for _ in 0..ticks % 64 { world = world.after_tick() }
+    world = after_ticks(world, ticks % 64)
     check_advice_on_lines(world)
   }
 }
@@ -189,10 +185,10 @@ test "whatever is done with a line ashore, he asks for the first throw that reac
 ) {
   set_time_limit(120s)
   start = each("ferry_glide.0q0e880m360k0d560h0e340k0d0r260s200", "{blowing_out}500")
-  var world = (tape_text.parse(start) else panic("it was refused")).replay().world
+  var world = tape_of(start).replay().world
   for (order, tenths) in steps {
     world = world.after_order(order)
-    for _ in 0..4 * Int(tenths % 64) { world = world.after_tick() }
+    world = after_ticks(world, 4 * Int(tenths % 64))
     check_advice_on_throws(world)
   }
 }

@@ -1,9 +1,9 @@
 import ../rules/day { Day, Wind }
 import ../rules/weather { Gusts }
+import ../samples { after_ticks }
 
 test "going astern, the readings match the sums done by hand" {
-  var world = World(:lesson(:first_landing)).after_order(:throttle(-2))
-  for _ in 0..40 { world = world.after_tick() }
+  world = after_ticks(World(:lesson(:first_landing)).after_order(:throttle(-2)), 40)
 
   // 1300 N is 133 kg. The walk is 35% of that, and acts four meters aft.
   expect of(world)[..2].map(reading => (reading.name, reading.kilograms, reading.turning))

@@ -6,24 +6,13 @@ import ../rules/exercise { Exercise }
 import ../rules/helm { Notch }
 import ../rules/lessons { Lesson }
 import ../rules/recording { Recording }
-import ../rules/tape_text
 import ../rules/units { knot, tick_seconds, ticks_per_second }
 import ../rules/vector { Vector }
+import ../samples { contact_of, debrief_of, sail_for, tape_of }
 import ./demonstrations
 
 fn excuse(side: Side?, spot: Vector) -> Text {
-  scrape = Contact {
-    tick: 0,
-    obstacle: "the quay",
-    part: :bow,
-    surface: :hull,
-    worst_tick: 0,
-    spot,
-    speed: 0.1,
-    graded_tick: 0,
-  }
-
-  on_contact(scrape, Fenders { side, ticks_out: 80 })
+  on_contact(contact_of(:hull, 0.1, spot: spot), Fenders { side, ticks_out: 80 })
 }
 
 test "the advice on a scrape says why the fenders didn't help" {
@@ -41,8 +30,7 @@ test "an attempt that's given up lists what was left" {
 
 test "lines to shorten come after lines to make fast" {
   // Only the bow line is passed, and she's left in gear.
-  tape =
-    tape_text.parse("blown_on.0p0e0l120k420d900c160d280r41s1279e0") else panic("it was refused")
+  tape = tape_of("blown_on.0p0e0l120k420d900c160d280r41s1279e0")
   expect advice(:ending(none), Timeline(tape.replay()))
     == "Still to do: make 1 line fast, shorten 1 line, go to neutral, lie still for five seconds."
 }
@@ -60,7 +48,7 @@ fn where_lost(report: Debrief, frozen: World) -> Vector {
 fn check_advice_on_misses(lesson: Lesson, seconds: Size, notch: Notch) {
   var run = demonstrations.tape(lesson).up_to(seconds * ticks_per_second).replay()
   run.give(:throttle(notch))
-  for _ in 0..30 * ticks_per_second { run.tick() }
+  sail_for(edit run, 30 * ticks_per_second)
 
   report = Debrief(run.tape)
   for freeze in report.freezes.filter(it => it.event is :miss(_)) {
@@ -99,20 +87,16 @@ fn advice_in(run: Recording, wanted: Str) -> List<Text> {
     .map(freeze => advice(freeze.event, report.timeline))
 }
 
-fn Recording.sail_for(edit self, ticks: Int) {
-  for _ in 0..ticks { @tick() }
-}
-
 test "whenever a line is thrown in passing, only one that wasn't green is told to wait" (
   line: lines.Line,
   delay: u8,
 ) {
   var run = Recording(:lesson(:first_landing))
   run.give(:throttle(2))
-  run.sail_for(700 + 2 * Int(delay))
+  sail_for(edit run, 700 + 2 * Int(delay))
   was_green = run.world.lead(line).is_in_range()
   run.give(:line(line, :pass))
-  run.sail_for(2 * ticks_per_second)
+  sail_for(edit run, 2 * ticks_per_second)
   for said in advice_in(run, "{line.label} fell short") {
     expect said.contains("Wait for green") == not was_green
   }
@@ -127,20 +111,19 @@ test "whenever the fenders are hung, a scrape is put down to how they were as it
   early = each(-10..=2)
   var run = tape.up_to(scraping_tick - early).replay()
   run.give(:fenders(:port))
-  run.sail_for(ticks_per_second)
+  sail_for(edit run, ticks_per_second)
   said = advice_in(run, "Scraped the quay")[0]
   expect said.contains(if early > 0 { "still going out" } else { "were stowed" })
 }
 
 test "a contact that gets worse is put down to how the fenders were at its worst" {
-  tape = tape_text.parse("first_landing.26p0e765d180j237c215d0r0D102g174u4s0E297")
-    else panic("it was refused")
+  tape = tape_of("first_landing.26p0e765d180j237c215d0r0D102g174u4s0E297")
   ramming = tape.replay().world.contacts.all[2]
 
   // They're taken in once she's scraping along Gannet, and before she rams her.
   var run = tape.up_to(ramming.tick).replay()
   run.give(:fenders(none))
-  run.sail_for(ramming.worst_tick - ramming.tick)
+  sail_for(edit run, ramming.worst_tick - ramming.tick)
   expect advice_in(run, "Crashed into Gannet")
     == ["Bare hull, at 3.3 kn. The fenders were stowed, so hang them before you come in."]
 }
@@ -153,18 +136,7 @@ fn reads_as_over(said: Str, limit: F64) -> Bool {
 
 test "a bump's speed always reads as more than half a knot" {
   for hundredths in 51..=119 {
-    speed = F64(hundredths) / 100.0 * knot
-    bump = Contact {
-      tick: 1,
-      obstacle: "the quay",
-      part: :bow,
-      surface: :fender,
-      worst_tick: 1,
-      spot: Vector {},
-      speed,
-      graded_tick: 1,
-    }
-
+    bump = contact_of(:fender, F64(hundredths) / 100.0 * knot)
     expect reads_as_over(on_contact(bump, Fenders {}), 0.5)
   }
 }
@@ -175,15 +147,15 @@ test "a throw from out of range always reads as more than seven meters" {
   run.give(:throttle(2))
 
   // Her stern passes out of range at the first of these ticks.
-  run.sail_for(each(877..890))
+  sail_for(edit run, each(877..890))
   run.give(:line(:stern, :pass))
-  run.sail_for(ticks_per_second)
+  sail_for(edit run, ticks_per_second)
   expect reads_as_over(advice_in(run, "Stern line fell short")[0], 7.0)
 }
 
 // The time of the run's one miss, the wind's and the current's kilograms there, and the advice.
 fn miss_in(run: Str) -> (Text, List<Int>, Text) {
-  report = Debrief(tape_text.parse(run) else panic("it was refused"))
+  report = debrief_of(run)
   [freeze] = report.freezes.filter(it => it.event is :miss(_)) else panic("there isn't just one")
   kilograms = report.timeline.at(freeze.tick)
     .forces()
@@ -230,7 +202,7 @@ test "whatever the weather, it's only blamed if it could have carried her from w
   air = if knots == 0 { "calm" } else { "E{knots}" }
   water = if tenths == 0 { "slack" } else { "W{tenths}" }
   link = "day-port-{air}-{water}-open.0p0e1000d280b{400 - Int(backing)}d900"
-  report = Debrief(tape_text.parse(link) else panic("it was refused"))
+  report = debrief_of(link)
   for freeze in report.freezes.filter(it => it.event is :miss(_)) {
     frozen = report.timeline.at(freeze.tick)
     said = advice(freeze.event, report.timeline)
