@@ -1,5 +1,5 @@
 import test_tabs { css, open_tab, wait }
-import ./helpers { Drawn, drawn_boat, numbers_in, open_lesson, take_helm, text_of }
+import ./helpers { Drawn, choose_lesson, drawn_boat, numbers_in, open_lesson, take_helm, text_of }
 
 with test_tabs
 
@@ -12,7 +12,7 @@ test "a briefing shows its lesson's boat, weather and lines, and nothing moves y
   expect text_of(tab, ".goal strong") == "bow line, stern spring, stern line"
   expect numbers_in(tab, ".track", "points").starts_with([17.0, 12.0])
 
-  tab.click(css("nav span", text: "Spring her in"))
+  choose_lesson(tab, "Spring her in")
   expect text_of(tab, ".instruments dd") == "0:00 | 1.5 kn | 13 kn from N | Slack"
 }
 

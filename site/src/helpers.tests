@@ -11,7 +11,7 @@ import ./words/names
 pub fn open_lesson(title: Str) -> BrowserTab {
   tab = open_tab("/")
   tab.set_frame_rate(4)
-  tab.click(css("nav span", text: title))
+  choose_lesson(tab, title)
   tab
 }
 
@@ -47,18 +47,20 @@ pub fn settings(tab: BrowserTab) -> Text {
   text_of(tab, ".dials section:first-child [aria-pressed=true], .reading")
 }
 
-pub fn open_phone() -> BrowserTab {
-  tab = open_blank_tab()
-  tab.add_touch_screen()
-  tab.resize(390, 800)
-  tab.set_frame_rate(4)
-  tab
-}
-
 // `run` is the part of a shared link after its "#".
 pub fn open_run(run: Str) -> BrowserTab {
   tab = open_tab("/#{run}")
   tab.set_frame_rate(4)
+  tab
+}
+
+// With no `run`, it opens at the first lesson's briefing.
+pub fn open_phone(width: Int, height: Int, run: Str = "") -> BrowserTab {
+  tab = open_blank_tab()
+  tab.add_touch_screen()
+  tab.resize(width, height)
+  tab.set_frame_rate(4)
+  tab.visit("/#{run}")
   tab
 }
 
@@ -102,6 +104,7 @@ fn give(tab: BrowserTab, order: Order) {
   }
 }
 
+pub fn choose_lesson(tab: BrowserTab, title: Str) { tab.click(css("nav span", text: title)) }
 pub fn choose_moment(tab: BrowserTab, title: Str) { tab.click(css(".freezes strong", text: title)) }
 
 pub fn text_of(tab: BrowserTab, selector: Str) -> Text { tab.texts(css(selector)).join(" | ") }
@@ -111,6 +114,10 @@ pub fn numbers_in(tab: BrowserTab, selector: Str, attribute: Str) -> List<F64> {
   text = tab.attribute(css(selector), attribute) else panic("the attribute is missing")
   spaced = text.bytes.map(byte => if byte is '0'..='9' | '.' | '-' { byte } else { ' ' })
   spaced.utf8_lossy().words().list().filter_map(word => word.to_float())
+}
+
+pub fn window_of(width: Int, height: Int) -> BoundingBox {
+  BoundingBox { x: 0.0, y: 0.0, width: F64(width), height: F64(height) }
 }
 
 // This allows half a pixel, since the browser rounds.

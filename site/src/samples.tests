@@ -18,6 +18,9 @@ pub const gusty_orders =
 pub const gusty_landing = "day-starboard-NW16g-E8-20.{gusty_orders}"
 pub const same_in_steady_wind = "day-starboard-NW16-E8-20.{gusty_orders}"
 
+// This has the longest words in the briefing and on the instruments.
+pub const wordiest_day = "day-starboard-NW20g-W15-16.0"
+
 // A contact of her bow with the quay.
 pub fn contact_of(surface: Surface, speed: F64, spot: Vector = Vector {}) -> Contact {
   Contact {

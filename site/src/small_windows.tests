@@ -1,19 +1,9 @@
 // A test's click reaches a button wherever it is, so these scroll as a person would, and look.
 import test_tabs { BoundingBox, BrowserTab, css, wait }
-import ./helpers { is_within, open_phone, text_of }
+import ./helpers { is_within, open_phone, text_of, window_of }
+import ./samples { wordiest_day }
 
 with test_tabs
-
-fn open_window(width: Int, height: Int, run: Str) -> BrowserTab {
-  tab = open_phone()
-  tab.resize(width, height)
-  tab.visit("/#{run}")
-  tab
-}
-
-fn window_of(width: Int, height: Int) -> BoundingBox {
-  BoundingBox { x: 0.0, y: 0.0, width: F64(width), height: F64(height) }
-}
 
 // Turns the wheel over `area` until the match at `index` has come up into `room`, and returns where
 // that leaves it.
@@ -71,7 +61,7 @@ fn check_debrief_can_be_reached(tab: BrowserTab, window: BoundingBox) {
 test "on a small phone on its side, scrolling shows all of the debrief, and its buttons work" {
   set_time_limit(120s)
   (width, height) = each((592, 280), (546, 263), (568, 320), (320, 240))
-  tab = open_window(width, height, "")
+  tab = open_phone(width, height)
   tab.click("Take the helm")
   wait(5s)
   tab.click("Stop and debrief")
@@ -93,7 +83,7 @@ fn check_boat_is_in_sight(tab: BrowserTab, window: BoundingBox) {
 
 test "on a small phone on its side, the boat is in sight when a replay first freezes" {
   set_time_limit(120s)
-  tab = open_window(592, 280, "first_landing.0p0e1000d280b920")
+  tab = open_phone(592, 280, run: "first_landing.0p0e1000d280b920")
   wait(38s)
   expect text_of(tab, ".freezes [aria-pressed=true] strong") == "Bumped the quay"
   check_boat_is_in_sight(tab, window_of(592, 280))
@@ -119,7 +109,7 @@ fn check_stage_can_be_reached(tab: BrowserTab, window: BoundingBox) {
 test "in any window, scrolling shows each of the debrief's buttons, moments and rows" {
   set_time_limit(120s)
   width = each(widths)
-  tab = open_window(width, 800, "day-starboard-NW16g-W15-open.g3330359800.0e0l0m1800")
+  tab = open_phone(width, 800, run: "day-starboard-NW16g-W15-open.g3330359800.0e0l0m1800")
   tab.click(css(".freezes li:last-child button"))
   for height in heights {
     tab.resize(width, height)
@@ -131,7 +121,7 @@ test "in any window, scrolling shows each of the debrief's buttons, moments and 
 test "in any window, scrolling shows each button of a briefing and of the helm" {
   set_time_limit(120s)
   width = each(widths)
-  tab = open_window(width, 800, "day-starboard-NW20g-W15-16.0")
+  tab = open_phone(width, 800, run: wordiest_day)
   for button in ["Change the day", "Take the helm"] {
     tab.click(button)
     if button == "Take the helm" { tab.click("Pause") }
@@ -146,7 +136,7 @@ test "in any window, scrolling shows each button of a briefing and of the helm" 
 test "in any window, a replay leaves the chart where it was" {
   set_time_limit(120s)
   width = each(widths)
-  tab = open_window(width, 800, "")
+  tab = open_phone(width, 800)
   for index, height in heights {
     tab.resize(width, height)
 

@@ -1,6 +1,7 @@
 import test_tabs { BrowserTab, css, open_tab, wait }
 import ../helpers {
-  make_first_landing, open_day, open_lesson, sail_at_helm, set_day, settings, take_helm, text_of,
+  choose_lesson, choose_moment, make_first_landing, open_day, open_lesson, sail_at_helm, set_day,
+  settings, take_helm, text_of,
 }
 
 with test_tabs
@@ -45,7 +46,7 @@ test "the stars that are saved are the ones that were earned" {
 test "watching the skipper earns nothing" {
   tab = open_lesson("First landing")
   tab.click("Watch the skipper")
-  tab.click(css(".freezes strong", text: "All fast"))
+  choose_moment(tab, "All fast")
   expect stars_for(tab, 1) == "0 of 3 stars"
 }
 
@@ -79,7 +80,7 @@ const calm_landing = "day-port-calm-slack-open.0p0e780d380c280d0r0D260s0E600"
 
 // The weather of each recent day, and its stars. A north wind is just its figure.
 fn recent_weather(tab: BrowserTab) -> Text {
-  tab.click(css("nav span", text: "Your day"))
+  choose_lesson(tab, "Your day")
   (winds, stars) = (tab.texts(css(".recent .weather")), tab.texts(css(".recent .won")))
   List
     .filled_by(

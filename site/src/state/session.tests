@@ -1,5 +1,7 @@
 import test_tabs { BrowserTab, css, wait }
-import ../helpers { choose_moment, drawn_boat, open_day, set_day, take_helm, text_of }
+import ../helpers {
+  choose_lesson, choose_moment, drawn_boat, open_day, set_day, take_helm, text_of,
+}
 
 with test_tabs
 
@@ -25,7 +27,7 @@ fn begin_again(tab: BrowserTab, restart: Restart) {
     :try_again => for button in ["Stop and debrief", "Try again"] { tab.click(button) }
     :reload => {
       tab.reload()
-      tab.click(css("nav span", text: "Your day"))
+      choose_lesson(tab, "Your day")
       set_day(tab, gusting_day)
       tab.click("Take the helm")
     }

@@ -1,6 +1,7 @@
 import test_tabs { BrowserTab, css, open_tab, wait }
 import ../helpers {
-  choose_moment, crash_and_debrief, drawn_boat, follow_link, open_day, settings, text_of,
+  choose_lesson, choose_moment, crash_and_debrief, drawn_boat, follow_link, open_day, settings,
+  text_of,
 }
 import ../samples { gusty_landing, same_in_steady_wind }
 
@@ -95,7 +96,7 @@ test "a friend's day becomes Your day only when it's taken up" {
   tab = open_day("day-port-S5-W2-open")
   tab.visit("/#{gusty_landing}")
   tab.click(button)
-  tab.click(css("nav span", text: "Your day"))
+  choose_lesson(tab, "Your day")
   expect settings(tab) == expected
 }
 

@@ -1,9 +1,9 @@
-import test_tabs { BoundingBox, BrowserTab, css, wait }
+import test_tabs { BrowserTab, css, wait }
 import ../helpers {
-  Drawn, drawn_boat, follow_link, is_within, numbers_in, open_day, open_lesson, open_phone, set_day,
-  settings, text_of,
+  Drawn, choose_lesson, drawn_boat, follow_link, is_within, numbers_in, open_day, open_lesson,
+  open_phone, set_day, settings, text_of, window_of,
 }
-import ../samples { same_in_steady_wind }
+import ../samples { same_in_steady_wind, wordiest_day }
 
 with test_tabs
 
@@ -12,7 +12,7 @@ test "Your day comes after the sixth lesson, begins calm, and has no skipper's r
   expect tab.is_visible("Watch the skipper") and numbers_in(tab, ".track", "points") != []
   expect tab.texts(css("nav button > span"))[5..] == ["Home from France", "Your day"]
 
-  tab.click(css("nav span", text: "Your day"))
+  choose_lesson(tab, "Your day")
   expect text_of(tab, "nav [aria-current] > span, h2") == "Your day | Your day"
   expect settings(tab) == "Port | Calm | Slack | Open quay"
   expect not tab.is_visible("Watch the skipper") and numbers_in(tab, ".track", "points") == []
@@ -74,7 +74,7 @@ test "only the briefing of a gusting day says that the gusts are different in ev
     expect not tab.is_visible(fresh)
   }
 
-  tab.click(css("nav span", text: "Your day"))
+  choose_lesson(tab, "Your day")
   tab.click("Gusting")
   expect text_of(tab, ".outlook p") == off
   tab.click("Gusting")
@@ -93,11 +93,11 @@ test "a direction that's chosen in a calm is kept for when the wind gets up" {
 
 test "a lesson has its own weather, and Your day is as it was left" {
   tab = open_day("day-starboard-SE7-W3-22")
-  tab.click(css("nav span", text: "First landing"))
+  choose_lesson(tab, "First landing")
   tab.click("Take the helm")
   wait(1s)
   expect text_of(tab, ".instruments dd").ends_with("Calm | Slack")
-  tab.click(css("nav span", text: "Your day"))
+  choose_lesson(tab, "Your day")
   expect settings(tab) == "Starboard | 7 kn from SE | 0.3 kn to W | 22 m gap"
 }
 
@@ -148,22 +148,19 @@ test "a day is set and sailed by the keyboard alone" {
     == "19 kn from NE, gusting · 0.2 kn to W | Starboard side to · 17 m gap"
 }
 
-// This has the longest words, and is listed as a recent day.
-fn hard_day_on_phone(width: Int, height: Int) -> BrowserTab {
-  tab = open_phone()
-  tab.resize(width, height)
-  tab.visit("/#day-starboard-NW20g-W15-16.0")
+// Sails a link's day, so that it's listed as a recent one, and opens its briefing.
+fn sail_and_list(tab: BrowserTab) {
   for button in ["Take the helm", "Stop and debrief"] { tab.click(button) }
   expect not tab.overflows_horizontally(css("html"))
   tab.click("Change the day")
-  tab
 }
 
 test "on a phone, each control comes into sight clear of the chart, going down or back up" {
   set_time_limit(120s)
   (width, height) = each((390, 700), (800, 390), (320, 640))
-  tab = hard_day_on_phone(width, height)
-  screen = BoundingBox { x: 0.0, y: 0.0, width: F64(width), height: F64(height) }
+  tab = open_phone(width, height, run: wordiest_day)
+  sail_and_list(tab)
+  screen = window_of(width, height)
   expect not tab.overflows_horizontally(css("html"))
     and not tab.overflows_horizontally(css(".panel"))
   parts = tab.bounding_boxes(css(".panel :is(button, input, h2, h3, .reading)"))
@@ -184,7 +181,8 @@ test "on a phone, each control comes into sight clear of the chart, going down o
 
 test "on a phone, changing a setting doesn't move its control" {
   set_time_limit(120s)
-  tab = hard_day_on_phone(390, 700)
+  tab = open_phone(390, 700, run: wordiest_day)
+  sail_and_list(tab)
   tab.focus("Take the helm")
   tab.focus("Gap")
   before = tab.bounding_box("Gap")

@@ -27,7 +27,7 @@ test "with the lines fast but the engine in gear, the task stays open" {
   expect text_of(tab, ".skipper") == "All fast. Put her in neutral."
   tab.click("Stop and debrief")
   expect text_of(tab, "h2") == "Not moored yet" and not tab.is_visible("Next lesson")
-  tab.click(css(".freezes strong", text: "Stopped here"))
+  choose_moment(tab, "Stopped here")
   expect text_of(tab, ".skipper") == "Still to do: go to neutral, lie still for five seconds."
 }
 
@@ -71,7 +71,7 @@ test "the debrief opens frozen at the missed approach" {
 
 test "a crash is marked on the quay's face, with an arrow that pushes her off" {
   tab = crash_and_debrief()
-  tab.click(css(".freezes strong", text: "Crashed into the quay"))
+  choose_moment(tab, "Crashed into the quay")
 
   // 3.6 knots at 19° to the quay is 1.2 knots toward it.
   expect text_of(tab, ".freezes [aria-pressed=true] small") == "bow, 1.2 kn"
@@ -108,7 +108,7 @@ test "leaving the harbor opens the debrief" {
 
 test "a retake hands her back ten seconds before the crash, and the crash can be avoided" {
   tab = crash_and_debrief()
-  tab.click(css(".freezes strong", text: "Crashed into the quay"))
+  choose_moment(tab, "Crashed into the quay")
   tab.click("Retake last 10 s")
   wait(3s)
   expect text_of(tab, ".time, .gate [aria-pressed=true]") == "0:10 | Half ahead"

@@ -14,8 +14,7 @@ fn check_in_sight(tab: BrowserTab, title: Str) {
 
 test "on a phone, a link to the fifth lesson shows its name" {
   set_time_limit(120s)
-  tab = open_phone()
-  tab.visit("/#blown_off.0p0e0i880d0k1400")
+  tab = open_phone(390, 800, run: "blown_off.0p0e0i880d0k1400")
   check_in_sight(tab, "Spring her in")
   choose_moment(tab, "Crashed into the quay")
   check_in_sight(tab, "Spring her in")
@@ -23,7 +22,7 @@ test "on a phone, a link to the fifth lesson shows its name" {
 
 test "every lesson's name is in sight after its link, and after the phone is turned" {
   set_time_limit(120s)
-  tab = open_phone()
+  tab = open_phone(390, 800)
   for lesson in Lesson.all.reversed() {
     tab.visit("/#{lesson.name}.0")
     for (width, height) in [(390, 800), (800, 390), (320, 640)] {
@@ -35,8 +34,7 @@ test "every lesson's name is in sight after its link, and after the phone is tur
 
 test "Your day is in sight after a day's link, and a wide screen has room for all seven names" {
   set_time_limit(120s)
-  tab = open_phone()
-  tab.visit("/#day-port-calm-slack-open.0")
+  tab = open_phone(390, 800, run: "day-port-calm-slack-open.0")
   for (width, height) in [(390, 700), (800, 390), (1180, 820), (1250, 800)] {
     tab.resize(width, height)
     check_in_sight(tab, "Your day")
@@ -46,8 +44,7 @@ test "Your day is in sight after a day's link, and a wide screen has room for al
 
 test "each new screen brings the name back, if the lessons were scrolled away from it" {
   set_time_limit(120s)
-  tab = open_phone()
-  tab.visit("/")
+  tab = open_phone(390, 800)
   for button in ["Take the helm", "Stop and debrief", "Watch the skipper"] {
     scroll_to_last_lesson(tab)
     tab.click(button)
@@ -68,9 +65,7 @@ fn scroll_to_last_lesson(tab: BrowserTab) {
 
 test "the name stays in sight when the debrief scrolls down to a moment" {
   set_time_limit(120s)
-  tab = open_phone()
-  tab.resize(390, 664)
-  tab.visit("/#first_landing.0p0e1000d280b920")
+  tab = open_phone(390, 664, run: "first_landing.0p0e1000d280b920")
   choose_moment(tab, "Stopped here")
   expect tab.bounding_box(css(".app")).y < -100.0
   check_in_sight(tab, "First landing")

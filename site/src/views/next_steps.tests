@@ -1,6 +1,7 @@
 import test_tabs { css, wait }
 import ../helpers {
-  choose_moment, follow_link, open_day, open_run, sail_at_helm, settings, take_helm, text_of,
+  choose_lesson, choose_moment, follow_link, open_day, open_run, sail_at_helm, settings, take_helm,
+  text_of,
 }
 
 with test_tabs
@@ -18,7 +19,7 @@ test "the skipper's orders moor her in Home from France, in every attempt" {
 
 test "mooring her in the sixth lesson leads on to Your day, as it was left" {
   tab = open_day("day-starboard-SE7g-W3-22")
-  tab.click(css("nav span", text: "Home from France"))
+  choose_lesson(tab, "Home from France")
   tab.click("Take the helm")
   follow_link(tab, way_home, 80)
   expect text_of(tab, ".actions .primary") == "On to Your day" and not tab.is_visible("Next lesson")

@@ -1,5 +1,8 @@
-import test_tabs { BoundingBox, BrowserTab, css, wait }
-import ../helpers { follow_link, is_within, open_phone, sail_at_helm, take_helm, text_of }
+import test_tabs { BrowserTab, css, wait }
+import ../helpers {
+  choose_lesson, follow_link, is_within, open_phone, sail_at_helm, take_helm, text_of, window_of,
+}
+import ../samples { wordiest_day }
 
 with test_tabs
 
@@ -97,19 +100,10 @@ test "lines that are too slack aren't counted, and the skipper has them eased an
   expect text_of(tab, ".checklist li:nth-child(2)") == "Lines 2/2"
 }
 
-fn take_helm_on_phone(title: Str, width: Int, height: Int) -> BrowserTab {
-  tab = open_phone()
-  tab.resize(width, height)
-  tab.visit("/")
-  tab.click(css("nav span", text: title))
-  tab.click("Take the helm")
-  tab
-}
-
 const controls = ".gate button, .steering :is(input, button), .fenders button, .panel li button"
 
 fn check_helm_is_in_sight(tab: BrowserTab, width: Int, height: Int) {
-  screen = BoundingBox { x: 0.0, y: 0.0, width: F64(width), height: F64(height) }
+  screen = window_of(width, height)
   expect tab.bounding_box(css(".app")).y == 0.0
 
   // Seven notches, the wheel and its button, three for the fenders, and two for each line.
@@ -123,7 +117,9 @@ fn check_helm_is_in_sight(tab: BrowserTab, width: Int, height: Int) {
 test "on a phone, the throttle, the wheel, the fenders and the lines are worked without scrolling" {
   set_time_limit(120s)
   (width, height) = each((390, 700), (800, 390))
-  tab = take_helm_on_phone("Home from France", width, height)
+  tab = open_phone(width, height)
+  choose_lesson(tab, "Home from France")
+  tab.click("Take the helm")
   for step in ["Starboard", "Slow ahead", "Wheel", "Pass: Stern line", "Neutral"] {
     check_helm_is_in_sight(tab, width, height)
     if step == "Wheel" { tab.type(step, "-2") } else { tab.tap(step) }
@@ -151,7 +147,9 @@ fn check_each_phone(tab: BrowserTab) {
 
 test "the helm stays in sight on any common phone, with the longest hint and rows, and in a pause" {
   set_time_limit(120s)
-  tab = take_helm_on_phone("Blown on", 390, 700)
+  tab = open_phone(390, 700)
+  choose_lesson(tab, "Blown on")
+  tab.click("Take the helm")
   follow_link(tab, "blown_on.0p0e0l120k420d900c160d280r0v0z0D41s400", 50)
   wait(0.75s)
   expect text_of(tab, ".line-bow small") == "Fast, too slack (1.1 m)"
@@ -163,9 +161,7 @@ test "the helm stays in sight on any common phone, with the longest hint and row
 
 test "the helm stays in sight in Your day too, with the longest readings on the instruments" {
   set_time_limit(120s)
-  tab = open_phone()
-  tab.resize(390, 700)
-  tab.visit("/#day-starboard-NW20g-W15-16.0")
+  tab = open_phone(390, 700, run: wordiest_day)
   for button in ["Change the day", "Take the helm"] { tab.click(button) }
   check_each_phone(tab)
   tab.click("Pause")

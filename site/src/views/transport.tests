@@ -1,6 +1,7 @@
 import test_tabs { css, open_tab, wait }
 import ../helpers {
-  crash_and_debrief, drawn_boat, numbers_in, open_lesson, open_run, take_helm, text_of,
+  choose_moment, crash_and_debrief, drawn_boat, numbers_in, open_lesson, open_run, take_helm,
+  text_of,
 }
 
 with test_tabs
@@ -65,7 +66,7 @@ test "an attempt with no length can be played" {
 
 test "the whole track runs from her start to where she stopped, and is all in sight" {
   tab = crash_and_debrief()
-  tab.click(css(".freezes strong", text: "Stopped here"))
+  choose_moment(tab, "Stopped here")
   track = numbers_in(tab, ".track", "points")
   expect track.starts_with([-27.0, 12.0]) and track[track.size - 2].is_near(drawn_boat(tab).x, 1.0)
   expect numbers_in(tab, ".chart", "viewBox")[0] > -27.0
