@@ -151,3 +151,10 @@ pub fn crash_and_debrief() -> BrowserTab {
   tab.click("Stop and debrief")
   tab
 }
+
+// What the skipper says of one moment of a run.
+pub fn advice_on(title: Str, run: Str) -> Text {
+  tab = open_run(run)
+  choose_moment(tab, title)
+  text_of(tab, ".skipper")
+}

@@ -1,3 +1,6 @@
+import test_tabs
+import ../helpers { choose_moment, open_run, text_of }
+
 // A track that runs straight out from the berth, at these distances.
 fn track_at(distances: [F64]) -> List<Fix> {
   List.filled_by(distances.size, tick => Fix {
@@ -133,4 +136,64 @@ test cause_after {
 test "a second approach begins only once she has won back two meters" {
   expect missed_at([9, 1, 6, 4.1, 9]) == [1]
   expect missed_at([9, 1, 6, 4, 9]) == [1, 3]
+}
+
+// The rest are whole runs, as the debrief shows them.
+
+// Its time, the speed on the instruments, and the advice.
+fn missed_approach(run: Str) -> Text {
+  tab = open_run(run)
+  choose_moment(tab, "Missed approach")
+  text_of(tab, ".instruments div:nth-child(-n+2) dd, .skipper")
+}
+
+test "a boat that backed through the berth is told to come out of astern" with test_tabs {
+  expect missed_approach("first_landing.0p0e1000d280b920")
+    == "0:43 | 1.8 kn | She was making 1.8 kn astern here, and backed on past. Come out of astern sooner."
+}
+
+test "a boat that ran on ahead is told to go astern" with test_tabs {
+  expect missed_approach("first_landing.0p0f960")
+    == "0:19 | 3.6 kn | She was still making 3.6 kn here, and ran on past. Go astern sooner."
+}
+
+test "a boat that backed away slowly only drew off" with test_tabs {
+  // She's backing at 0.4 knots, and the instruments count her sideways drift too.
+  expect missed_approach("first_landing.0p0e780d380c1240")
+    == "0:39 | 0.5 kn | This was her closest before she drew off again. Going round beats forcing it."
+}
+
+test "a boat that bounced off the quay in neutral was taken by the wind" with test_tabs {
+  expect missed_approach("blown_off.0p0e0i880d0k1400")
+    == "0:24 | 0.9 kn | This was her closest, and then the wind took her. Get a line fast, and motor on it."
+}
+
+test "a bow that hits the quay at speed and blows straight out didn't run on past" with test_tabs {
+  expect missed_approach("blown_off.0p0e0j1020k0d800")
+    == "0:27 | 1.2 kn | This was her closest, and then the wind took her. Get a line fast, and motor on it."
+}
+
+test "a stern that's stopped by the quay didn't back on past" with test_tabs {
+  said = missed_approach("blown_on.0p0e0l160k780c440v260a160g440")
+  expect said.starts_with("0:44 |")
+  expect said.ends_with(
+    "| This was her closest before she drew off again. Going round beats forcing it."
+  )
+}
+
+test "a breath of wind or current that she's outrunning isn't blamed" with test_tabs {
+  (run, instruments) = each(
+    ("day-port-E1-slack-open.0p0e1000d280b400d900", "0:43 | 1.6 kn"),
+    ("day-port-E2-slack-open.0p0e1000d280b400d900", "0:43 | 1.6 kn"),
+    ("day-port-calm-W1-open.0p0e1000d280b360d900", "0:41 | 1.5 kn"),
+  )
+  expect missed_approach(run)
+    == "{instruments} | This was her closest before she drew off again. Going round beats forcing it."
+}
+
+test "a current that she's only a little faster than still took her" with test_tabs {
+  expect missed_approach(
+    "day-starboard-calm-E4-17.0q0e0j280f0l380d220e0h300d0i100c0k20E40s180F22d2400"
+  )
+    == "0:44 | 0.8 kn | This was her closest, and then the current took her. Get the bow line fast sooner."
 }

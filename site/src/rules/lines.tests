@@ -1,3 +1,6 @@
+import test_tabs
+import ../helpers { advice_on, open_run, text_of }
+
 fn lead_of(meters: F64) -> Lead { Lead { cleat: Vector {}, bollard: Vector(0.0, -meters) } }
 
 // The line's state after so many ticks at one distance from its bollard, and what went wrong.
@@ -67,4 +70,28 @@ test "a line is secured when it's fast with up to a meter of slack" {
 test "a cleat moves with her swing as well as with her way" {
   boat = Boat { velocity: Vector(1.0, 0.0), spin: 0.125 }
   expect Lead(boat, Vector(4.0, 2.0), Vector {}).cleat_velocity == Vector(0.75, 0.5)
+}
+
+// The rest are whole runs, as the debrief shows them.
+
+const slack_landing = "blown_on.0p0e0l120k420d900c160d280r0D41s0E1279"
+
+// The headline, its stars, and the last moment.
+fn verdict_on(run: Str) -> Text {
+  text_of(open_run(run), "h2, .score .won, .freezes li:last-child button")
+}
+
+test "lines that hang in the water don't moor her" with test_tabs {
+  expect verdict_on(slack_landing) == " | Not moored yet | 1:20 Stopped here"
+  expect advice_on("Stopped here", slack_landing)
+    == "Still to do: shorten 2 lines, lie still for five seconds."
+}
+
+test "lines that are eased, hauled in and made fast again do moor her" with test_tabs {
+  expect verdict_on("{slack_landing}t0F200s0E400") == "★★★ | Sweetly done | 1:30 All fast"
+}
+
+test "lines with 0.6 m and 0.8 m of slack moor her" with test_tabs {
+  expect verdict_on("blown_on.0p0e0l120k420d900c160d1080r0D41s0E400")
+    == "★★★ | Sweetly done | 1:15 All fast"
 }

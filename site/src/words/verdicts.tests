@@ -1,3 +1,5 @@
+import test_tabs { css }
+import ../helpers { advice_on, choose_moment, open_run, text_of }
 import ../rules/berth
 import ../rules/boat { Side }
 import ../rules/day { Current, Day, Stream }
@@ -213,4 +215,63 @@ test "whatever the weather, it's only blamed if it could have carried her from w
     if said.contains("the wind took her") { expect pushing >= 3.0 }
     if said.contains("the current took her") { expect outrunning <= 0.5 }
   }
+}
+
+// The rest are whole runs, as the debrief shows them.
+
+test "a kiss and a good ending each get a word of praise" with test_tabs {
+  tab = open_run("first_landing.0p0e800d400c200d0r0D280s0E800")
+  tab.click(css(".freezes time", text: "0:32"))
+  expect text_of(tab, ".skipper") == "A touch at 0.3 kn. That's what fenders are for."
+  choose_moment(tab, "All fast")
+  expect text_of(tab, ".time, .skipper")
+    == "0:47 | In the box, in neutral and made fast. That's a boat alongside."
+}
+
+test "a crash on a fender, a parted line and leaving the harbor each have their advice"
+    with test_tabs {
+  (run, moment, said) = each(
+    (
+      "first_landing.0p0g800",
+      "Crashed into the quay",
+      "0:14 | No fender is made for 1.8 kn. Take the way off her much sooner.",
+    ),
+    (
+      "first_landing.0p0e761d202c388d0r0D228a234s0E107",
+      "Bow line parted",
+      "0:45 | A rope isn't a brake. Slow her first, and take up the strain gently.",
+    ),
+    (
+      "ferry_glide.0g1600",
+      "Left the harbor",
+      "0:30 | The berth is back there. Next time, slow down and turn sooner.",
+    ),
+  )
+  tab = open_run(run)
+  choose_moment(tab, moment)
+  expect text_of(tab, ".time, .skipper") == said
+}
+
+test "somebody who threw on green isn't told to wait for green" with test_tabs {
+  run = "first_landing.0p0f860D80"
+  tab = open_run(run)
+  tab.type("Time in the replay", "860")
+  expect tab.texts(css(".bollard-tag.in-range text")).has("4")
+  expect advice_on("Stern line fell short", run)
+    == "It was green for the throw, but she drew out of range while it flew. Slow her first."
+}
+
+test "fenders that were hung after a scrape were stowed for it" with test_tabs {
+  expect advice_on("Scraped the quay", "first_landing.0e780d380c280d0r0D198p20")
+    == "Bare hull, at 0.2 kn. The fenders were stowed, so hang them before you come in."
+}
+
+test "a bump that only just counts doesn't read as a kiss" with test_tabs {
+  expect advice_on("Bumped the quay", "first_landing.0p0e799d380c311d0r0D220s0E301")
+    == "The fender took it, at just over 0.5 kn. Aim for half a knot or less."
+}
+
+test "a throw that's only just too long doesn't read as in range" with test_tabs {
+  expect advice_on("Stern line fell short", "first_landing.0p0f877D80")
+    == "The bollard was just over 7.0 m away, and a throw carries 7 m. Wait for green."
 }
