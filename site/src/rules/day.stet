@@ -2,24 +2,13 @@
 // none, so that they have no direction or gusts, and there's just one way to write each day.
 import random
 import ./boat { Side }
+import ./compass { Point }
 import ./lines { Line }
 
 pub const most_wind_knots = 20
 pub const most_current_tenths = 15
 pub const narrowest_gap = 16
 pub const widest_gap = 30
-
-// `easting` and `northing` say which way a point leans, if it does.
-pub table Point | label: Str | bearing: Int | easting: Int | northing: Int {
-  north         | "N"        | 0            | 0            | 1
-  northeast     | "NE"       | 45           | 1            | 1
-  east          | "E"        | 90           | 1            | 0
-  southeast     | "SE"       | 135          | 1            | -1
-  south         | "S"        | 180          | 0            | -1
-  southwest     | "SW"       | 225          | -1           | -1
-  west          | "W"        | 270          | -1           | 0
-  northwest     | "NW"       | 315          | -1           | 1
-}
 
 // A current runs along the quay.
 pub table Stream | point: Point {

@@ -1,6 +1,7 @@
 // A day's name in a link, such as "day-port-SW15g-E8-20" or "day-starboard-calm-slack-open".
 import ./boat { Side }
-import ./day { Current, Day, Gap, Knots, Point, Stream, Tenths, Wind }
+import ./compass { Point }
+import ./day { Current, Day, Gap, Knots, Stream, Tenths, Wind }
 
 pub fn write(day: Day) -> Text {
   wind = day.wind.map(it => "{it.from.label}{it.knots}{if it.is_gusting { "g" } else { "" }}")

@@ -1,7 +1,8 @@
 // How the briefing's controls stand. Unlike a day, they keep a direction and gusts through a calm
 // or slack water, so that they can be set in any order.
 import ./boat { Side }
-import ./day { Current, Day, Gap, Knots, Point, Stream, Tenths, Wind }
+import ./compass { Point }
+import ./day { Current, Day, Gap, Knots, Stream, Tenths, Wind }
 
 pub data Dials {
   side: Side,

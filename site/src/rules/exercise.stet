@@ -1,7 +1,8 @@
 // What an attempt is sailed in: one of the lessons, or a day that somebody has set and the gusts
 // that this attempt meets on it.
 import ./berth { Berth }
-import ./day { Day, Gap, Point }
+import ./compass
+import ./day { Day, Gap }
 import ./harbor { Neighbor }
 import ./lessons { Lesson, Setup }
 import ./units { knot }
@@ -66,7 +67,7 @@ fn lay_out(day: Day, gusts: Gusts = usual_gusts) -> Setup {
 fn weather_of(day: Day) -> Weather {
   var weather = Weather {}
   if day.wind is some(wind) {
-    weather.wind = lessons.toward(F64((wind.from.bearing + 180) % 360)) * F64(wind.knots) * knot
+    weather.wind = compass.toward(F64((wind.from.bearing + 180) % 360)) * F64(wind.knots) * knot
     if wind.is_gusting {
       weather.gustiness = Lesson.homecoming.setup().weather.gustiness
     }
@@ -74,7 +75,7 @@ fn weather_of(day: Day) -> Weather {
 
   if day.current is some(current) {
     knots = F64(current.tenths) / 10.0
-    weather.current = lessons.toward(F64(current.to.point.bearing)) * knots * knot
+    weather.current = compass.toward(F64(current.to.point.bearing)) * knots * knot
   }
 
   weather

@@ -1,6 +1,7 @@
 // How each lesson is laid out.
 import ./berth { Berth }
 import ./boat { Boat }
+import ./compass { toward }
 import ./harbor { Neighbor }
 import ./touch { Obstacle }
 import ./units { knot }
@@ -70,9 +71,6 @@ fn lay_out(lesson: Lesson) -> Setup {
     }
   }
 }
-
-// The direction of a compass bearing.
-pub fn toward(degrees: F64) -> Vector { Vector.toward((degrees - 90.0).to_radians()) }
 
 fn under_way(position: Vector, course: F64 = 90.0, knots: F64 = 0.0) -> Boat {
   Boat { position, heading: toward(course), velocity: toward(course) * knots * knot }

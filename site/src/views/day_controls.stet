@@ -1,6 +1,7 @@
 // The controls that set Your day.
 import ../rules/boat { Side }
-import ../rules/day { Gap, Knots, Point, Stream, Tenths }
+import ../rules/compass { Point }
+import ../rules/day { Gap, Knots, Stream, Tenths }
 import ../rules/dials { Dials }
 import ../state/session
 import ../words/days

@@ -1,4 +1,5 @@
 // How figures and settings are written on the page.
+import ../rules/compass
 import ../rules/contacts { Contact }
 import ../rules/helm { Notch }
 import ../rules/hull
@@ -6,8 +7,6 @@ import ../rules/lines { Lead }
 import ../rules/units { kilogram, knot, ticks_per_second }
 import ../rules/vector { Vector }
 import ../rules/world { LineMishap }
-
-const compass_points = ["E", "SE", "S", "SW", "W", "NW", "N", "NE"]
 
 pub table throttle(notch: Notch) -> Str {
   3  => "Full ahead"
@@ -88,13 +87,10 @@ pub fn clock(tick: Int) -> Text {
 // A wind is named for where it comes from, and a current for where it goes.
 pub fn wind(flow: Vector) -> Text {
   if flow == Vector {} { return "Calm" }
-  "{(flow.length() / knot).to_fixed(0)} kn from {compass(-flow)}"
+  "{(flow.length() / knot).to_fixed(0)} kn from {compass.nearest_point(-flow).label}"
 }
 
 pub fn current(flow: Vector) -> Text {
-  if flow == Vector {} { "Slack" } else { "{knots(flow.length())} to {compass(flow)}" }
-}
-
-fn compass(direction: Vector) -> Str {
-  compass_points[(direction.degrees() / 45.0).round().to_int_clamped().floor_mod(8)]
+  if flow == Vector {} { return "Slack" }
+  "{knots(flow.length())} to {compass.nearest_point(flow).label}"
 }
