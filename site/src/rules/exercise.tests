@@ -1,46 +1,7 @@
 import ../samples { debrief_of, gusty_landing, gusty_orders, same_in_steady_wind }
 import ../words/names
 import ../words/verdicts
-import ./day { Current, Wind }
 import ./vector { Vector }
-
-test "she starts as in First landing for port, and The awkward side for starboard" (day: Day) {
-  expect lay_out(Day { ..day, side: :port }).start == Lesson.first_landing.setup().start
-  expect lay_out(Day { ..day, side: :starboard }).start == Lesson.wrong_side.setup().start
-}
-
-test "a day can have the neighbors and the current of Ferry glide" {
-  day = lay_out(Day { side: :starboard, current: Current { tenths: 12, to: :east }, gap: 18 })
-  expect Setup { ..day, start: Lesson.ferry_glide.setup().start } == Lesson.ferry_glide.setup()
-}
-
-test "the gap is measured between the hulls, and is centered on the berth" {
-  expect lay_out(Day {}).neighbors == []
-  gap = each(16..=30)
-  [_, west, east] = lay_out(Day { gap }).obstacles() else panic("there should be two neighbors")
-  expect west.shape.corners.map(corner => corner.x).max() == -F64(gap) / 2.0
-  expect east.shape.corners.map(corner => corner.x).min() == F64(gap) / 2.0
-}
-
-test "the instruments read the wind and the current that were set" (day: Day) {
-  weather = lay_out(day).weather
-  wind = day.wind.map(it => "{it.knots} kn from {it.from.label}")
-  current = day.current.map(it => "{it.tenths / 10}.{it.tenths % 10} kn to {it.to.point.label}")
-  expect names.wind(weather.wind_at(0)) == (wind else "Calm")
-  expect names.current(weather.current) == (current else "Slack")
-  expect weather.gustiness == if day.wind?.is_gusting == true { 0.25 } else { 0.0 }
-}
-
-// This goes by where the air and the water really go, and not by the names of the points.
-test "the lines that are required are those that hold her against the weather" (day: Day) {
-  setup = lay_out(day)
-  ahead = [setup.weather.wind, setup.weather.current].map(flow => flow.x * setup.berth.facing())
-  off_quay = setup.weather.wind.y
-  expect setup.berth.required.has(:stern_spring) == ahead.any(speed => speed < -0.01)
-  expect setup.berth.required.has(:bow_spring) == (ahead.any(it => it > 0.01) or off_quay > 0.01)
-  expect (day.is_blown_off(), day.is_blown_on()) == (off_quay > 0.01, off_quay < -0.01)
-  expect day.has_current_astern() == (ahead[1] > 0.01)
-}
 
 fn moments(run: Str) -> List<Text> {
   debrief_of(run).freezes.map(freeze => {

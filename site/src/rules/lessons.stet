@@ -1,25 +1,13 @@
 // How each lesson is laid out.
 import ./berth { Berth }
-import ./boat { Boat }
 import ./compass { toward }
 import ./harbor { Neighbor }
-import ./touch { Obstacle }
+import ./setup { Setup, under_way, usual_start }
 import ./units { knot }
 import ./vector { Vector }
-import ./weather { Weather }
+import ./weather { Weather, full_gustiness }
 
 pub type Lesson = first_landing | wrong_side | blown_on | ferry_glide | blown_off | homecoming
-
-pub data Setup {
-  berth: Berth,
-  start: Boat,
-  weather: Weather = Weather {},
-  neighbors: List<Neighbor>,
-}
-
-pub fn Setup.obstacles(self) -> List<Obstacle> {
-  [harbor.quay] + @neighbors.map(neighbor => neighbor.obstacle())
-}
 
 const setups: List<Setup> = Lesson.all.map(lay_out)
 
@@ -30,12 +18,12 @@ fn lay_out(lesson: Lesson) -> Setup {
   match lesson {
     :first_landing => Setup {
       berth: Berth { side: :port, required: [:bow, :stern] },
-      start: under_way(Vector(-27.0, 12.0), course: 71.0, knots: 1.2),
+      start: usual_start(:port),
       neighbors: [Neighbor("Gannet", 22.0, 1.0)],
     }
     :wrong_side => Setup {
       berth: Berth { side: :starboard, required: [:bow, :stern] },
-      start: under_way(Vector(27.0, 12.0), course: 280.0, knots: 1.2),
+      start: usual_start(:starboard),
       neighbors: [Neighbor("Puffin", -18.0, -1.0)],
     }
     :blown_on => Setup {
@@ -61,7 +49,7 @@ fn lay_out(lesson: Lesson) -> Setup {
       start: under_way(Vector(16.0, 15.0), course: 278.0, knots: 1.2),
       weather: Weather {
         wind: toward(160.0) * 13.0 * knot,
-        gustiness: 0.25,
+        gustiness: full_gustiness,
         current: toward(90.0) * 0.6 * knot,
       },
       neighbors: [
@@ -70,8 +58,4 @@ fn lay_out(lesson: Lesson) -> Setup {
       ],
     }
   }
-}
-
-fn under_way(position: Vector, course: F64 = 90.0, knots: F64 = 0.0) -> Boat {
-  Boat { position, heading: toward(course), velocity: toward(course) * knots * knot }
 }

@@ -21,6 +21,9 @@ pub type Gusts = u32
 // average speed.
 pub const usual_gusts: Gusts = 0
 
+// That of the last lesson, and of a gusting day.
+pub const full_gustiness = 0.25
+
 // Each vector points the way that the air or the water is going.
 pub data Weather {
   wind: Vector = Vector {},

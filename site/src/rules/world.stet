@@ -8,9 +8,9 @@ import ./force { Force }
 import ./harbor
 import ./helm { Helm, Notch }
 import ./hull { Fenders }
-import ./lessons { Setup }
 import ./lines { Lead, Line, Mishap, Work }
 import ./rope
+import ./setup { Setup }
 import ./touch { Obstacle, Touch }
 import ./units { ticks_per_second }
 

@@ -1,6 +1,8 @@
 // What's said about a day that somebody has set.
 import ../rules/boat { Side }
 import ../rules/day { Day }
+import ../rules/day_setup { weather_of }
+import ./names
 
 pub const title = "Your day"
 pub const fresh_gusts = "The gusts are different in every attempt."
@@ -11,14 +13,10 @@ pub table side(which: Side) -> Str {
 }
 
 pub fn wind(day: Day) -> Text {
-  blowing = day.wind else return "Calm"
-  "{blowing.knots} kn from {blowing.from.label}{if blowing.is_gusting { ", gusting" } else { "" }}"
+  names.wind(weather_of(day).wind) + if day.is_gusting() { ", gusting" } else { "" }
 }
 
-pub fn current(day: Day) -> Text {
-  running = day.current else return "Slack"
-  "{running.tenths / 10}.{running.tenths % 10} kn to {running.to.point.label}"
-}
+pub fn current(day: Day) -> Text { names.current(weather_of(day).current) }
 
 pub fn gap(day: Day) -> Text {
   if day.gap is some(meters) { "{meters} m gap" } else { "Open quay" }

@@ -3,8 +3,8 @@ import ../rules/approaches { Miss }
 import ../rules/contacts { Contact }
 import ../rules/debrief { Event, Stars }
 import ../rules/hull { Fenders }
-import ../rules/lessons { Setup }
 import ../rules/lines
+import ../rules/setup { Setup }
 import ../rules/timeline { Timeline }
 import ../rules/units { knot }
 import ../rules/world { LineMishap, World }
