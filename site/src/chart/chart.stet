@@ -46,7 +46,7 @@ view BerthBox(world: World) {
     />
     <polygon
       points={svg.points(hull.outline.corners)}
-      transform={svg.place(berth.center, facing: Vector(world.berth().facing(), 0.0))}
+      transform={svg.place(berth.center, facing: Vector(world.berth().side.facing(), 0.0))}
     />
     if (world.boat.position - berth.center).length() > 9.0 { <text y="2.45">"YOUR BERTH"</text> }
   </g>

@@ -24,10 +24,9 @@ pub const hold_ticks = 5 * ticks_per_second
 // `side` is the side of the boat that goes against the quay.
 pub data Berth { side: Side, required: List<Line> }
 
-// 1 if she has to point east, and -1 if west.
-pub fn Berth.facing(self) -> F64 { -@side.sign }
-
-pub fn Berth.bollard(self, line: Line) -> Vector { Vector(line.bollard * @facing(), bollard_y) }
+pub fn Berth.bollard(self, line: Line) -> Vector {
+  Vector(line.bollard * @side.facing(), bollard_y)
+}
 
 // The quay has a bollard every five meters.
 pub fn bollard_near(x: F64) -> Vector { Vector((x / 5.0).floor() * 5.0 + 2.5, bollard_y) }
@@ -38,9 +37,9 @@ pub fn Berth.holds(self, boat: Boat) -> Bool {
   claim result
     == (is_right_way_round and every spot in hull.outline.corners { lies_in_box(boat, spot) })
 
-  prove (boat.heading.x * @facing() > 0.0) == is_right_way_round
+  prove (boat.heading.x * @side.facing() > 0.0) == is_right_way_round
 
-  boat.heading.x * @facing() > 0.0
+  boat.heading.x * @side.facing() > 0.0
     and hull.outline.corners.all(spot => is_in_box(boat.on_chart(spot)))
 }
 

@@ -16,6 +16,14 @@ pub fn Side.other(self) -> Side {
   if self == :port { :starboard } else { :port }
 }
 
+// With this side against the quay, which is to the north, she points east for 1 and west for -1.
+pub fn Side.facing(self) -> F64 { -@sign }
+
+// Whether a wind or a current that goes this far toward the east comes from astern, as she lies
+// with this side against the quay.
+pub fn Side.has_astern(self, eastward: F64) -> Bool { eastward * @facing() > 0.0 }
+pub fn Side.has_ahead(self, eastward: F64) -> Bool { @has_astern(-eastward) }
+
 pub data Boat {
   position: Vector = Vector {},
   // Where the bow points, as a vector of length 1.

@@ -25,16 +25,9 @@ pub data Current { tenths: Tenths, to: Stream }
 
 pub data Day { side: Side = :port, wind: Wind? = none, current: Current? = none, gap: Gap? = none }
 
-// The quay is to the north, so this is where her bow points when that side is against it.
-table bow_toward(side: Side) -> Stream {
-  :port      => :east
-  :starboard => :west
-}
-
-// 1 if any part of the wind comes from ahead as she'll lie in the berth, and -1 if from astern.
-fn Day.headwind(self) -> Int {
-  (@wind?.from.easting else 0) * bow_toward(@side).point.easting
-}
+// Each is 1 if any part of it goes toward the east, and -1 if toward the west.
+fn Day.wind_eastward(self) -> F64 { F64(-(@wind?.from.easting else 0)) }
+fn Day.current_eastward(self) -> F64 { F64(@current?.to.point.easting else 0) }
 
 pub fn Day.is_gusting(self) -> Bool { @wind is some(wind) and wind.is_gusting }
 pub fn Day.is_blown_off(self) -> Bool { @wind is some(wind) and wind.from.northing > 0 }
@@ -43,7 +36,7 @@ pub fn Day.is_blown_on(self) -> Bool { @wind is some(wind) and wind.from.northin
 pub fn Day.has_current_astern(self) -> Bool {
   claim result == (@current?.to == if @side == :port { :east } else { :west })
 
-  @current?.to == bow_toward(@side)
+  @side.has_astern(@current_eastward())
 }
 
 pub fn Day.required(self) -> List<Line> {
@@ -54,10 +47,13 @@ pub fn Day.required(self) -> List<Line> {
   claim result.has(:stern_spring) == if @side == :port { from_east } else { from_west }
   claim result.has(:bow_spring) == (off_quay or if @side == :port { from_west } else { from_east })
 
-  has_current_ahead = @current is not none and not @has_current_astern()
+  (wind, current) = (@wind_eastward(), @current_eastward())
   var lines: List<Line> = [:bow]
-  if @headwind() < 0 or @has_current_astern() or @is_blown_off() { lines.push(:bow_spring) }
-  if @headwind() > 0 or has_current_ahead { lines.push(:stern_spring) }
+  if @side.has_astern(wind) or @side.has_astern(current) or @is_blown_off() {
+    lines.push(:bow_spring)
+  }
+
+  if @side.has_ahead(wind) or @side.has_ahead(current) { lines.push(:stern_spring) }
   lines + [:stern]
 }
 
@@ -79,10 +75,6 @@ pub fn Day.surprise(self, seed: Int) -> Day {
 }
 
 fn into_the_current(side: Side, wind: Wind?, tenths: Tenths?, gap: Gap?) -> Day {
-  Day {
-    side,
-    wind,
-    current: tenths.map(it => Current { tenths: it, to: bow_toward(side.other()) }),
-    gap,
-  }
+  to: Stream = if side.facing() > 0.0 { :west } else { :east }
+  Day { side, wind, current: tenths.map(it => Current { tenths: it, to }), gap }
 }

@@ -35,7 +35,8 @@ test "the instruments read the wind and the current that were set" (day: Day) {
 // This goes by where the air and the water really go, and not by the names of the points.
 test "the lines that are required are those that hold her against the weather" (day: Day) {
   setup = setup_of(day)
-  ahead = [setup.weather.wind, setup.weather.current].map(flow => flow.x * setup.berth.facing())
+  facing = if day.side == :port { 1.0 } else { -1.0 }
+  ahead = [setup.weather.wind, setup.weather.current].map(flow => flow.x * facing)
   off_quay = setup.weather.wind.y
   expect setup.berth.required.has(:stern_spring) == ahead.any(speed => speed < -0.01)
   expect setup.berth.required.has(:bow_spring) == (ahead.any(it => it > 0.01) or off_quay > 0.01)

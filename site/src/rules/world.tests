@@ -31,7 +31,7 @@ test "each lesson needs just its own lines fast, and not too slack" {
     (Lesson.blown_off, [true, true, false, true]),
     (Lesson.homecoming, [true, true, true, true]),
   )
-  boat = Boat { position: berth.center, heading: Vector(lesson.setup().berth.facing(), 0.0) }
+  boat = Boat { position: berth.center, heading: Vector(lesson.setup().berth.side.facing(), 0.0) }
   for index, is_needed in needed {
     var world = World { ..World(:lesson(lesson)), boat }
     for line in Line.all {

@@ -7,7 +7,7 @@ import ../rules/vector { Vector }
 
 // Names her sides and her lines, for somebody who has never been aboard.
 pub view BoatDiagram(berth: Berth) {
-  live facing = berth.facing()
+  live facing = berth.side.facing()
   live lying = Boat { heading: Vector(@facing, 0.0) }
 
   <svg

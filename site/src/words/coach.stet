@@ -86,7 +86,7 @@ fn approaching(world: World) -> Text {
 }
 
 fn warping_in(world: World) -> Text {
-  facing = world.berth().facing()
+  facing = world.berth().side.facing()
   ahead = world.boat.position.x * facing
   if world.boat.heading.x * facing <= 0.0 {
     return "She's the wrong way round. Let go, and turn her."

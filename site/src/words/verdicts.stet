@@ -87,8 +87,7 @@ fn on_miss(miss: Miss, setup: Setup) -> Text {
     :blown_away =>
       "This was her closest, and then the wind took her. Get a line fast, and motor on it."
     :swept_away => {
-      is_from_astern = setup.weather.current.x * setup.berth.facing() > 0.0
-      end = if is_from_astern { "stern" } else { "bow" }
+      end = if setup.berth.side.has_astern(setup.weather.current.x) { "stern" } else { "bow" }
       "This was her closest, and then the current took her. Get the {end} line fast sooner."
     }
     :stood_off => "This was her closest before she drew off again. Going round beats forcing it."
