@@ -1,4 +1,5 @@
 @import "stet/look";
+@import "./layouts.css";
 
 @palette { color: #ffd166; gray: cool }
 
@@ -71,7 +72,7 @@ main { display: grid; grid-template: minmax(0, 1fr) / minmax(0, 1fr) 23.5rem }
 }
 
 /* With less room, the instruments are a bar above the chart, and the rest a bar below it. */
-@media (width < 70rem) {
+@variant instruments-in-bars {
   .sea {
     grid-template: "instruments instruments" auto "chart chart" minmax(4.5rem, 1fr) "caption tools" auto / 1fr auto;
     place-items: stretch;
@@ -84,40 +85,37 @@ main { display: grid; grid-template: minmax(0, 1fr) / minmax(0, 1fr) 23.5rem }
   .strip .skipper { flex-basis: 100%; min-height: 2.5em; font-size: 1rem }
 }
 
-@media (width < 56rem) {
+@variant tools-without-icons {
   .sea button { padding-inline: 0.4rem; font-size: 0.8rem }
   .tools [aria-pressed="false"] { background: var(--secondary) }
   .tools svg { display: none }
 }
 
-/* On a phone the chart stays in sight, and the panel scrolls under it. */
-@media (width < 40rem), (width < 48rem) and (height >= 30rem) {
+/* The panel is under the chart, and the whole page scrolls. */
+@variant stacked {
   .app, main { display: block; height: auto }
-  .stage { position: sticky; top: 0; z-index: 5 }
   .sea { grid-template-rows: auto 32dvh auto }
   .panel { gap: 0.6rem; padding: 0.7rem; border: 0 }
 
   /* A setting that's reached by the keyboard mustn't be left under the chart. */
   html:has(.dials) { scroll-padding-top: calc(32dvh + 4rem) }
+}
 
-  /* The debrief scrolls down to each moment by itself, so there the lessons stay in sight too. */
+/* In a briefing and at the helm, the chart stays in sight as the panel scrolls. */
+@variant room-to-pin {
+  .app:not(.debriefing) .stage { position: sticky; top: 0; z-index: 5 }
+}
+
+/* The debrief scrolls down to each moment by itself, so it pins the lessons as well as the chart.
+   A cramped window has no room for that. */
+@variant upright {
   .app { --title-height: 2.75rem }
   .debriefing > header { position: sticky; top: calc(-1 * var(--title-height)); z-index: 5; background: var(--background) }
-  .debriefing .stage { top: 3.3rem }
-}
-
-/* Nothing is pinned where it would leave the panel no room. The debrief needs the most, and
-   debriefing.stet has its query too. */
-@media (width < 40rem) and (height < 30rem) {
-  .debriefing > header, .debriefing .stage { position: static }
-}
-
-@media (height < 17.5rem) {
-  .stage { position: static }
+  .debriefing .stage { position: sticky; top: 3.3rem; z-index: 5 }
 }
 
 /* On a phone, the whole helm has to be in sight along with the chart and the hint. */
-@media (width < 48rem), (height < 30rem) {
+@variant compact {
   .at-helm .panel { gap: 0.3rem; padding: 0.3rem 0.5rem }
   .at-helm .pair { grid-template-columns: minmax(0, 1fr); gap: 0.3rem }
   .at-helm .strip { row-gap: 0.1rem; padding-block: 0.2rem }
@@ -125,7 +123,7 @@ main { display: grid; grid-template: minmax(0, 1fr) / minmax(0, 1fr) 23.5rem }
 }
 
 /* A phone on its side has no height to spare, so the panel is narrow and stays beside the chart. */
-@media (width >= 40rem) and (height < 30rem) {
+@variant sideways {
   main { grid-template-columns: minmax(0, 1fr) 20rem }
   .panel { gap: 0.6rem; padding: 0.7rem }
 
@@ -133,8 +131,7 @@ main { display: grid; grid-template: minmax(0, 1fr) / minmax(0, 1fr) 23.5rem }
   .stage { grid-template-rows: minmax(min-content, 1fr); grid-auto-rows: min-content; overflow-y: auto }
 }
 
-/* If there's room, or the panel is underneath, the instruments go beside the chart too. */
-@media (height < 30rem) and (orientation: landscape) and ((width < 40rem) or (48rem <= width < 70rem)) {
+@variant instruments-beside-chart {
   .sea { grid-template: "chart instruments" auto "chart caption" 1fr "chart tools" auto / 1fr min-content; min-height: 32dvh }
 }
 

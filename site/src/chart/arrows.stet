@@ -3,6 +3,7 @@ import ../rules/contacts { Contact }
 import ../rules/hull
 import ../rules/vector { Vector }
 import ../rules/world { World }
+import ../state/layout
 import ../words/readings { Reading }
 import ./camera { Frame }
 import ./labels { Label }
@@ -14,7 +15,6 @@ const least_kilograms = 3
 
 // A contact that's being shown gets a ring, with the label of its own force beside it.
 pub view Arrows(world: World, frame: Frame, contact: Contact? = none) {
-  var window_size = Window.size()
   live ring = contact.map(it => world.boat.on_chart(it.spot))
   live own = contact.map(it => it.surface.source(it.part))
 
@@ -24,7 +24,7 @@ pub view Arrows(world: World, frame: Frame, contact: Contact? = none) {
     .sorted_by(reading => reading.force.source != @own)
 
   // A label keeps one size on the screen, however much of the harbor is showing.
-  live label_height = frame.width / labels_across(@window_size.0, @window_size.1)
+  live label_height = frame.width / layout.labels_across
   live wanted = @shown.map(reading => {
     label = label_for(reading, @label_height)
     if @ring is some(ring) and reading.force.source == @own {
@@ -38,23 +38,10 @@ pub view Arrows(world: World, frame: Frame, contact: Contact? = none) {
   live inside = Frame { ..frame, width: frame.width * 0.99 }
   live tags = labels.spread(@wanted, @inside, hull.outline_of(world.boat), ring: @ring)
 
-  task watch_size {
-    loop {
-      @window_size = Window.size()
-      await Window.wait_for(["resize"])
-    }
-  }
-
   if @ring is some(ring) { <ContactMark at={ring}/> }
   for i, reading in @shown { <Leader reading={reading} label={@tags[i]}/> }
   for reading in @shown { <Arrow reading={reading}/> }
   for i, reading in @shown { <Tag reading={reading} label={@tags[i]}/> }
-}
-
-// The chart's width, in label heights. It's small on a phone, and smallest on one that's on its
-// side.
-fn labels_across(width: Int, height: Int) -> F64 {
-  if height < 480 { 20.0 } else if width < 600 { 23.0 } else { 38.0 }
 }
 
 // A crash is a thousand times a breeze, so an arrow grows as the square root of its force.

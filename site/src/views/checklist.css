@@ -3,7 +3,7 @@ li { display: flex; align-items: center; gap: 0.25rem; margin: 0; color: var(--m
 .met { color: var(--good) }
 progress { width: 3rem }
 
-@media (height < 30rem) {
+@variant short {
   ul { gap: 0.4rem }
   progress { width: 2.4rem }
 }

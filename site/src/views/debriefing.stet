@@ -2,6 +2,7 @@ import icons { Icon }
 import ../chart/arrows { Arrows }
 import ../chart/camera
 import ../chart/chart { Chart }
+import ../state/layout
 import ../state/review
 import ../state/session
 import ../words/demonstrations
@@ -83,17 +84,14 @@ view FrozenChart() {
   </div>
 }
 
-// In these windows, style.css lets the chart scroll with the page. Scrolling to a moment would take
-// it out of sight.
-const unpinned = "(width < 40rem) and (height < 30rem)"
-
 view FreezeList() {
   live contacts = review.report.replay.world.contacts.all.size
 
   task reveal_chosen {
     restart on review.chosen
 
-    if Window.matches_media(unpinned) { return }
+    // A cramped debrief pins nothing, so scrolling to a moment would take the chart out of sight.
+    if layout.is_cramped() { return }
     if review.chosen is some(index) { Window.scroll_into_view("freeze-{index}") }
   }
 

@@ -24,7 +24,7 @@ em { color: var(--brass); font-size: 0.72rem; font-style: normal }
 .slack { color: var(--bad) }
 .fast .key { background: var(--brass); color: var(--background) }
 
-@media (width < 48rem), (height < 30rem) {
+@variant compact {
   .lines h3 { display: none }
   ul { gap: 0.15rem }
   li { grid-template-columns: auto minmax(0, 1fr) 4.3rem auto; gap: 0.25rem; min-height: 2.25rem; padding: 0 0 0 0.3rem; font-size: 0.8rem; line-height: 1.15 }

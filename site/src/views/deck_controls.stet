@@ -50,7 +50,7 @@ view LineRow(
   live verb = verb_for(state.next_work() else :pass)
   live is_ready = state is :in_hand(_) or (state == :aboard and lead.is_in_range())
 
-  <li class="line-{line.name}" class.ready={@is_ready} class.fast={state is :fast(_)}>
+  <li class={row_class(line)} class.ready={@is_ready} class.fast={state is :fast(_)}>
     <span class="key" aria-hidden="true">"{Int(line) + 1}"</span>
     <div>
       <strong>{line.label}</strong>
@@ -77,6 +77,13 @@ view LineRow(
       <Icon name={icons.x}/>
     </button>
   </li>
+}
+
+table row_class(line: Line) -> Literal {
+  :bow          => "line-bow"
+  :bow_spring   => "line-bow_spring"
+  :stern_spring => "line-stern_spring"
+  :stern        => "line-stern"
 }
 
 table verb_for(work: Work) -> Str {

@@ -14,30 +14,22 @@ nav button { display: grid; flex: none; justify-items: start; gap: 0; height: au
 nav button[aria-current] { background: var(--secondary); color: var(--brass) }
 nav small { display: flex; align-items: center; gap: 0.4rem; color: var(--muted-foreground); font-size: 0.7rem }
 
-@media (width < 78rem) {
+@variant lessons-below-title {
   header { flex-wrap: wrap; padding: 0.3rem 0.6rem }
   h1 { font-size: 1.1rem }
   nav { order: 1; width: 100% }
 }
 
-@media (width < 48rem) {
+@variant upright {
   h1 { height: var(--title-height) }
 }
 
 /* The title has to leave room for Help, since the debrief's pinned rows allow for just one above them. */
-@media (width < 22.5rem) {
+@variant small-title {
   h1 { font-size: 0.9rem }
 }
 
 /* Where height is short, the title gives up its row. A screen reader still has it. */
-@media (width < 48rem) {
-  :global(.at-helm) header { flex-wrap: nowrap; gap: 0.3rem; padding-block: 0.1rem }
-  :global(.at-helm) h1 { position: absolute; width: 1px; height: 1px; overflow: hidden; clip-path: inset(50%) }
-  :global(.at-helm) nav { order: 0; flex: 1 }
-}
-
-@media (height < 30rem) {
-  header { flex-wrap: nowrap; gap: 0.3rem; padding-block: 0.1rem }
-  h1 { position: absolute; width: 1px; height: 1px; overflow: hidden; clip-path: inset(50%) }
-  nav { order: 0; flex: 1 }
-}
+header { @variant untitled { flex-wrap: nowrap; gap: 0.3rem; padding-block: 0.1rem } }
+h1 { @variant untitled { position: absolute; width: 1px; height: 1px; overflow: hidden; clip-path: inset(50%) } }
+nav { @variant untitled { order: 0; flex: 1 } }

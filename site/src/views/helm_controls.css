@@ -32,7 +32,7 @@ output { font-weight: 700 }
 .king { stroke: var(--brass) }
 
 /* On a phone the gate lies on its side, with ahead to the right, and the wheel is one row. */
-@media (width < 48rem), (height < 30rem) {
+@variant compact {
   .throttle h3, .steering :is(svg, kbd), .gate button::before { display: none }
   .gate { display: flex; flex-direction: row-reverse; padding: 0; background: var(--muted) }
 

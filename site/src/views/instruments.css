@@ -2,6 +2,6 @@
 dt { color: var(--muted-foreground); font-size: 0.65rem; letter-spacing: 0.08em; text-transform: uppercase }
 dd { margin: 0; font-weight: 600; font-variant-numeric: tabular-nums; white-space: nowrap }
 
-@media (width < 70rem) {
+@variant instruments-in-bars {
   .instruments { flex-wrap: wrap; justify-content: space-between }
 }

@@ -1,6 +1,6 @@
 .paused { justify-self: center; gap: 0.5rem }
 .paused button { flex: none }
 
-@media (width < 70rem) {
+@variant instruments-in-bars {
   .paused { justify-self: start; padding-right: 0 }
 }
