@@ -1,5 +1,6 @@
 import test_tabs { BoundingBox, BrowserTab, css, wait }
 import ../helpers { choose_moment, drawn_boat, is_within, numbers_in, open_run, take_helm, text_of }
+import ../rules/vector { Vector }
 import ../samples { debrief_of }
 import ../words/names
 

@@ -41,8 +41,8 @@ test "wherever a ring is and the other labels want to be, the ring's own is near
 ) {
   (ring, size) = (Vector(F64(spot.0) / 9.0, F64(spot.1) / 13.0), Vector(8.0, 1.5))
   others = places.map(((x, y)) => Label { center: ring + Vector(F64(x), F64(y)) / 10.0, size })
-  own = Label.at_ring(ring, Vector(1.0, F64(push)), size)
-  gaps =
-    spread([own] + others, sight, deck, ring: ring).map(it => (it.nearest_to(ring) - ring).length())
+  own = Label.at_ring(ring, Vector(1.0, F64(push)), size, sight)
+  placed = spread(others, sight, deck, ring: Ring { center: ring, label: own })
+  gaps = ([own] + placed).map(it => (it.nearest_to(ring) - ring).length())
   expect gaps[1..].all(gap => gap > gaps[0])
 }

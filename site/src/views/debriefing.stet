@@ -2,6 +2,7 @@ import icons { Icon }
 import ../chart/arrows { Arrows }
 import ../chart/camera
 import ../chart/chart { Chart }
+import ../chart/marks { ContactMark }
 import ../state/layout
 import ../state/review
 import ../state/session
@@ -67,6 +68,7 @@ view FrozenChart() {
 
   <div class="sea">
     <Chart world={@world} frame={@frame} track={review.report.track}>
+      if @contact is some(contact) { <ContactMark at={@world.boat.on_chart(contact.spot)}/> }
       <Arrows world={@world} frame={@frame} contact={@contact}/>
     </Chart>
     <Instruments world={@world}/>
