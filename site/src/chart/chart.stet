@@ -48,6 +48,6 @@ view BerthBox(world: World) {
       points={svg.points(hull.outline.corners)}
       transform={svg.place(berth.center, facing: Vector(world.berth().side.facing(), 0.0))}
     />
-    if (world.boat.position - berth.center).length() > 9.0 { <text y="2.45">"YOUR BERTH"</text> }
+    if berth.distance_off(world.boat) > 9.0 { <text y="2.45">"YOUR BERTH"</text> }
   </g>
 }

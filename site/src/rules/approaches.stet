@@ -23,9 +23,13 @@ const passing_distance = 1.0
 const least_push = 3.0 * kilogram
 const most_outrunning = 0.5 * knot
 
+// She drifted with a wind or a current if the cosine of the angle between them is over this, which
+// is to within about 45°.
+const least_alignment = 0.7
+
 pub data Fix { tick: Int, boat: Boat, throttle: Notch = 0 }
 
-fn Fix.distance(self) -> F64 { (@boat.position - berth.center).length() }
+fn Fix.distance(self) -> F64 { berth.distance_off(@boat) }
 
 pub type Cause = overshot | backed_past | blown_away | swept_away | stood_off
 
@@ -159,32 +163,36 @@ fn explain(retreat: [Fix], weather: Weather) -> Miss {
   closest = retreat[0]
   drift = retreat[retreat.size - 1].boat.position - closest.boat.position
   was_adrift = retreat.count(fix => fix.throttle != 0) * 2 < retreat.size
-  was_blown =
-    was_adrift and goes_with(drift, weather.wind) and closest.push_downwind(weather) >= least_push
-  was_swept = was_adrift
-    and goes_with(drift, weather.current)
-    and closest.outrunning(weather.current) <= most_outrunning
-  speed = closest.boat.speed()
-  (headway, advance) = (closest.boat.speed_ahead(), drift.dot(closest.boat.heading))
-  cause: Cause = if headway > passing_speed and advance >= passing_distance {
-    :overshot
-  } else if headway < -passing_speed and advance <= -passing_distance and closest.throttle < 0 {
-    :backed_past
-  } else if was_blown and was_swept {
-    if closest.force_of(:current, weather) > closest.force_of(:wind, weather) {
-      :swept_away
-    } else {
-      :blown_away
-    }
-  } else if was_blown {
-    :blown_away
-  } else if was_swept {
-    :swept_away
-  } else {
-    :stood_off
+  weather_cause = if was_adrift { closest.weather_to_blame(drift, weather) } else { none }
+  cause = closest.own_way(drift) else weather_cause else :stood_off
+  Miss { tick: closest.tick, distance: closest.distance(), speed: closest.boat.speed(), cause }
+}
+
+// Whether her own way carried her past, from here. `drift` is how far she then went.
+fn Fix.own_way(self, drift: Vector) -> Cause? {
+  (headway, advance) = (@boat.speed_ahead(), drift.dot(@boat.heading))
+  if headway > passing_speed and advance >= passing_distance { return :overshot }
+  if headway < -passing_speed and advance <= -passing_distance and @throttle < 0 {
+    return :backed_past
   }
 
-  Miss { tick: closest.tick, distance: closest.distance(), speed, cause }
+  none
+}
+
+fn Fix.weather_to_blame(self, drift: Vector, weather: Weather) -> Cause? {
+  was_blown = goes_with(drift, weather.wind) and @push_downwind(weather) >= least_push
+  was_swept = goes_with(drift, weather.current) and @outrunning(weather.current) <= most_outrunning
+  match (was_blown, was_swept) {
+    (true, true) => @stronger_weather(weather)
+    (true, false) => :blown_away
+    (false, true) => :swept_away
+    (false, false) => none
+  }
+}
+
+// The wind wins a tie.
+fn Fix.stronger_weather(self, weather: Weather) -> Cause {
+  if @force_of(:current, weather) > @force_of(:wind, weather) { :swept_away } else { :blown_away }
 }
 
 fn Fix.force_of(self, source: Source, weather: Weather) -> F64 {
@@ -203,4 +211,6 @@ fn Fix.outrunning(self, current: Vector) -> F64 {
   @boat.velocity.dot(current.unit()) - current.length()
 }
 
-fn goes_with(drift: Vector, flow: Vector) -> Bool { drift.unit().dot(flow.unit()) > 0.7 }
+fn goes_with(drift: Vector, flow: Vector) -> Bool {
+  drift.unit().dot(flow.unit()) > least_alignment
+}

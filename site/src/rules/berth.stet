@@ -31,6 +31,9 @@ pub fn Berth.bollard(self, line: Line) -> Vector {
 // The quay has a bollard every five meters.
 pub fn bollard_near(x: F64) -> Vector { Vector((x / 5.0).floor() * 5.0 + 2.5, bollard_y) }
 
+// How far her middle is from where it should end up.
+pub fn distance_off(boat: Boat) -> F64 { (boat.position - center).length() }
+
 pub fn Berth.holds(self, boat: Boat) -> Bool {
   // The quay is to the north, so her port side is toward it when she points east.
   spec is_right_way_round = if @side == :port { boat.heading.x > 0.0 } else { boat.heading.x < 0.0 }

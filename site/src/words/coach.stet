@@ -50,7 +50,7 @@ pub fn hint(world: World) -> Text {
   if world.is_moored() { return "That's it. Hands off, and let her settle." }
   side = world.berth().side
   if world.fenders.side != side { return "Hang the fenders on her {side.name} side." }
-  distance = (world.boat.position - berth.center).length()
+  distance = berth.distance_off(world.boat)
   if world.boat.speed() > (1.2 + 0.12 * distance) * knot {
     return if world.boat.speed_ahead() < 0.0 { go_ahead } else { go_astern }
   }
