@@ -1,27 +1,25 @@
 // The skipper, who stands at your elbow and mentions the one thing that matters most just now.
 import ../rules/berth
+import ../rules/boat { Boat }
 import ../rules/hull
 import ../rules/lines { Line }
 import ../rules/units { knot, ticks_per_second }
 import ../rules/world { World }
-import ./names
+import ./hints { Hint }
 
 const news_ticks = 3 * ticks_per_second
 
 // How far she can lie from the middle of the box before one of her ends pokes out.
 const room_to_spare = berth.half_length - hull.reach
 
-const go_astern = "That's too fast. Go astern to slow her."
-const go_ahead = "That's too fast astern. Go ahead to slow her."
-
-const pass_a_line =
-  "A green number is a bollard within a throw. Stop her at the berth, and pass a line."
-
-const use_the_spring =
-  "The crew haul her in while a line is in hand. If they can't, make the bow spring fast."
+// She may do this many knots at the berth, and this much more for each meter that she's off it.
+const knots_at_berth = 1.2
+const knots_per_meter = 0.12
 
 pub fn hint(world: World) -> Text {
   // Somebody who obeys must never drive her harder the way that she's already going.
+  spec go_astern = Hint.go_astern.words()
+  spec go_ahead = Hint.go_ahead.words()
   claim if result == go_astern { not (world.boat.velocity.dot(world.boat.heading) < 0.0) }
   claim if result == go_ahead { world.boat.velocity.dot(world.boat.heading) < 0.0 }
 
@@ -35,113 +33,108 @@ pub fn hint(world: World) -> Text {
 
   // Somebody who obeys must never make a throw that can't reach.
   claim every line in Line.all {
-    if result == get_ashore(line) { world.lead(line).distance() <= 7.0 }
+    if result == Hint.get_ashore(line).words() { world.lead(line).distance() <= 7.0 }
   }
 
-  claim if result == pass_a_line {
+  claim if result == Hint.pass_a_line.words() {
     any line in world.berth().required { world.lead(line).distance() <= 7.0 }
   }
 
-  claim if result == use_the_spring {
+  claim if result == Hint.use_the_spring.words() {
     world.state(:bow_spring) is :in_hand(_) or world.lead(:bow_spring).distance() <= 7.0
   }
 
-  if news(world) is some(text) { return text }
-  if world.is_moored() { return "That's it. Hands off, and let her settle." }
-  side = world.berth().side
-  if world.fenders.side != side { return "Hang the fenders on her {side.name} side." }
-  distance = berth.distance_off(world.boat)
-  if world.boat.speed() > (1.2 + 0.12 * distance) * knot {
-    return if world.boat.speed_ahead() < 0.0 { go_ahead } else { go_astern }
-  }
-
-  if Line.all.any(line => world.state(line) is :in_hand(_) | :fast(_)) {
-    tying_up(world)
-  } else {
-    approaching(world)
-  }
+  most_pressing(world).words()
 }
 
-fn news(world: World) -> Text? {
+fn most_pressing(world: World) -> Hint {
+  if news(world) is some(remark) { return remark }
+  if world.is_moored() { return :settle }
+  side = world.berth().side
+  if world.fenders.side != side { return :hang_fenders(side) }
+  if world.boat.speed() > speed_limit(world.boat) {
+    return if world.boat.speed_ahead() < 0.0 { :go_ahead } else { :go_astern }
+  }
+
+  has_line_ashore = Line.all.any(line => world.state(line) is :in_hand(_) | :fast(_))
+  if not has_line_ashore { return approaching(world) }
+  if world.berth().holds(world.boat) { return tying_up(world) }
+  warping_in(lie_of(world), need_of(world, :bow_spring))
+}
+
+fn news(world: World) -> Hint? {
   // A contact is news as it begins, and again whenever its grade worsens.
   knock = world.contacts.all
     .filter(contact => contact.severity() != :kiss)
     .max_by(contact => (contact.graded_tick, Int(contact.severity())))
   if knock is some(contact) and world.tick - contact.graded_tick < news_ticks {
-    return "{names.contact(contact)}. We'll look at that in the debrief."
+    return :knock(contact)
   }
 
   latest = try world.mishaps.last()
-  if world.tick - latest.tick < news_ticks {
-    "{names.mishap(latest)}. Coil it and try again."
-  } else {
-    none
+  if world.tick - latest.tick < news_ticks { :mishap(latest) } else { none }
+}
+
+fn speed_limit(boat: Boat) -> F64 {
+  (knots_at_berth + knots_per_meter * berth.distance_off(boat)) * knot
+}
+
+fn approaching(world: World) -> Hint {
+  can_throw = world.berth().required.any(line => world.lead(line).is_in_range())
+  if can_throw { :pass_a_line } else { :approach }
+}
+
+// What a line needs next. These go from the most pressing to the least.
+type Need = easing | making_fast | hauling_in | throwing | closing_the_gap | nothing
+
+fn need_of(world: World, line: Line) -> Need {
+  match world.state(line) {
+    :fast(_) => if world.is_too_slack(line) { :easing } else { :nothing }
+    :in_hand(_) => if world.is_too_slack(line) { :hauling_in } else { :making_fast }
+    else => if world.lead(line).is_in_range() { :throwing } else { :closing_the_gap }
   }
 }
 
-fn approaching(world: World) -> Text {
-  if world.berth().required.any(line => world.lead(line).is_in_range()) { return pass_a_line }
-
-  "Work her toward the box, no faster than you'd care to hit it."
+// In the box, he speaks of the required line whose need is most pressing. Of equals, that's the one
+// nearest the bow.
+fn tying_up(world: World) -> Hint {
+  line = world.berth().required.min_by(it => (Int(need_of(world, it)), Int(it)))
+    else return all_fast(world)
+  match need_of(world, line) {
+    :easing => :ease(line)
+    :making_fast => :make_fast(line)
+    :hauling_in => :haul_in(line)
+    :throwing => :get_ashore(line)
+    :closing_the_gap => close_the_gap(world, line)
+    :nothing => all_fast(world)
+  }
 }
 
-fn warping_in(world: World) -> Text {
+fn all_fast(world: World) -> Hint {
+  if world.helm.throttle != 0 { :go_to_neutral } else { :lie_still }
+}
+
+fn close_the_gap(world: World, line: Line) -> Hint {
+  :nudge(line, if world.lead(line).span().dot(world.boat.heading) < 0.0 { :astern } else { :ahead })
+}
+
+// How she lies along the quay.
+type Lie = wrong_way_round | short | past | level
+
+fn lie_of(world: World) -> Lie {
   facing = world.berth().side.facing()
+  if world.boat.heading.x * facing <= 0.0 { return :wrong_way_round }
   ahead = world.boat.position.x * facing
-  if world.boat.heading.x * facing <= 0.0 {
-    return "She's the wrong way round. Let go, and turn her."
-  }
-
-  if ahead < -room_to_spare {
-    return "She's short of the box. Ease any line that holds her back, and nudge ahead."
-  }
-
-  if ahead > room_to_spare {
-    return "She's past the box. Ease any line that holds her there, and nudge astern."
-  }
-
-  if world.state(:bow_spring) is :fast(_) {
-    return "Steer away from the quay, and motor slow ahead against the spring."
-  }
-
-  if world.is_too_slack(:bow_spring) { return haul_in(:bow_spring) }
-  if world.state(:bow_spring) is :in_hand(_) or world.lead(:bow_spring).is_in_range() {
-    return use_the_spring
-  }
-
-  "The crew haul her in while a line is in hand. The bow spring won't reach from here."
+  if ahead < -room_to_spare { :short } else if ahead > room_to_spare { :past } else { :level }
 }
 
-fn tying_up(world: World) -> Text {
-  if not world.berth().holds(world.boat) { return warping_in(world) }
-  if world.lines_to_shorten().first() is some(line) {
-    return "Ease the {line.label.lower_ascii()}. It's too slack to hold her."
-  }
-
-  required = world.berth().required
-  in_hand = required.filter(line => world.state(line) is :in_hand(_))
-  if in_hand.first_where(line => not world.is_too_slack(line)) is some(line) {
-    return "Make the {line.label.lower_ascii()} fast."
-  }
-
-  if in_hand.first() is some(line) { return haul_in(line) }
-  to_throw = Line.all.filter(line => required.has(line) and world.state(line) is not :fast(_))
-  if to_throw.first_where(line => world.lead(line).is_in_range()) is some(line) {
-    return get_ashore(line)
-  }
-
-  if to_throw.first() is some(line) { return close_the_gap(world, line) }
-  if world.helm.throttle != 0 {
-    "All fast. Put her in neutral."
-  } else {
-    "Wait for her to lie still."
-  }
+// Outside the box, she's brought level with it first, and then sprung in.
+table warping_in(lie: Lie, bow_spring: Need) -> Hint {
+  :wrong_way_round | _                         => :turn_round
+  :short           | _                         => :short_of_box
+  :past            | _                         => :past_box
+  :level           | :easing or :nothing       => :motor_on_spring
+  :level           | :hauling_in               => :haul_in(:bow_spring)
+  :level           | :making_fast or :throwing => :use_the_spring
+  :level           | :closing_the_gap          => :spring_wont_reach
 }
-
-fn close_the_gap(world: World, line: Line) -> Text {
-  way = if world.lead(line).span().dot(world.boat.heading) < 0.0 { "astern" } else { "ahead" }
-  "The {line.label.lower_ascii()} won't reach. Nudge {way} until its number is green."
-}
-
-fn get_ashore(line: Line) -> Text { "Get the {line.label.lower_ascii()} ashore." }
-fn haul_in(line: Line) -> Text { "Let the crew haul in the {line.label.lower_ascii()}." }

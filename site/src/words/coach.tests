@@ -6,6 +6,7 @@ import ../rules/timeline { Timeline }
 import ../rules/world { Order }
 import ../samples { after_ticks, tape_of }
 import ./demonstrations
+import ./names
 
 // Gives each group of orders, and then waits for its number of seconds.
 fn sail(take world: World, steps: [(List<Order>, Int)]) -> World {
@@ -197,7 +198,7 @@ test "whatever is done with a line ashore, he asks for the first throw that reac
 // seems always to be within a throw, so this asks for the words directly.
 test "he has her nudged toward the bollard, whichever side she lies to" {
   moored = demonstrations.tape(each(Lesson.first_landing, Lesson.wrong_side)).replay().world
-  expect Line.all.map(line => close_the_gap(moored, line)) == [
+  expect Line.all.map(line => close_the_gap(moored, line).words()) == [
     "The bow line won't reach. Nudge ahead until its number is green.",
     "The bow spring won't reach. Nudge astern until its number is green.",
     "The stern spring won't reach. Nudge ahead until its number is green.",
