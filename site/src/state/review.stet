@@ -71,7 +71,7 @@ task play {
   loop {
     now = await Window.next_frame()
     stop = next_stop(@report.freezes.count(found => found.tick <= @cursor))
-    reached = @cursor + clock.ticks_due(now, if @is_hurried { 3 } else { 1 })
+    reached = @cursor + clock.ticks_due(now, @is_hurried)
     if reached >= @report.freezes[stop].tick { choose(stop) } else { @cursor = reached }
   }
 }

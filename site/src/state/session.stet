@@ -28,7 +28,6 @@ pub var dials = Dials(logbook.recent_days.first()?.day else Day {})
 pub live exercise = @attempt.tape.exercise
 pub live lesson: Lesson? = if @exercise is :lesson(which) { which } else { none }
 pub live has_sailed = @attempt.world.tick > 0
-pub live speed = if @is_hurried { 3 } else { 1 }
 
 pub fn choose(chosen: Exercise) {
   review.close()
@@ -115,7 +114,7 @@ task sail {
   var clock = Pace { last_frame: await Window.next_frame() }
   while not @attempt.is_over() {
     now = await Window.next_frame()
-    for _ in 0..clock.ticks_due(now, @speed) { @attempt.tick() }
+    for _ in 0..clock.ticks_due(now, @is_hurried) { @attempt.tick() }
   }
 
   finish()

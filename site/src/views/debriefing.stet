@@ -14,7 +14,7 @@ import ./force_table { ForceTable }
 import ./instruments { Instruments }
 import ./next_steps { NextSteps }
 import ./stars { StarRow }
-import ./tool { Tool }
+import ./tool { HurryTool, Tool }
 import ./transport { Transport }
 
 pub view DebriefScreen() {
@@ -79,9 +79,7 @@ view FrozenChart() {
       <Tool label="Whole track" is_on={@shows_all} on.click={@shows_all = not @shows_all}>
         <Icon name={icons.zoom_out}/>
       </Tool>
-      <Tool label="3× speed" is_on={review.is_hurried} on.click={review.toggle_hurry()}>
-        <Icon name={icons.fast_forward}/>
-      </Tool>
+      <HurryTool is_on={review.is_hurried} on.click={review.toggle_hurry()}/>
     </div>
   </div>
 }

@@ -8,7 +8,7 @@ import ./checklist { Checklist }
 import ./deck_controls { FenderChoice, LineControls }
 import ./helm_controls { Throttle, Wheel }
 import ./instruments { Instruments }
-import ./tool { Tool }
+import ./tool { HurryTool, Tool }
 
 pub view SailingScreen() {
   live world = session.attempt.world
@@ -30,9 +30,7 @@ pub view SailingScreen() {
         <Tool label="Forces" is_on={session.shows_forces} on.click={session.toggle_forces()}>
           <Icon name={icons.move_up_right}/>
         </Tool>
-        <Tool label="3× speed" is_on={session.is_hurried} on.click={session.toggle_hurry()}>
-          <Icon name={icons.fast_forward}/>
-        </Tool>
+        <HurryTool is_on={session.is_hurried} on.click={session.toggle_hurry()}/>
         <Tool label="Pause" is_on={session.phase == :paused} on.click={session.toggle_pause()}>
           <Icon name={icons.pause}/>
         </Tool>
