@@ -9,6 +9,7 @@ import ../rules/world { World }
 import ./svg
 
 const outline = svg.points(hull.outline.corners)
+const rudder_post = svg.point(helm.rudder_spot)
 
 pub view Escort(world: World) {
   <Shadow boat={world.boat}/>
@@ -17,7 +18,7 @@ pub view Escort(world: World) {
     <path
       class="rudder"
       d="M0 0h-1"
-      transform="translate(-4.8 0) rotate({-world.helm.rudder_degrees})"
+      transform="translate({rudder_post}) rotate({-world.helm.rudder_degrees})"
     />
     for i, spot in world.fenders.spots() key i {
       <ellipse

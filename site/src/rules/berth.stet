@@ -18,7 +18,7 @@ pub const center = Vector(0.0, 2.2)
 
 const bollard_y = -0.7
 
-pub const still_speed = 0.2 * knot
+const still_speed = 0.2 * knot
 pub const hold_ticks = 5 * ticks_per_second
 
 // `side` is the side of the boat that goes against the quay.

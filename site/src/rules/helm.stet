@@ -8,8 +8,8 @@ import ./vector { Vector }
 pub type Notch = Int where -3 <= it <= 3
 
 pub const degrees_per_notch = 10
-pub const propeller_spot = Vector(-4.0, 0.0)
 pub const rudder_spot = Vector(-4.8, 0.0)
+const propeller_spot = Vector(-4.0, 0.0)
 
 const newtons_per_second = 2200.0
 const degrees_per_second = 30.0

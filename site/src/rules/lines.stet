@@ -6,7 +6,7 @@ import ./vector { Vector }
 
 pub const throwing_range = 7.0
 pub const flight_ticks = ticks_per_second
-pub const coiling_ticks = 4 * ticks_per_second
+const coiling_ticks = 4 * ticks_per_second
 pub const breaking_load = 12_000.0
 
 // With more meters of slack than this, a line doesn't secure her.

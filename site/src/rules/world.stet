@@ -240,10 +240,6 @@ fn World.line_force(self, line: Line) -> Force? {
   spec span = @lead(line).span()
   claim (result is not none)
     == (@state(line) is :in_hand(length) | :fast(length) and span.length() > length)
-  claim if result is some(force) {
-    not rope.opposes(force.push.x, span.x) and not rope.opposes(force.push.y, span.y)
-  }
-
   claim if result is some(force) { force.source == :line(line) and @is_pull_of(line, force) }
 
   lead = @lead(line)
