@@ -1,5 +1,7 @@
 import test_tabs { css, open_tab, wait }
-import ./helpers { Drawn, choose_lesson, drawn_boat, numbers_in, open_lesson, take_helm, text_of }
+import ./helpers {
+  Drawn, choose_lesson, drawn_boat, numbers_in, open_lesson, open_run, take_helm, text_of,
+}
 
 with test_tabs
 
@@ -14,6 +16,20 @@ test "a briefing shows its lesson's boat, weather and lines, and nothing moves y
 
   choose_lesson(tab, "Spring her in")
   expect text_of(tab, ".instruments dd") == "0:00 | 1.5 kn | 13 kn from N | Slack"
+}
+
+test "the first landing in README.md ends as it says, by its keys and by its link" {
+  tab = take_helm("First landing")
+  for (keys, then) in [("f up", 20s), ("n", 10s), ("down", 5s), ("n 1 4", 7s), ("1 4", 6s)] {
+    for key in keys.words() { tab.press(key) }
+    wait(then)
+  }
+
+  shown = "h2, .score .won, .freezes strong, .transport time"
+  expect text_of(tab, shown)
+    == "0:47 | ★★★ | Sweetly done | Kissed the quay | Kissed the quay | All fast"
+  expect text_of(open_run("first_landing.0p0e800d400c200d0r0D280s0E800"), shown)
+    == text_of(tab, shown)
 }
 
 test "the keys move the throttle and the wheel a notch at a time, as far as their stops" {
